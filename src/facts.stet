@@ -1,0 +1,165 @@
+// The things that a link can claim, and whether each is true at a gap.
+import ./clock { Face, Minute, TimeOfDay, Weekday, day_number }
+import ./schedule { Feed, Schedule, Show }
+
+// The programmes that a link can talk about.
+pub type Role =
+  | previous        // has just ended
+  | next            // is about to start
+  | then            // follows straight after the next
+  | repeat          // the previous programme's first showing tomorrow
+  | first_tomorrow  // the first programme to start tomorrow
+
+pub type Fact =
+  | exists(Role)
+  | titled(Role, Text)
+  | starts_at(Role, Face)
+  | back_tomorrow(Role)
+  | time_is(Face)
+  | days(first: Weekday, last: Weekday)
+  | between(from: TimeOfDay, until: TimeOfDay)
+  | last_before(TimeOfDay)
+  | opening
+  | closing
+
+spec fn is_tomorrow(show: Show, feed: Feed, at: Minute) -> Bool {
+  show.feed == feed and day_number(show.start) == day_number(at) + 1
+}
+
+spec fn has_role(show: Show, role: Role, shows: [Show], feed: Feed, at: Minute) -> Bool {
+  show.feed == feed and match role {
+    :previous => show.end == at
+    :next => show.start == at
+    :then => any next in shows {
+      next.feed == feed and next.start == at and next.end == show.start
+    }
+    :repeat => is_tomorrow(show, feed, at)
+      and (any last in shows {
+        last.feed == feed and last.end == at and last.title == show.title
+      })
+      and every other in shows {
+        if is_tomorrow(other, feed, at) and other.title == show.title { show.start <= other.start }
+      }
+    :first_tomorrow => is_tomorrow(show, feed, at) and every other in shows {
+      if is_tomorrow(other, feed, at) { show.start <= other.start }
+    }
+  }
+}
+
+// What each fact means, in terms of the whole schedule.
+pub spec fn is_true(fact: Fact, shows: [Show], feed: Feed, at: Minute) -> Bool {
+  midnight = day_number(at) * 1440
+  match fact {
+    :exists(role) => any show in shows { has_role(show, role, shows, feed, at) }
+    :titled(role, title) => any show in shows {
+      has_role(show, role, shows, feed, at) and show.title == title
+    }
+    :starts_at(role, face) => any show in shows {
+      has_role(show, role, shows, feed, at) and show.start.floor_mod(720) == face
+    }
+    :back_tomorrow(role) => any show in shows {
+      has_role(show, role, shows, feed, at)
+        and any again in shows { is_tomorrow(again, feed, at) and again.title == show.title }
+    }
+    :time_is(face) => at.floor_mod(720) == face
+    :days(first, last) => first <= clock.weekday(at) <= last
+    :between(from, until) => midnight + from <= at < midnight + until
+    :last_before(bedtime) => (any show in shows {
+      show.feed == feed and show.start == at and show.end <= midnight + bedtime
+    }) and not any show in shows { show.feed == feed and at < show.start < midnight + bedtime }
+    :opening => (any show in shows { show.feed == feed and show.start == at })
+      and not any show in shows { show.feed == feed and midnight <= show.end <= at }
+    :closing => (any show in shows { show.feed == feed and show.end == at })
+      and not any show in shows { show.feed == feed and at <= show.start < midnight + 1440 }
+  }
+}
+
+fn shows_tomorrow(schedule: Schedule, feed: Feed, at: Minute) -> List<Show> {
+  schedule.shows.filter(show => show.feed == feed and day_number(show.start) == day_number(at) + 1)
+}
+
+fn find_show(role: Role, schedule: Schedule, feed: Feed, at: Minute) -> Show? {
+  claim if result is some(show) { schedule.shows.has(show) }
+  claim every show in schedule.shows {
+    has_role(show, role, schedule.shows, feed, at) == (result == show)
+  }
+
+  match role {
+    :previous => schedule.ending(feed, at)
+    :next => schedule.starting(feed, at)
+    :then => schedule.starting(feed, (try schedule.starting(feed, at)).end)
+    :repeat => {
+      previous = try schedule.ending(feed, at)
+      repeats = shows_tomorrow(schedule, feed, at).filter(show => show.title == previous.title)
+      repeats.min_by(show => show.start)
+    }
+    :first_tomorrow => shows_tomorrow(schedule, feed, at).min_by(show => show.start)
+  }
+}
+
+// The part of the schedule that matters at one gap. It's found once, and asked about many times.
+pub type Situation {
+  pub readonly at: Minute,
+  previous: Show?,
+  next: Show?,
+  then: Show?,
+  repeat: Show?,
+  first_tomorrow: Show?,
+  ended_today: List<Show>,
+  later_today: List<Show>,
+  tomorrow: List<Show>,
+}
+
+pub fn Situation.new(schedule: Schedule, feed: Feed, at: Minute) -> Situation {
+  claim result.at == at
+  claim every fact: Fact {
+    result.holds(fact) == is_true(fact, schedule.shows, feed, at)
+  } by {
+    cases fact
+  }
+
+  today = day_number(at)
+  Situation {
+    at,
+    previous: find_show(:previous, schedule, feed, at),
+    next: find_show(:next, schedule, feed, at),
+    then: find_show(:then, schedule, feed, at),
+    repeat: find_show(:repeat, schedule, feed, at),
+    first_tomorrow: find_show(:first_tomorrow, schedule, feed, at),
+    ended_today: schedule.shows.filter(show => {
+      show.feed == feed and show.end <= at and day_number(show.end) == today
+    }),
+    later_today: schedule.shows.filter(show => {
+      show.feed == feed and show.start > at and day_number(show.start) == today
+    }),
+    tomorrow: shows_tomorrow(schedule, feed, at),
+  }
+}
+
+pub fn Situation.show(self, role: Role) -> read Show? {
+  match role {
+    :previous => @previous
+    :next => @next
+    :then => @then
+    :repeat => @repeat
+    :first_tomorrow => @first_tomorrow
+  }
+}
+
+pub fn Situation.holds(self, fact: Fact) -> Bool {
+  match fact {
+    :exists(role) => @show(role) is not none
+    :titled(role, title) => @show(role) is some(show) and show.title == title
+    :starts_at(role, face) => @show(role) is some(show) and clock.face(show.start) == face
+    :back_tomorrow(role) =>
+      @show(role) is some(show) and @tomorrow.any(again => again.title == show.title)
+    :time_is(face) => clock.face(@at) == face
+    :days(first, last) => first <= clock.weekday(@at) <= last
+    :between(from, until) => from <= clock.time_of_day(@at) < until
+    :last_before(bedtime) => @next is some(show)
+      and clock.time_of_day(@at) + (show.end - show.start) <= bedtime
+      and @later_today.all(later => clock.time_of_day(later.start) >= bedtime)
+    :opening => @next is not none and @ended_today.is_empty()
+    :closing => @previous is not none and @next is none and @later_today.is_empty()
+  }
+}

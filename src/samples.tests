@@ -1,0 +1,21 @@
+// Helpers for writing schedules in tests.
+import ./clock { Minute }
+import ./schedule { Feed, Schedule, Show }
+
+// Day 0 is Monday 11 January 2027.
+pub fn on(day: Int, time: Str) -> Minute {
+  (20_829 + day) * 1440 + (clock.parse_time(time) else panic("that's a time"))
+}
+
+// Each row has a day, a start on the main feed, a length in minutes and a title.
+pub fn on_both_feeds(rows: [(Int, Str, Int, Str)]) -> Schedule {
+  var schedule = Schedule.new()
+  for (day, time, minutes, title) in rows {
+    for feed in Feed.all {
+      start = on(day, time) + feed.delay
+      schedule.add(Show { feed, start, end: start + minutes, title })
+    }
+  }
+
+  schedule
+}
