@@ -1,5 +1,6 @@
-// Helpers for writing schedules in tests.
+// Helpers for writing schedules and phrases in tests.
 import ./clock { Minute }
+import ./phrases { Part, Phrase }
 import ./schedule { Feed, Schedule, Show }
 
 // Day 0 is Monday 11 January 2027.
@@ -18,4 +19,9 @@ pub fn on_both_feeds(rows: [(Int, Str, Int, Str)]) -> Schedule {
   }
 
   schedule
+}
+
+pub fn phrase(part: Part, words: Str, when: Str = "", priority: Int = 0) -> Phrase {
+  pieces = phrases.parse_words(words)
+  Phrase { part, pieces, conditions: phrases.parse_conditions(when), priority }
 }
