@@ -1,0 +1,45 @@
+// Voices, gaps, and how long words take to say.
+import unicode
+import ./clock { Minute }
+import ./schedule { Feed }
+
+pub type Seconds = Decimal(2) where it >= 0
+
+// Words a minute.
+pub type Pace = Int where it >= 1
+
+pub data Voice { name: Text, pace: Pace }
+
+pub data Gap { feed: Feed, at: Minute, seconds: Seconds, voice: Voice }
+
+// "Twenty-five" is two words. Each digit is a word, and so is a sign that's read out.
+pub fn count_words(text: Str) -> Size {
+  var count = 0, is_in_word = false
+  for char in text.chars {
+    if unicode.is_digit(char) or char is '&' | '+' | '=' | '%' | '@' | '#' | '£' | '$' | '€' {
+      count += 1
+      is_in_word = false
+    } else if unicode.is_letter(char) {
+      if not is_in_word { count += 1 }
+      is_in_word = true
+    } else if char is not '\'' | '’' and not is_accent(char) {
+      is_in_word = false
+    }
+  }
+
+  count
+}
+
+fn is_accent(char: Char) -> Bool { unicode.category(char).label.starts_with("M") }
+
+// Estimates how long this voice takes to say the text. It rounds up, so that no link runs over.
+pub fn Voice.length(self, text: Str) -> Seconds {
+  Seconds.units((count_words(text) * 6000).ceil_div(@pace))
+}
+
+pub fn Gap.has_room_for(self, text: Str) -> Bool {
+  // The words, at so many a minute, take no longer than the gap's hundredths of a second.
+  claim result == (count_words(text) * 60 * 100 <= @seconds.units * @voice.pace)
+
+  @voice.length(text) <= @seconds
+}

@@ -1,0 +1,12 @@
+expect count_words("") == 0 and count_words(" ... — ! ") == 0
+expect count_words("Up next, it's Pip’s Café!") == 5
+expect count_words("twenty-five past six") == 4 and count_words("Ready…steady...go") == 3
+expect count_words("Pip & Posy") == 3 and count_words("101 Dalmatians") == 4
+expect count_words("Cre\u{300}me") == 1
+
+test "a line fits to the hundredth of a second, and no further" {
+  voice = Voice { name: "Maya", pace: 140 }
+  expect voice.length("one two three") == 1.29
+  expect Gap { feed: :main, at: 0, seconds: 1.29, voice }.has_room_for("one two three")
+  expect not Gap { feed: :main, at: 0, seconds: 1.28, voice }.has_room_for("one two three")
+}
