@@ -1,0 +1,63 @@
+// Decides what's said in every gap of the week.
+import ./facts { Situation }
+import ./lines { Line }
+import ./phrases { Phrase, Saying }
+import ./schedule { Schedule }
+import ./timing { Gap, Seconds }
+
+pub data Week { schedule: Schedule, gaps: List<Gap>, phrases: List<Phrase> }
+
+pub type Unfilled = nothing_true | too_short(needed: Seconds)
+
+pub type Outcome = filled(Line) | unfilled(Unfilled)
+
+pub data Link { gap: Gap, outcome: Outcome }
+
+pub fn Week.true_sayings(self, gap: Gap) -> List<Saying> {
+  claim every saying in result {
+    every fact in saying.facts { facts.is_true(fact, @schedule.shows, gap.feed, gap.at) }
+  }
+
+  situation = Situation(@schedule, gap.feed, gap.at)
+  @phrases.filter_map(phrase => phrase.say(situation))
+}
+
+// A line is made of phrases that are true at its gap, and fits it. A gap is unfilled only if no
+// true phrase would fit.
+pub spec fn Link.is_right(self, week: Week) -> Bool {
+  match @outcome {
+    :filled(line) => line.suits(@gap, week.true_sayings(@gap))
+    :unfilled(_) => every saying in week.true_sayings(@gap) {
+      not @gap.has_room_for(Line.of(saying).text())
+    }
+  }
+}
+
+fn why_unfilled(gap: Gap, sayings: [Saying]) -> Unfilled {
+  :too_short(sayings.map(saying => gap.voice.length(saying.text)).min() else return :nothing_true)
+}
+
+fn fill(week: Week, gap: Gap) -> Link {
+  claim result.gap == gap and result.is_right(week)
+
+  sayings = week.true_sayings(gap)
+  var offers = sayings.filter(saying => gap.has_room_for(Line.of(saying).text()))
+  if offers.is_empty() {
+    return Link { gap, outcome: :unfilled(why_unfilled(gap, sayings)) }
+  }
+
+  offers.sort_by(saying => (-saying.priority, saying.part != :main))
+  Link { gap, outcome: :filled(lines.compose(gap, offers)) }
+}
+
+// Returns the links in the order that they're played, one feed after the other.
+pub fn plan(week: Week) -> List<Link> {
+  claim every gap: Gap {
+    result.count(link => link.gap == gap) == week.gaps.count(other => other == gap)
+  }
+
+  claim every link in result { link.is_right(week) }
+
+  links = week.gaps.map(gap => fill(week, gap))
+  links.sorted_by(link => (Int(link.gap.feed), link.gap.at))
+}

@@ -1,0 +1,56 @@
+import ./samples { on, on_both_feeds, phrase }
+import ./schedule { Feed }
+import ./timing { Voice }
+
+// At this pace, a word takes a second.
+fn gap_at(day: Int, time: Str, seconds: Seconds, feed: Feed = :main, voice: Str = "Maya") -> Gap {
+  Gap { feed, at: on(day, time), seconds, voice: Voice { name: voice, pace: 60 } }
+}
+
+fn evenings() -> Schedule {
+  on_both_feeds([
+    (0, "17:00", 30, "Pip"),
+    (0, "17:30", 30, "Moles"),
+    (0, "18:00", 30, "Pip"),
+    (0, "18:30", 30, "Moles"),
+    (1, "17:00", 30, "Pip"),
+    (1, "17:30", 30, "Owls"),
+  ])
+}
+
+fn said(gaps: [Gap], phrases: [Phrase]) -> List<Text> {
+  plan(Week { schedule: evenings(), gaps, phrases }).map(link => match link.outcome {
+    :filled(line) => line.text()
+    :unfilled(why) => "{why}"
+  })
+}
+
+test "a line has one phrase from each part, and keeps the main one as the gap shrinks" {
+  phrases = [
+    phrase(:goodbye, "Enjoy it!"),
+    phrase(:main, `Up next, {next}.`),
+    phrase(:main, `Now it's time for {next}.`),
+    phrase(:recap, `That was {previous}.`),
+  ]
+  expect said([gap_at(0, "17:30", 30)], phrases) == ["That was Pip. Up next, Moles. Enjoy it!"]
+  expect said([gap_at(0, "17:30", 7.99)], phrases) == ["Up next, Moles. Enjoy it!"]
+  expect said([gap_at(0, "17:30", 3)], phrases) == ["Up next, Moles."]
+  expect said([gap_at(0, "17:30", 2)], phrases) == ["Enjoy it!"]
+}
+
+test "the true phrase with the highest priority is said, if it fits" {
+  phrases = [
+    phrase(:main, `Next, {next}.`),
+    phrase(:recap, `{previous} is back tomorrow.`, "previous back tomorrow", priority: 1),
+    phrase(:main, "Last one before bed, everyone!", "last before 19:00", priority: 2),
+  ]
+  expect said([gap_at(0, "18:30", 5)], phrases) == ["Last one before bed, everyone!"]
+  expect said([gap_at(0, "18:30", 4)], phrases) == ["Pip is back tomorrow."]
+  expect said([gap_at(0, "18:00", 5)], phrases) == ["Next, Pip."]
+}
+
+test "an unfilled gap says why" {
+  phrases = [phrase(:main, `Now it's time for {next}.`), phrase(:main, `Up next, {next}.`)]
+  gaps = [gap_at(0, "19:00", 30), gap_at(0, "17:00", 2.99)]
+  expect said(gaps, phrases) == ["too_short(3.00)", "nothing_true"]
+}
