@@ -20,6 +20,18 @@ pub spec fn Line.suits(self, gap: Gap, offers: [Saying]) -> Bool {
   @sayings.size > 0 and @sayings.all(saying => offers.has(saying)) and gap.has_room_for(@text())
 }
 
+// Returns the line that has these words, if they're all on offer and it fits.
+pub fn with_wording(wording: [Text], gap: Gap, offers: [Saying]) -> Line? {
+  claim if result is some(line) { line.suits(gap, offers) }
+
+  var line = Line { sayings: [] }
+  for text in wording {
+    line.sayings.push(try offers.first_where(offer => offer.text == text))
+  }
+
+  if line.sayings.size > 0 and gap.has_room_for(line.text()) { line } else { none }
+}
+
 // Says the first of the offers, and as many more as fit. They have to be in order of preference.
 pub fn compose(gap: Gap, offers: [Saying]) -> Line {
   proved require offers.size > 0 and gap.has_room_for(Line.of(offers[0]).text())

@@ -7,10 +7,14 @@ pub type Part = hello | recap | main | goodbye
 
 pub type Piece = words(Text) | title(Role) | start(Role) | time | day
 
-pub data Phrase { part: Part, pieces: List<Piece>, conditions: List<Fact>, priority: Int }
+pub data Phrase { part: Part, pieces: List<Piece>, conditions: List<Fact>, priority: Size }
 
 // A phrase with its blanks filled in, and all that it then claims.
-pub data Saying { part: Part, priority: Int, text: Text, facts: List<Fact> }
+pub data Saying { part: Part, priority: Size, text: Text, facts: List<Fact> }
+
+// A lower rank comes first. Of the sayings that are true at a gap and fit it, those with the first
+// rank are its leads, and its line has to include one of them.
+pub fn Saying.rank(self) -> (Int, Bool) { (-@priority, @part != :main) }
 
 fn Piece.can_fill(self, situation: Situation) -> Bool {
   match self {

@@ -1,5 +1,6 @@
 // Decides what's said in every gap of the week.
 import ./facts { Situation }
+import ./history { History }
 import ./lines { Line }
 import ./phrases { Phrase, Saying }
 import ./schedule { Schedule }
@@ -37,7 +38,15 @@ fn why_unfilled(gap: Gap, sayings: [Saying]) -> Unfilled {
   :too_short(sayings.map(saying => gap.voice.length(saying.text)).min() else return :nothing_true)
 }
 
-fn fill(week: Week, gap: Gap) -> Link {
+// The offers have to be in order of rank.
+fn choose(gap: Gap, offers: [Saying], history: History) -> Line {
+  proved require offers.size > 0 and gap.has_room_for(Line.of(offers[0]).text())
+  claim result.suits(gap, offers)
+
+  history.reusable(gap, offers).first() else lines.compose(gap, offers)
+}
+
+fn fill(week: Week, gap: Gap, history: History) -> Link {
   claim result.gap == gap and result.is_right(week)
 
   sayings = week.true_sayings(gap)
@@ -46,8 +55,8 @@ fn fill(week: Week, gap: Gap) -> Link {
     return Link { gap, outcome: :unfilled(why_unfilled(gap, sayings)) }
   }
 
-  offers.sort_by(saying => (-saying.priority, saying.part != :main))
-  Link { gap, outcome: :filled(lines.compose(gap, offers)) }
+  offers.sort_by(saying => saying.rank())
+  Link { gap, outcome: :filled(choose(gap, offers, history)) }
 }
 
 // Returns the links in the order that they're played, one feed after the other.
@@ -58,6 +67,18 @@ pub fn plan(week: Week) -> List<Link> {
 
   claim every link in result { link.is_right(week) }
 
-  links = week.gaps.map(gap => fill(week, gap))
+  // The longest gaps go first, or they'd reuse the few words that were written for short ones.
+  gaps = week.gaps.sorted_by(gap => (-gap.seconds.units, gap.at, Int(gap.feed)))
+  var links = List<Link>(), history = History.new()
+  for done, gap in gaps {
+    invariant every each: Gap {
+      links.count(link => link.gap == each) == gaps[..done].count(other => other == each)
+    }
+
+    link = fill(week, gap, history)
+    if link.outcome is :filled(line) { history.add(gap, line) }
+    links.push(link)
+  }
+
   links.sorted_by(link => (Int(link.gap.feed), link.gap.at))
 }

@@ -54,3 +54,40 @@ test "an unfilled gap says why" {
   gaps = [gap_at(0, "19:00", 30), gap_at(0, "17:00", 2.99)]
   expect said(gaps, phrases) == ["too_short(3.00)", "nothing_true"]
 }
+
+fn with_a_recap() -> List<Phrase> {
+  [phrase(:main, `Up next, {next}.`), phrase(:recap, `That was {previous}.`)]
+}
+
+test "a recording is reused on the other feed, though a longer line could be written there" {
+  phrases = [phrase(:main, `Up next, {next}.`), phrase(:hello, "Good evening!", "evening")]
+  gaps = [gap_at(0, "17:30", 10), gap_at(0, "18:30", 10, :plus1)]
+  expect said(gaps, phrases) == ["Up next, Moles.", "Up next, Moles."]
+}
+
+test "a recording isn't reused where a word of it would be untrue" {
+  phrases = [phrase(:main, `Up next, {next}.`), phrase(:hello, `It's {time}.`)]
+  expect said([gap_at(0, "17:00", 10), gap_at(0, "18:00", 10, :plus1)], phrases)
+    == ["It's five o'clock. Up next, Pip.", "It's six o'clock. Up next, Pip."]
+}
+
+test "a recording isn't reused in a gap that's too short, or that another voice has" {
+  expect said([gap_at(0, "17:30", 6), gap_at(0, "18:30", 5, :plus1)], with_a_recap())
+    == ["That was Pip. Up next, Moles.", "Up next, Moles."]
+  expect said([gap_at(0, "17:00", 10), gap_at(0, "19:00", 10, :plus1, "Tom")], with_a_recap())
+    == ["Up next, Pip.", "That was Moles. Up next, Pip."]
+}
+
+test "a long gap isn't left with the words of a short one" {
+  expect said([gap_at(0, "17:30", 3), gap_at(0, "18:30", 10, :plus1)], with_a_recap())
+    == ["Up next, Moles.", "That was Pip. Up next, Moles."]
+}
+
+test "reuse never costs a gap its bedtime phrase" {
+  phrases = [
+    phrase(:main, `Up next, {next}.`),
+    phrase(:goodbye, "Then bed!", "last before 19:00", 1),
+  ]
+  expect said([gap_at(0, "17:30", 10), gap_at(0, "18:30", 10, :plus1)], phrases)
+    == ["Up next, Moles.", "Up next, Moles. Then bed!"]
+}

@@ -21,7 +21,7 @@ pub fn on_both_feeds(rows: [(Int, Str, Int, Str)]) -> Schedule {
   schedule
 }
 
-pub fn phrase(part: Part, words: Str, when: Str = "", priority: Int = 0) -> Phrase {
+pub fn phrase(part: Part, words: Str, when: Str = "", priority: Size = 0) -> Phrase {
   pieces = phrases.parse_words(words)
   Phrase { part, pieces, conditions: phrases.parse_conditions(when), priority }
 }
