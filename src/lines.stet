@@ -32,17 +32,37 @@ pub fn with_wording(wording: [Text], gap: Gap, offers: [Saying]) -> Line? {
   if line.sayings.size > 0 and gap.has_room_for(line.text()) { line } else { none }
 }
 
-// Says the first of the offers, and as many more as fit. They have to be in order of preference.
-pub fn compose(gap: Gap, offers: [Saying]) -> Line {
-  proved require offers.size > 0 and gap.has_room_for(Line.of(offers[0]).text())
-  claim result.suits(gap, offers)
+// Adds as many of the offers from `first` on as fit, and backs off until the line is wanted. A line
+// has at most four sayings, which is as deep as this goes.
+fn extend(
+  line: Line,
+  gap: Gap,
+  offers: [Saying],
+  first: Size,
+  is_wanted: fn(Line) -> Bool,
+) -> Line? {
+  proved require line.suits(gap, offers)
+  claim if result is some(found) { found.suits(gap, offers) }
 
-  var line = Line.of(offers[0])
-  for saying in offers {
-    invariant line.suits(gap, offers)
-
-    if line.joined_by(saying) is some(longer) and gap.has_room_for(longer.text()) { line = longer }
+  for index in first..offers.size {
+    longer = line.joined_by(offers[index]) else continue
+    if not gap.has_room_for(longer.text()) { continue }
+    if extend(longer, gap, offers, index + 1, is_wanted) is some(found) { return found }
   }
 
-  line
+  if is_wanted(line) { line } else { none }
+}
+
+// Returns the best line that includes a lead and is wanted, or none if no such line fits. The
+// offers have to be in order of preference, with the leads first.
+pub fn compose(gap: Gap, offers: [Saying], is_wanted: fn(Line) -> Bool) -> Line? {
+  proved require every offer in offers { gap.has_room_for(Line.of(offer).text()) }
+  claim if result is some(line) { line.suits(gap, offers) }
+
+  for index, lead in offers {
+    if lead.rank() != offers[0].rank() { break }
+    if extend(Line.of(lead), gap, offers, index + 1, is_wanted) is some(line) { return line }
+  }
+
+  none
 }

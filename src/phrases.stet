@@ -7,10 +7,17 @@ pub type Part = hello | recap | main | goodbye
 
 pub type Piece = words(Text) | title(Role) | start(Role) | time | day
 
-pub data Phrase { part: Part, pieces: List<Piece>, conditions: List<Fact>, priority: Size }
+// `pattern` is the words as the producer wrote them, blanks and all.
+pub data Phrase {
+  part: Part,
+  pattern: Text,
+  pieces: List<Piece>,
+  conditions: List<Fact>,
+  priority: Size,
+}
 
 // A phrase with its blanks filled in, and all that it then claims.
-pub data Saying { part: Part, priority: Size, text: Text, facts: List<Fact> }
+pub data Saying { part: Part, pattern: Text, priority: Size, text: Text, facts: List<Fact> }
 
 // A lower rank comes first. Of the sayings that are true at a gap and fit it, those with the first
 // rank are its leads, and its line has to include one of them.
@@ -74,7 +81,7 @@ pub fn Phrase.say(self, situation: Situation) -> Saying? {
     if fact is some(claimed) { stated.push(claimed) }
   }
 
-  Saying { part: @part, priority: @priority, text, facts: stated }
+  Saying { part: @part, pattern: @pattern, priority: @priority, text, facts: stated }
 }
 
 pub type PhraseError = unmatched_brace | unknown_blank(Text) | unknown_condition(Text)

@@ -38,15 +38,22 @@ fn why_unfilled(gap: Gap, sayings: [Saying]) -> Unfilled {
   :too_short(sayings.map(saying => gap.voice.length(saying.text)).min() else return :nothing_true)
 }
 
-// The offers have to be in order of rank.
-fn choose(gap: Gap, offers: [Saying], history: History) -> Line {
-  proved require offers.size > 0 and gap.has_room_for(Line.of(offers[0]).text())
+// Reuses a recording that has had its rest, or else writes a new one. If there's no new line to
+// write, an early repeat is better than silence. The offers have to be in order of preference.
+fn choose(gap: Gap, offers: [Saying], history: History, rest: Duration) -> Line {
+  proved require offers.size > 0
+  proved require every offer in offers { gap.has_room_for(Line.of(offer).text()) }
   claim result.suits(gap, offers)
 
-  history.reusable(gap, offers).first() else lines.compose(gap, offers)
+  reusable = history.reusable(gap, offers)
+  rested = reusable.filter(line => history.line_distance(gap, line) >= rest)
+  rested.max_by(line => line.sayings.map(saying => history.phrase_distance(gap, saying)).sorted())
+    else lines.compose(gap, offers, line => history.line_distance(gap, line) >= rest)
+    else reusable.max_by(line => history.line_distance(gap, line))
+    else Line.of(offers[0])
 }
 
-fn fill(week: Week, gap: Gap, history: History) -> Link {
+fn fill(week: Week, gap: Gap, history: History, rest: Duration) -> Link {
   claim result.gap == gap and result.is_right(week)
 
   sayings = week.true_sayings(gap)
@@ -55,12 +62,13 @@ fn fill(week: Week, gap: Gap, history: History) -> Link {
     return Link { gap, outcome: :unfilled(why_unfilled(gap, sayings)) }
   }
 
-  offers.sort_by(saying => saying.rank())
-  Link { gap, outcome: :filled(choose(gap, offers, history)) }
+  offers.sort_by(saying => (saying.rank(), -history.phrase_distance(gap, saying).seconds()))
+  Link { gap, outcome: :filled(choose(gap, offers, history, rest)) }
 }
 
-// Returns the links in the order that they're played, one feed after the other.
-pub fn plan(week: Week) -> List<Link> {
+// Returns the links in the order that they're played, one feed after the other. `rest` is how
+// long a feed should go before it plays a recording again.
+pub fn plan(week: Week, rest: Duration) -> List<Link> {
   claim every gap: Gap {
     result.count(link => link.gap == gap) == week.gaps.count(other => other == gap)
   }
@@ -75,7 +83,7 @@ pub fn plan(week: Week) -> List<Link> {
       links.count(link => link.gap == each) == gaps[..done].count(other => other == each)
     }
 
-    link = fill(week, gap, history)
+    link = fill(week, gap, history, rest)
     if link.outcome is :filled(line) { history.add(gap, line) }
     links.push(link)
   }

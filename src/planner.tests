@@ -18,8 +18,8 @@ fn evenings() -> Schedule {
   ])
 }
 
-fn said(gaps: [Gap], phrases: [Phrase]) -> List<Text> {
-  plan(Week { schedule: evenings(), gaps, phrases }).map(link => match link.outcome {
+fn said(gaps: [Gap], phrases: [Phrase], rest: Duration = 3h) -> List<Text> {
+  plan(Week { schedule: evenings(), gaps, phrases }, rest).map(link => match link.outcome {
     :filled(line) => line.text()
     :unfilled(why) => "{why}"
   })
@@ -90,4 +90,29 @@ test "reuse never costs a gap its bedtime phrase" {
   ]
   expect said([gap_at(0, "17:30", 10), gap_at(0, "18:30", 10, :plus1)], phrases)
     == ["Up next, Moles.", "Up next, Moles. Then bed!"]
+}
+
+fn two_ways() -> List<Phrase> {
+  [phrase(:main, `Up next, {next}.`), phrase(:main, `Here's {next}.`)]
+}
+
+test "new lines take turns with the phrases" {
+  expect said([gap_at(0, "17:00", 9), gap_at(0, "17:30", 9)], two_ways())
+    == ["Up next, Pip.", "Here's Moles."]
+}
+
+test "a feed plays a recording again only after its rest" {
+  gaps = [gap_at(0, "17:00", 9), gap_at(0, "18:00", 9)]
+  expect said(gaps, two_ways(), rest: 61m) == ["Up next, Pip.", "Here's Pip."]
+  expect said(gaps, two_ways(), rest: 60m) == ["Up next, Pip.", "Up next, Pip."]
+}
+
+test "the rest counts a later gap that was planned first" {
+  expect said([gap_at(0, "17:00", 9), gap_at(0, "18:00", 10)], two_ways())
+    == ["Here's Pip.", "Up next, Pip."]
+}
+
+test "when every line has just been heard, the one that's furthest away is repeated" {
+  gaps = [gap_at(0, "17:00", 9), gap_at(0, "18:00", 9), gap_at(1, "17:00", 9)]
+  expect said(gaps, two_ways(), rest: 48h) == ["Up next, Pip.", "Here's Pip.", "Up next, Pip."]
 }

@@ -23,5 +23,5 @@ pub fn on_both_feeds(rows: [(Int, Str, Int, Str)]) -> Schedule {
 
 pub fn phrase(part: Part, words: Str, when: Str = "", priority: Size = 0) -> Phrase {
   pieces = phrases.parse_words(words)
-  Phrase { part, pieces, conditions: phrases.parse_conditions(when), priority }
+  Phrase { part, pattern: words, pieces, conditions: phrases.parse_conditions(when), priority }
 }
