@@ -1,22 +1,4 @@
-import ./samples { on, on_both_feeds, phrase }
-import ./schedule { Feed }
-import ./timing { Voice }
-
-// At this pace, a word takes a second.
-fn gap_at(day: Int, time: Str, seconds: Seconds, feed: Feed = :main, voice: Str = "Maya") -> Gap {
-  Gap { feed, at: on(day, time), seconds, voice: Voice { name: voice, pace: 60 } }
-}
-
-fn evenings() -> Schedule {
-  on_both_feeds([
-    (0, "17:00", 30, "Pip"),
-    (0, "17:30", 30, "Moles"),
-    (0, "18:00", 30, "Pip"),
-    (0, "18:30", 30, "Moles"),
-    (1, "17:00", 30, "Pip"),
-    (1, "17:30", 30, "Owls"),
-  ])
-}
+import ./samples { evenings, gap_at, phrase }
 
 fn said(gaps: [Gap], phrases: [Phrase], rest: Duration = 3h) -> List<Text> {
   plan(Week { schedule: evenings(), gaps, phrases }, rest).map(link => match link.outcome {

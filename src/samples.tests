@@ -2,6 +2,7 @@
 import ./clock { Minute }
 import ./phrases { Part, Phrase }
 import ./schedule { Feed, Schedule, Show }
+import ./timing { Gap, Seconds, Voice }
 
 // Day 0 is Monday 11 January 2027.
 pub fn on(day: Int, time: Str) -> Minute {
@@ -24,4 +25,26 @@ pub fn on_both_feeds(rows: [(Int, Str, Int, Str)]) -> Schedule {
 pub fn phrase(part: Part, words: Str, when: Str = "", priority: Size = 0) -> Phrase {
   pieces = phrases.parse_words(words)
   Phrase { part, pattern: words, pieces, conditions: phrases.parse_conditions(when), priority }
+}
+
+// At this pace, a word takes a second.
+pub fn gap_at(
+  day: Int,
+  time: Str,
+  seconds: Seconds,
+  feed: Feed = :main,
+  voice: Str = "Maya",
+) -> Gap {
+  Gap { feed, at: on(day, time), seconds, voice: Voice { name: voice, pace: 60 } }
+}
+
+pub fn evenings() -> Schedule {
+  on_both_feeds([
+    (0, "17:00", 30, "Pip"),
+    (0, "17:30", 30, "Moles"),
+    (0, "18:00", 30, "Pip"),
+    (0, "18:30", 30, "Moles"),
+    (1, "17:00", 30, "Pip"),
+    (1, "17:30", 30, "Owls"),
+  ])
 }

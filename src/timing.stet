@@ -10,6 +10,17 @@ pub type Pace = Int where it >= 1
 
 pub data Voice { name: Text, pace: Pace }
 
+// Returns the name as it's used in the names of files and recordings, such as "mary-jo".
+pub fn Voice.slug(self) -> Text {
+  name = unicode.name_key(@name)
+  words = unicode.split_where(name, char => not is_part_of_name(char))
+  words.filter(word => not word.is_empty()).join("-")
+}
+
+fn is_part_of_name(char: Char) -> Bool {
+  unicode.is_letter(char) or unicode.is_digit(char) or is_accent(char)
+}
+
 pub data Gap { feed: Feed, at: Minute, seconds: Seconds, voice: Voice }
 
 // "Twenty-five" is two words. Each digit is a word, and so is a sign that's read out.

@@ -1,0 +1,54 @@
+import ./planner { Week }
+import ./samples { evenings, gap_at, phrase }
+
+fn documents_for(gaps: [Gap]) -> List<Document> {
+  phrases = [phrase(:main, `Up next, {next}.`)]
+  documents(planner.plan(Week { schedule: evenings(), gaps, phrases }, 3h))
+}
+
+fn name_of(voice: Str, text: Str) -> Text {
+  Recording { voice: Voice { name: voice, pace: 60 }, text }.name()
+}
+
+test "the playout list has every gap, and each voice's script has its recordings once" {
+  written = documents_for([
+    gap_at(0, "18:30", 4.5, :plus1),
+    gap_at(0, "17:30", 10),
+    gap_at(0, "19:00", 10, voice: "Ade"),
+    gap_at(0, "18:00", 2, :plus1),
+    gap_at(0, "18:00", 10, voice: "Tom"),
+    gap_at(1, "17:00", 10),
+  ])
+  moles = name_of("Maya", "Up next, Moles.")
+  pip = name_of("Maya", "Up next, Pip.")
+  expect written.map(document => document.name)
+    == ["playout.csv", "script-maya.txt", "script-tom.txt"]
+  expect written[0].text == """
+    feed,date,time,gap,voice,recording,length,words,problem
+    main,2027-01-11,17:30,10.00,Maya,{moles},3.00,"Up next, Moles.",
+    main,2027-01-11,18:00,10.00,Tom,{name_of("Tom", "Up next, Pip.")},3.00,"Up next, Pip.",
+    main,2027-01-11,19:00,10.00,Ade,UNFILLED,,,no phrase is true here
+    main,2027-01-12,17:00,10.00,Maya,{pip},3.00,"Up next, Pip.",
+    plus1,2027-01-11,18:00,2.00,Maya,UNFILLED,,,the shortest true phrase needs 3.00 s
+    plus1,2027-01-11,18:30,4.50,Maya,{moles},3.00,"Up next, Moles.",
+
+    """
+  expect written[1].text == """
+    Recording script for Maya
+    2 recordings, at 60 words a minute
+
+    1. {moles}
+       About 3.00 s, and no more than 4.50 s. 2 plays, from Monday 2027-01-11 17:30 on main.
+
+           Up next, Moles.
+
+    2. {pip}
+       About 3.00 s, and no more than 10.00 s. 1 play, from Tuesday 2027-01-12 17:00 on main.
+
+           Up next, Pip.
+
+    """
+}
+
+// Producers keep audio files under these names, so a later version mustn't change them.
+expect name_of("Maya", "Up next, Pip.") == "maya-61bea36e2702"
