@@ -15,7 +15,10 @@ pub fn documents(links: [Link]) -> List<Document> {
 
   var written: List<Document> = [Document { name: "playout.csv", text: playout_list(links) }]
   for voice, _ in needed.keys().group_by(recording => recording.voice) {
-    written.push(Document { name: "script-{voice.slug()}.txt", text: script(voice, needed) })
+    written.push(Document {
+      name: "script-{timing.slug(voice.name)}.txt",
+      text: script(voice, needed),
+    })
   }
 
   written

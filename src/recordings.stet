@@ -10,7 +10,7 @@ pub data Recording { voice: Voice, text: Text }
 // recorded, a name in the new playout list can't call up an old recording of other words.
 pub fn Recording.name(self) -> Text {
   digest = sha256.sha256("{@voice.name}\n{@text}")
-  "{@voice.slug()}-{codec.hex(digest[..6])}"
+  "{timing.slug(@voice.name)}-{codec.hex(digest[..6])}"
 }
 
 pub fn played_in(link: Link) -> Recording? {

@@ -3,17 +3,20 @@ import unicode
 import ./clock { Minute }
 import ./schedule { Feed }
 
-pub type Seconds = Decimal(2) where it >= 0
+pub type Hundredths = Decimal(2)
+pub type Seconds = Hundredths where it >= 0
+
+pub fn parse_seconds(text: Str) -> Seconds? { Seconds.of(try Hundredths.read(text)) }
 
 // Words a minute.
 pub type Pace = Int where it >= 1
 
 pub data Voice { name: Text, pace: Pace }
 
-// Returns the name as it's used in the names of files and recordings, such as "mary-jo".
-pub fn Voice.slug(self) -> Text {
-  name = unicode.name_key(@name)
-  words = unicode.split_where(name, char => not is_part_of_name(char))
+// Returns a voice's name as it's used in the names of files and recordings, such as "mary-jo".
+pub fn slug(name: Str) -> Text {
+  key = unicode.name_key(name)
+  words = unicode.split_where(key, char => not is_part_of_name(char))
   words.filter(word => not word.is_empty()).join("-")
 }
 

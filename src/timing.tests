@@ -11,4 +11,4 @@ test "a line fits to the hundredth of a second, and no further" {
   expect not Gap { feed: :main, at: 0, seconds: 1.28, voice }.has_room_for("one two three")
 }
 
-expect Voice { name: "../Zoë O'Neill 2", pace: 1 }.slug() == "zoë-o-neill-2"
+expect slug("../Zoë O'Neill 2") == "zoë-o-neill-2"

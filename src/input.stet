@@ -1,0 +1,127 @@
+// Turns the producer's four files into a week to plan.
+import time
+import ./clock { Minute }
+import ./phrases { Part, Phrase }
+import ./planner { Week }
+import ./schedule { Feed, Schedule, Show }
+import ./sheets { Row, Sheet }
+import ./timing { Gap, Pace, Voice }
+
+pub data Files { schedule: Sheet, gaps: Sheet, voices: Sheet, phrases: Sheet }
+
+pub fn read_week(files: Files) -> Week {
+  shows = read_schedule(files.schedule)
+  gaps = read_gaps(files.gaps, shows, read_voices(files.voices))
+  Week { schedule: shows, gaps, phrases: read_phrases(files.phrases) }
+}
+
+// Returns when the row is on air, on each of its feeds. A row for one feed gives the time on that
+// feed. A row for both gives the time on the main feed.
+fn air_times(row: Row) -> List<(Feed, Minute)> {
+  date = time.Date.parse(row.cell("date")) else fail row.expected("date", "like 2027-01-11")
+  minutes = clock.parse_time(row.cell("time")) else fail row.expected("time", "like 07:30")
+  at = date.day_number() * clock.day + minutes
+  match row.cell("feed").lower_ascii() {
+    "" | "both" => [
+      (:main, on_calendar(at, row)),
+      (:plus1, on_calendar(at + Feed.plus1.delay, row)),
+    ]
+    "main" => [(:main, on_calendar(at, row))]
+    "plus1" | "+1" => [(:plus1, on_calendar(at, row))]
+    else => fail row.expected("feed", "main, plus1, both or blank")
+  }
+}
+
+fn on_calendar(at: i128, row: Row) -> Minute {
+  Minute.of(at) else fail row.mistake("this runs past the year 9999")
+}
+
+fn read_schedule(sheet: Sheet) -> Schedule {
+  var shows = Schedule.new()
+  for row in sheet.rows(["date", "time", "minutes", "programme", "feed"]) {
+    title = row.cell("programme")
+    if timing.count_words(title) == 0 { fail row.expected("programme", "a title") }
+    some(minutes) = row.cell("minutes").to_int() else fail row.expected("minutes", "a whole number")
+    if minutes < 1 { fail row.expected("minutes", "at least 1") }
+
+    for (feed, start) in air_times(row) {
+      end = on_calendar(i128(start) + minutes, row)
+      shows.add(Show { feed, start, end, title }) catch clash {
+        other = "{clash.earlier.title} at {clock.time_text(clash.earlier.start)}"
+        fail row.mistake("{title} overlaps {other} on {feed.name}")
+      }
+    }
+  }
+
+  shows
+}
+
+// Returns the voices by their slugs, so that no two share a script's file.
+fn read_voices(sheet: Sheet) -> Map<Text, Voice> {
+  var voices = Map<Text, Voice>()
+  for row in sheet.rows(["voice", "pace"]) {
+    pace = Pace.of(row.cell("pace").to_int() else fail bad_pace(row)) else fail bad_pace(row)
+    voice = Voice { name: row.cell("voice"), pace }
+    slug = timing.slug(voice.name)
+    if slug.is_empty() { fail row.expected("voice", "a name") }
+    if voices.get(slug) is some(other) { fail row.mistake("{other.name} is already listed") }
+    voices[slug] = voice
+  }
+
+  voices
+}
+
+fn bad_pace(row: Row) -> sheets.Mistake {
+  row.expected("pace", "a whole number of words a minute, such as 150")
+}
+
+fn read_gaps(sheet: Sheet, shows: Schedule, voices: Map<Text, Voice>) -> List<Gap> {
+  var gaps = List<Gap>(), taken = Set<(Feed, Minute)>()
+  for row in sheet.rows(["date", "time", "seconds", "voice", "feed"]) {
+    seconds =
+      timing.parse_seconds(row.cell("seconds")) else fail row.expected("seconds", "like 8 or 7.25")
+    voice = voices.get(timing.slug(row.cell("voice")))
+      else fail row.expected("voice", "one of the listed voices")
+
+    for (feed, at) in air_times(row) {
+      place = "at {clock.time_text(at)} on {feed.name}"
+      if not shows.has_junction(feed, at) {
+        fail row.mistake("no programme starts or ends {place}")
+      }
+
+      if not taken.add((feed, at)) { fail row.mistake("there's already a gap {place}") }
+      gaps.push(Gap { feed, at, seconds, voice })
+    }
+  }
+
+  gaps
+}
+
+fn read_phrases(sheet: Sheet) -> List<Phrase> {
+  var found = List<Phrase>()
+  for row in sheet.rows(["part", "words", "when", "priority"]) {
+    found.push(read_phrase(row) catch phrases.PhraseError(e) { fail row.mistake("{e}") })
+  }
+
+  found
+}
+
+fn read_phrase(row: Row) -> Phrase {
+  part = Part.from_name(row.cell("part").lower_ascii())
+    else fail row.expected("part", "hello, recap, main or goodbye")
+  pattern = row.cell("words")
+  if timing.count_words(pattern) == 0 { fail row.expected("words", "something to say") }
+
+  Phrase {
+    part,
+    pattern,
+    pieces: phrases.parse_words(pattern),
+    conditions: phrases.parse_conditions(row.cell("when")),
+    priority: parse_priority(row.cell("priority"))
+      else fail row.expected("priority", "a whole number from 0 up, or blank"),
+  }
+}
+
+fn parse_priority(text: Str) -> Size? {
+  if text.is_empty() { 0 } else { Size.of(try text.to_int()) }
+}

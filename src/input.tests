@@ -1,0 +1,76 @@
+import ./samples { on }
+
+// Each argument is rows to add to a file that's otherwise valid, starting at its line 3.
+fn week_with(shows: Str = "", gaps: Str = "", voices: Str = "", words: Str = "") -> Week {
+  read_week(Files {
+    schedule: Sheet {
+      name: "s",
+      text: "date,time,minutes,programme,feed\n2027-01-11,23:00,30,Pip,\n{shows}",
+    },
+    gaps: Sheet {
+      name: "g",
+      text: "date,time,seconds,voice,feed\n2027-01-11,23:00,7.5,maya,both\n{gaps}",
+    },
+    voices: Sheet { name: "v", text: "voice,pace\nMaya,150\n{voices}" },
+    phrases: Sheet { name: "p", text: "part,words,when,priority\nMain,Hello!,weekend,2\n{words}" },
+  })
+}
+
+fn mistake(shows: Str = "", gaps: Str = "", voices: Str = "", words: Str = "") -> Text {
+  _ = week_with(shows, gaps, voices, words) catch e { return e.message }
+  "none"
+}
+
+test "a row for both feeds is an hour later on the second, and a row for one is as written" {
+  week = week_with(shows: "2027-01-11,9:00,10,Owls,main\n2027-01-11,9:00,20,Moles,+1")
+  expect week.schedule.shows == [
+    Show { feed: :main, start: on(0, "23:00"), end: on(0, "23:30"), title: "Pip" },
+    Show { feed: :plus1, start: on(1, "00:00"), end: on(1, "00:30"), title: "Pip" },
+    Show { feed: :main, start: on(0, "09:00"), end: on(0, "09:10"), title: "Owls" },
+    Show { feed: :plus1, start: on(0, "09:00"), end: on(0, "09:20"), title: "Moles" },
+  ]
+  voice = Voice { name: "Maya", pace: 150 }
+  expect week.gaps == [
+    Gap { feed: :main, at: on(0, "23:00"), seconds: 7.5, voice },
+    Gap { feed: :plus1, at: on(1, "00:00"), seconds: 7.5, voice },
+  ]
+  expect week.phrases == [samples.phrase(:main, "Hello!", "weekend", 2)]
+}
+
+test "mistakes in the schedule" {
+  expect mistake(shows: "2027-02-30,9:00,5,A,")
+    == `date should be like 2027-01-11, not "2027-02-30"`
+  expect mistake(shows: "2027-01-11,9am,5,A,") == `time should be like 07:30, not "9am"`
+  expect mistake(shows: "2027-01-11,9:00,0,A,") == `minutes should be at least 1, not "0"`
+  expect mistake(shows: "2027-01-11,9:00,5,,") == `programme should be a title, not ""`
+  expect mistake(shows: "2027-01-11,9:00,5,A,2")
+    == `feed should be main, plus1, both or blank, not "2"`
+  expect mistake(shows: "2027-01-12,0:29,5,A,plus1") == "A overlaps Pip at 00:00 on plus1"
+  late = each("9999-12-31,23:00,5,A,", "2027-01-13,9:00,9223372036854775807,A,")
+  expect mistake(shows: late) == "this runs past the year 9999"
+}
+
+test "mistakes in the gaps" {
+  expect mistake(gaps: "2027-01-11,23:10,5,Maya,") == "no programme starts or ends at 23:10 on main"
+  expect mistake(gaps: "2027-01-11,24:00,5,Maya,plus1") == "there's already a gap at 00:00 on plus1"
+  expect mistake(gaps: "2027-01-11,23:30,5,Tom,")
+    == `voice should be one of the listed voices, not "Tom"`
+  seconds = each("-1", "", "1.005", "ten", "99999999999999999999")
+  expect mistake(gaps: "2027-01-11,23:30,{seconds},Maya,")
+    == "seconds should be like 8 or 7.25, not \"{seconds}\""
+}
+
+test "mistakes in the voices" {
+  expect mistake(voices: "MAYA!,140") == "Maya is already listed"
+  expect mistake(voices: "?,140") == `voice should be a name, not "?"`
+  expect mistake(voices: each("Tom,0", "Tom,", "Tom,2.5")).starts_with("pace should be a whole")
+}
+
+test "mistakes in the phrases" {
+  expect mistake(words: "intro,Hi,,") == `part should be hello, recap, main or goodbye, not "intro"`
+  expect mistake(words: "main,...,,") == `words should be something to say, not "..."`
+  expect mistake(words: `main,{nxt},,`) == `there's no blank called {nxt}`
+  expect mistake(words: "main,Hi,bedtime,") == `there's no condition "bedtime"`
+  expect mistake(words: "main,Hi,,-1")
+    == `priority should be a whole number from 0 up, or blank, not "-1"`
+}
