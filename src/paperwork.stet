@@ -24,13 +24,29 @@ pub fn documents(links: [Link]) -> List<Document> {
   written
 }
 
+// Returns the lines to show the producer: the totals, and then each unfilled gap.
+pub fn summary(links: [Link]) -> List<Text> {
+  needed = recordings.needed_for(links)
+  filled = links.count(link => link.outcome is :filled(_))
+  gap_count = links.size.with_noun("gap", "gaps")
+  recording_count = needed.size.with_noun("recording", "recordings")
+  var lines: List<Text> = ["Filled {filled} of {gap_count} with {recording_count}."]
+  for link in links {
+    if link.outcome is :unfilled(why) {
+      lines.push("Unfilled: {when_and_where(link.gap)}, {link.gap.seconds} s: {explain(why)}")
+    }
+  }
+
+  lines
+}
+
 // Returns text such as "Monday 2027-01-11 07:00 on main".
-pub fn when_and_where(gap: Gap) -> Text {
+fn when_and_where(gap: Gap) -> Text {
   day = clock.day_name(clock.weekday(gap.at))
   "{day} {clock.date(gap.at)} {clock.time_text(gap.at)} on {gap.feed.name}"
 }
 
-pub fn explain(why: Unfilled) -> Text {
+fn explain(why: Unfilled) -> Text {
   match why {
     :nothing_true => "no phrase is true here"
     :too_short(needed) => "the shortest true phrase needs {needed} s"

@@ -1,0 +1,3 @@
+voice,pace
+Maya,165
+Tom,140
