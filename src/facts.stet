@@ -21,6 +21,7 @@ pub type Fact =
   | last_before(TimeOfDay)
   | opening
   | closing
+  | pausing  // going off air, until later today
 
 spec fn is_tomorrow(show: Show, feed: Feed, at: Minute) -> Bool {
   show.feed == feed and day_number(show.start) == day_number(at) + 1
@@ -71,6 +72,9 @@ pub spec fn is_true(fact: Fact, shows: [Show], feed: Feed, at: Minute) -> Bool {
       and not any show in shows { show.feed == feed and midnight <= show.end <= at }
     :closing => (any show in shows { show.feed == feed and show.end == at })
       and not any show in shows { show.feed == feed and at <= show.start < midnight + 1440 }
+    :pausing => (any show in shows { show.feed == feed and show.end == at })
+      and (not any show in shows { show.feed == feed and show.start == at })
+      and any show in shows { show.feed == feed and at < show.start < midnight + 1440 }
   }
 }
 
@@ -161,5 +165,6 @@ pub fn Situation.holds(self, fact: Fact) -> Bool {
       and @later_today.all(later => clock.time_of_day(later.start) >= bedtime)
     :opening => @next is not none and @ended_today.is_empty()
     :closing => @previous is not none and @next is none and @later_today.is_empty()
+    :pausing => @previous is not none and @next is none and not @later_today.is_empty()
   }
 }

@@ -53,6 +53,11 @@ test "a break in the day is neither the opening nor the closing, and nothing spa
   expect not monday(:main, "17:30").holds(:exists(:previous))
 }
 
+test "a channel is back later only from the start of a break" {
+  expect monday(:main, "09:30").holds(:pausing)
+  expect not monday(:main, each("09:00", "17:30", "18:00", "19:00")).holds(:pausing)
+}
+
 test "past midnight, the later feed has another day and another tomorrow" {
   schedule = on_both_feeds([(4, "23:00", 30, "Owls"), (5, "08:00", 30, "Owls")])
   main = Situation(schedule, :main, on(4, "23:30"))

@@ -132,6 +132,7 @@ table condition_named(name: Str) -> Fact? {
   "weekend"                => :days(6, 7)
   "opening"                => :opening
   "closing"                => :closing
+  "back later"             => :pausing
   "previous"               => :exists(:previous)
   "next"                   => :exists(:next)
   "open tomorrow"          => :exists(:first_tomorrow)

@@ -38,6 +38,7 @@ test "each condition is true at just the gaps where it should be" {
     ("from 18:00; before 19:00", "18:00 18:20"),
     ("opening", "17:30"),
     ("closing", "19:00"),
+    ("back later", ""),
     ("previous", "18:00 18:20 19:00"),
     ("next", "17:30 18:00 18:20"),
     ("previous back tomorrow", "18:00"),
