@@ -38,6 +38,23 @@ fn why_unfilled(gap: Gap, sayings: [Saying]) -> Unfilled {
   :too_short(sayings.map(saying => gap.voice.length(saying.text)).min() else return :nothing_true)
 }
 
+// A new line leaves out a greeting or another extra that its feed hears within this time.
+const extras_rest = 30m
+
+// Returns a line that this feed hasn't just heard, and if it can, one without extras that it has.
+fn write_line(gap: Gap, offers: [Saying], history: History, rest: Duration) -> Line? {
+  proved require every offer in offers { gap.has_room_for(Line.of(offer).text()) }
+  claim if result is some(line) { line.suits(gap, offers) }
+
+  fresh = offers.filter(saying => {
+    is_extra = saying.part != :main and saying.rank() != offers[0].rank()
+    not is_extra or history.phrase_distance(gap, saying) >= extras_rest
+  })
+
+  lines.compose(gap, fresh, line => history.line_distance(gap, line) >= rest)
+    else lines.compose(gap, offers, line => history.line_distance(gap, line) >= rest)
+}
+
 // Reuses a recording that has had its rest, or else writes a new one. If there's no new line to
 // write, an early repeat is better than silence. The offers have to be in order of preference.
 fn choose(gap: Gap, offers: [Saying], history: History, rest: Duration) -> Line {
@@ -48,7 +65,7 @@ fn choose(gap: Gap, offers: [Saying], history: History, rest: Duration) -> Line 
   reusable = history.reusable(gap, offers)
   rested = reusable.filter(line => history.line_distance(gap, line) >= rest)
   rested.max_by(line => line.sayings.map(saying => history.phrase_distance(gap, saying)).sorted())
-    else lines.compose(gap, offers, line => history.line_distance(gap, line) >= rest)
+    else write_line(gap, offers, history, rest)
     else reusable.max_by(line => history.line_distance(gap, line))
     else Line.of(offers[0])
 }

@@ -1,10 +1,14 @@
 import ./samples { evenings, gap_at, phrase }
 
-fn said(gaps: [Gap], phrases: [Phrase], rest: Duration = 3h) -> List<Text> {
-  plan(Week { schedule: evenings(), gaps, phrases }, rest).map(link => match link.outcome {
+fn words_of(link: Link) -> Text {
+  match link.outcome {
     :filled(line) => line.text()
     :unfilled(why) => "{why}"
-  })
+  }
+}
+
+fn said(gaps: [Gap], phrases: [Phrase], rest: Duration = 3h) -> List<Text> {
+  plan(Week { schedule: evenings(), gaps, phrases }, rest).map(link => words_of(link))
 }
 
 test "a line has one phrase from each part, and keeps the main one as the gap shrinks" {
@@ -97,4 +101,16 @@ test "the rest counts a later gap that was planned first" {
 test "when every line has just been heard, the one that's furthest away is repeated" {
   gaps = [gap_at(0, "17:00", 9), gap_at(0, "18:00", 9), gap_at(1, "17:00", 9)]
   expect said(gaps, two_ways(), rest: 48h) == ["Up next, Pip.", "Here's Pip.", "Up next, Pip."]
+}
+
+test "an extra that was just heard is left out, unless the line would be a repeat without it" {
+  schedule = samples.on_both_feeds([
+    (0, "17:00", 10, "Pip"),
+    (0, "17:10", 10, "Moles"),
+    (0, "17:20", 10, "Moles"),
+  ])
+  gaps = [gap_at(0, "17:00", 9), gap_at(0, "17:10", 9), gap_at(0, "17:20", 9)]
+  phrases = [phrase(:main, `Here's {next}.`), phrase(:goodbye, "Enjoy!")]
+  expect plan(Week { schedule, gaps, phrases }, 3h).map(link => words_of(link))
+    == ["Here's Pip. Enjoy!", "Here's Moles.", "Here's Moles. Enjoy!"]
 }
