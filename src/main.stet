@@ -9,6 +9,7 @@ import ./input
 import ./paperwork { Document }
 import ./planner
 import ./sheets { Sheet }
+import ./warnings
 
 // Writes the announcements between a week of children's programmes.
 //
@@ -61,6 +62,7 @@ fn main() -> u8 {
   options = cli.read<Options>("between-shows") catch e { return cli.report(e) }
   files = read_files(options.week.path()) catch e { return report(2, e.unquoted()) }
   week = input.read_week(files) catch mistake { return report(2, "{mistake}") }
+  for warning in warnings.find(week) { io.print_error("between-shows: warning: {warning}") }
 
   links = planner.plan(week, 1h * options.rest)
   if options.out is some(out) {

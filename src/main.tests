@@ -86,6 +86,17 @@ test "after a mistake in the input, nothing is written" with scenarios {
   })
 }
 
+test "a doubtful phrase gets a warning, and the week is still planned" with scenarios {
+  with_week(() => {
+    write_file("week/phrases.csv", "part,words,when,priority\nmain,Back tomorrow!,,")
+    expect run_command("week") == CommandResult {
+      stdout: "Filled 6 of 6 gaps with 2 recordings.\n",
+      stderr: "between-shows: warning: the phrase \"Back tomorrow!\" says \"tomorrow\", "
+        + "but no condition checks that\n",
+    }
+  })
+}
+
 test "earlier scripts are never overwritten" with scenarios {
   with_week(() => {
     write_file("out/script-tom.txt", "recorded on Friday")

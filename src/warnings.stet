@@ -1,0 +1,73 @@
+// The program knows what a phrase claims only from its blanks and conditions. This looks for plain
+// words that seem to claim more. It can only guess, so it warns and doesn't refuse.
+import unicode
+import ./clock
+import ./facts { Fact }
+import ./phrases { Phrase }
+import ./planner { Week }
+
+type Topic = tomorrow | time_of_day | day_of_week
+
+fn topic_of_word(word: Str) -> Topic? {
+  match word {
+    "tomorrow" => :tomorrow
+    "morning" | "afternoon" | "evening" | "tonight" | "bedtime" | "clock" => :time_of_day
+    "weekend" => :day_of_week
+    else => if clock.day_names.any(day => day.lower_ascii() == word) { :day_of_week } else { none }
+  }
+}
+
+fn topic_of_fact(fact: Fact) -> Topic? {
+  match fact {
+    :back_tomorrow(_) | :exists(:first_tomorrow) => :tomorrow
+    :between(_, _) | :last_before(_) => :time_of_day
+    :days(_, _) => :day_of_week
+    else => none
+  }
+}
+
+fn is_checked(topic: Topic, phrase: Phrase) -> Bool {
+  has_blank_for_tomorrow = phrase.pieces.any(piece => {
+    piece is :start(:repeat) | :start(:first_tomorrow) | :title(:first_tomorrow)
+  })
+
+  (topic == :tomorrow and has_blank_for_tomorrow)
+    or phrase.conditions.any(fact => topic_of_fact(fact) == topic)
+}
+
+// Returns the text's words, with one space on each side of every word and no punctuation.
+fn spaced(text: Str) -> Text {
+  words =
+    unicode.split_where(text, char => not unicode.is_letter(char) and not unicode.is_digit(char))
+  " {words.filter(word => not word.is_empty()).join(" ")} "
+}
+
+fn warnings_about(phrase: Phrase, titles: Set<Text>) -> List<Text> {
+  var found = List<Text>(), plain = ""
+  for piece in phrase.pieces {
+    if piece is :words(words) { plain.add(spaced(words)) }
+  }
+
+  for fact in phrase.conditions {
+    :titled(_, title) = fact else continue
+    if not titles.has(title) { found.push("needs {title}, which isn't in the schedule") }
+    plain = plain.replace(spaced(title), " ")
+  }
+
+  for title in titles {
+    if plain.contains(spaced(title)) { found.push("names {title}, but no condition checks that") }
+  }
+
+  for word in plain.words() {
+    if topic_of_word(word.lower_ascii()) is some(topic) and not is_checked(topic, phrase) {
+      found.push_unique("says \"{word}\", but no condition checks that")
+    }
+  }
+
+  found.map(warning => "the phrase \"{phrase.pattern}\" {warning}")
+}
+
+pub fn find(week: Week) -> List<Text> {
+  titles = Set.of(week.schedule.shows.map(show => show.title))
+  week.phrases.flat_map(phrase => warnings_about(phrase, titles))
+}

@@ -1,0 +1,26 @@
+import ./samples { evenings, phrase }
+
+fn warned(words: Str, when: Str = "") -> List<Text> {
+  week = Week { schedule: evenings(), gaps: [], phrases: [phrase(:main, words, when)] }
+  find(week).map(warning => warning.trim_prefix("the phrase \"{words}\" ") + "")
+}
+
+test "words that need a condition are pointed out until they have one" {
+  (words, word, when) = each(
+    (`{next} is back tomorrow!`, "tomorrow", "next back tomorrow"),
+    ("Last one before bedtime.", "bedtime", "last before 19:00"),
+    ("Morning, all!", "Morning", "morning"),
+    ("Friday's here!", "Friday", "friday"),
+  )
+  expect warned(words, "opening") == ["says \"{word}\", but no condition checks that"]
+  expect warned(words, when).is_empty()
+}
+
+expect warned(`More tomorrow at {repeat time}.`).is_empty()
+
+test "a programme that's named in plain words needs a condition, and one that's in the schedule" {
+  expect warned("Here's Pip!") == ["names Pip, but no condition checks that"]
+  expect warned("Here's Pip!", "next is Pip").is_empty() and warned("Pipe down!").is_empty()
+  expect warned("Here's Bedtime Bear!", "next is Bedtime Bear")
+    == ["needs Bedtime Bear, which isn't in the schedule"]
+}
