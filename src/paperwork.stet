@@ -30,7 +30,7 @@ pub fn summary(links: [Link]) -> List<Text> {
   filled = links.count(link => link.outcome is :filled(_))
   gap_count = links.size.with_noun("gap", "gaps")
   recording_count = needed.size.with_noun("recording", "recordings")
-  var lines: List<Text> = ["Filled {filled} of {gap_count} with {recording_count}."]
+  var lines: List<Text> = ["Filled {filled.with_commas()} of {gap_count} with {recording_count}."]
   for link in links {
     if link.outcome is :unfilled(why) {
       lines.push("Unfilled: {when_and_where(link.gap)}, {link.gap.seconds} s: {explain(why)}")

@@ -114,3 +114,101 @@ test "an extra that was just heard is left out, unless the line would be a repea
   expect plan(Week { schedule, gaps, phrases }, 3h).map(link => words_of(link))
     == ["Here's Pip. Enjoy!", "Here's Moles.", "Here's Moles. Enjoy!"]
 }
+
+// Lists every line that could fill the gap, by trying each choice of phrases.
+fn possible_lines(week: Week, gap: Gap) -> List<Text> {
+  fits = week.true_sayings(gap).filter(saying => takes_no_longer(saying.text, gap))
+  top = fits.map(saying => saying.priority).max() else return []
+  needs_main = fits.any(saying => saying.priority == top and saying.part == :main)
+
+  var drafts: List<(Text, Bool)> = [("", false)]
+  for part in phrases.Part.all {
+    for (text, has_lead) in copy drafts {
+      for saying in fits.filter(each => each.part == part) {
+        is_lead = saying.priority == top and (part == :main or not needs_main)
+        drafts.push(("{text} {saying.text}", has_lead or is_lead))
+      }
+    }
+  }
+
+  drafts
+    .filter(((text, has_lead)) => has_lead and takes_no_longer(text, gap))
+    .map(draft => draft.0[1..] + "")
+}
+
+fn takes_no_longer(text: Str, gap: Gap) -> Bool { text.words().count() * 100 <= gap.seconds.units }
+
+fn phrase_book() -> List<Phrase> {
+  [
+    phrase(:hello, "Hello!"),
+    phrase(:hello, "Good evening!", "evening"),
+    phrase(:recap, `That was {previous}.`),
+    phrase(:recap, `{previous} is back tomorrow.`, "previous back tomorrow", priority: 1),
+    phrase(:main, `Here's {next}.`),
+    phrase(:main, `First {next} and then {then}.`),
+    phrase(:goodbye, "Then bed!", "last before 19:00", priority: 2),
+    phrase(:goodbye, "Enjoy!"),
+  ]
+}
+
+data Draw { is_second_title: Bool, is_second_voice: Bool, seconds: [ShortLength; 2] }
+type ShortLength = Int where 0 <= it <= 12
+type RestHours = Int where 0 <= it <= 30
+
+// Makes two evenings of half-hour programmes, with a gap before each on both feeds.
+fn drawn_week(draws: [Draw; 12], is_left_out: [Bool; 8]) -> Week {
+  var shows = Schedule.new(), gaps = List<Gap>(), kept = List<Phrase>()
+  for index, draw in draws {
+    title = if draw.is_second_title { "Moles" } else { "Pip" }
+    voice = timing.Voice { name: if draw.is_second_voice { "Tom" } else { "Maya" }, pace: 60 }
+    for feed in schedule.Feed.all {
+      at = samples.on(index / 6, "17:00") + index % 6 * 30 + feed.delay
+      shows.add(schedule.Show { feed, start: at, end: at + 30, title })
+      gaps.push(Gap {
+        feed,
+        at,
+        seconds: timing.Hundredths.units(draw.seconds[Int(feed)] * 100),
+        voice,
+      })
+    }
+  }
+
+  for index, each in phrase_book() {
+    if not is_left_out[index] { kept.push(each) }
+  }
+
+  Week { schedule: shows, gaps, phrases: kept }
+}
+
+test "nothing new is recorded if a recording would do, and nothing is repeated early if a new line would" (
+  draws: [Draw; 12],
+  is_left_out: [Bool; 8],
+  hours: RestHours,
+) {
+  week = drawn_week(draws, is_left_out)
+  links = plan(week, 1h * hours).sorted_by(link => (-link.gap.seconds.units, link.gap.at))
+  for done, link in links {
+    gap = link.gap
+    possible = possible_lines(week, gap)
+    expect (link.outcome is :unfilled(_)) == possible.is_empty()
+    if possible.is_empty() { continue }
+
+    earlier = links[..done].filter(other => other.gap.voice == gap.voice)
+    rested = possible.filter(text => not earlier.any(other => {
+      words_of(other) == text
+        and other.gap.feed == gap.feed
+        and (other.gap.at - gap.at).abs() < hours * 60
+    }))
+
+    reusable = rested.filter(text => earlier.any(other => words_of(other) == text))
+    best = if not reusable.is_empty() {
+      reusable
+    } else if not rested.is_empty() {
+      rested
+    } else {
+      possible
+    }
+
+    expect best.has(words_of(link))
+  }
+}
