@@ -78,6 +78,19 @@ pub spec fn is_true(fact: Fact, shows: [Show], feed: Feed, at: Minute) -> Bool {
   }
 }
 
+// A child who is told "last one before bedtime" never hears it again on that feed that day.
+pub proof fn only_one_is_last(
+  bedtime: TimeOfDay,
+  shows: [Show],
+  feed: Feed,
+  at: Minute,
+  later: Minute,
+) {
+  require at < later and day_number(at) == day_number(later)
+  require is_true(:last_before(bedtime), shows, feed, at)
+  claim not is_true(:last_before(bedtime), shows, feed, later)
+}
+
 fn shows_tomorrow(schedule: Schedule, feed: Feed, at: Minute) -> List<Show> {
   schedule.shows.filter(show => show.feed == feed and day_number(show.start) == day_number(at) + 1)
 }

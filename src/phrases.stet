@@ -35,6 +35,7 @@ fn Piece.fill(self, situation: Situation) -> (Text, Fact?) {
   proved require @can_fill(situation)
   claim (result.1 is none) == (self is :words(_))
   claim if result.1 is some(fact) { situation.holds(fact) }
+  claim if self is :title(role) { result.1 == :titled(role, result.0) }
 
   match self {
     :words(words) => (words, none)

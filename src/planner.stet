@@ -19,6 +19,12 @@ pub fn Week.true_sayings(self, gap: Gap) -> List<Saying> {
     every fact in saying.facts { facts.is_true(fact, @schedule.shows, gap.feed, gap.at) }
   }
 
+  // They're just the producer's phrases, and none that's true is missed.
+  claim every saying: Saying {
+    result.has(saying)
+      == @phrases.any(phrase => phrase.say(Situation(@schedule, gap.feed, gap.at)) == saying)
+  }
+
   situation = Situation(@schedule, gap.feed, gap.at)
   @phrases.filter_map(phrase => phrase.say(situation))
 }
