@@ -18,3 +18,20 @@
 6. A recording's name never comes to mean other words, and scripts are never overwritten.
 
 ## Other rules
+- A word is a run of letters. "Twenty-five" is two, and each digit or sign such as & is one. Length
+  is rounded up to a hundredth of a second, and pauses are taken to be part of a voice's pace.
+- A line may be much shorter than its gap. Nothing pads it, and a recording that's true is reused
+  even where a longer line could be written.
+- The longest gaps are planned first, so a gap never reuses a line written for a shorter one.
+- If no other line is possible, a recording is repeated before its rest is over.
+- A new line prefers the phrases that its feed has gone longest without. It leaves out an optional
+  one that's heard within half an hour, unless the line would then be an early repeat.
+- If no `main` phrase is true and fits, a greeting or another part can fill a gap alone.
+- Times are said exactly and on a twelve-hour clock, so "six o'clock" may be reused at 18:00.
+- Titles match exactly, capitals included. Voices' names match whatever their case or punctuation.
+- A feed that has already been on air since midnight has no `opening` that day.
+- Times are local clock times. A clock change while a feed is on air isn't allowed for.
+- Overlapping programmes, two gaps at one time on a feed, and a gap where no programme starts or
+  ends are mistakes. The first mistake stops the run, and nothing is written.
+- Every gap that's listed is planned, even if they span more than seven days.
+- A cell of the playout list that a spreadsheet would run as a formula gets a ' before it.

@@ -1,3 +1,91 @@
 # Between the Shows Scripts
 
-Writes the short announcements between children's programmes for a week. See SPEC.md.
+Writes the short announcements between a week of children's programmes, for a main feed and one
+that runs an hour later. It works out which of your phrases are true at each gap, puts together
+varied lines that fit, and reuses a recording wherever its words are still true.
+
+```
+$ stet build
+$ tmp/main example tmp/links
+Filled 225 of 226 gaps with 63 recordings.
+Unfilled: Wednesday 2027-01-13 08:35 on plus1, 0.30 s: the shortest true phrase needs 0.37 s
+```
+
+That reads the week in [example/](example), which has one impossible gap, and creates a folder with:
+- `playout.csv`: a row for every gap, with its recording, or `UNFILLED` and the reason.
+- `script-maya.txt` and so on: what each voice has to record, in the order that it's needed.
+
+The folder has to be new or empty. Leave it out to try a week without writing anything. A feed
+doesn't play a recording again within 3 hours if there's another line to say, and `--rest 48` makes
+that 48. The exit code is 0 if every gap is filled, 1 if some aren't, 2 for a mistake in the input,
+and 3 if the folder can't be written.
+
+A recording's name, such as `tom-2bb1b6694a91`, comes from its voice and words. If you plan a week
+again, a name that you've already recorded is still good, though other lines may change.
+
+## What you supply
+Four CSV files, in UTF-8. They need all of these columns, and others are ignored.
+
+| File | Columns | A row |
+|-|-|-|
+| schedule.csv | date, time, minutes, programme, feed | `2027-01-11,07:00,10,Pip and Pickle,` |
+| gaps.csv | date, time, seconds, voice, feed | `2027-01-11,07:10,6.5,Maya,` |
+| voices.csv | voice, pace (in words a minute) | `Maya,165` |
+| phrases.csv | part, words, when, priority | `recap,{previous} is back tomorrow.,previous back tomorrow,` |
+
+- Leave `feed` blank for a row that's on the main feed at that time, and on the other an hour later.
+  Write `main` or `plus1` for a row that's on just one, at the time that its viewers see it.
+- Times are as in a listing: a programme's minutes include its gaps, and a gap is at a time when a
+  programme starts or ends. Between programmes that don't touch, the feed is off air.
+- Give whole days, and add the day after the week, so that its last day can talk about tomorrow.
+
+### Phrases
+A line has at most one phrase of each `part`, in the order `hello`, `recap`, `main`, `goodbye`. Of
+the phrases that are true and fit, it includes one with the highest `priority` (blank is 0), and a
+`main` one if there's a tie. A phrase is true if its blanks can be filled and its conditions hold.
+
+| Blank | Is filled with |
+|-|-|
+| `{previous}`, `{next}` | the programme that has just ended, and the one that's starting |
+| `{then}`, `{then time}` | the programme straight after the next, and when it starts |
+| `{repeat time}` | when the previous programme is first on tomorrow |
+| `{first tomorrow}`, `{opening time}` | tomorrow's first programme, and when it starts |
+| `{time}`, `{day}` | the time and day now, as in "ten past six" and "Monday" |
+
+Put conditions in `when`, with `;` between them.
+
+| Condition | Holds if |
+|-|-|
+| `previous`, `next` | a programme has just ended, or is starting |
+| `previous is TITLE`, `next is TITLE` | it's that programme |
+| `previous back tomorrow`, `next back tomorrow` | that programme is on this feed tomorrow |
+| `last before 19:00` | the next programme ends by then, and no other starts before then |
+| `opening`, `closing` | the day's first programme is starting, or its last has ended |
+| `back later`, `open tomorrow` | the feed is going off air until later today, or is on tomorrow |
+| `morning`, `afternoon`, `evening` | it's before 12:00, from then until 18:00, or later |
+| `from 17:00`, `before 17:00` | it's that time or later, or it's earlier |
+| `monday` to `sunday`, `weekday`, `weekend` | it's such a day |
+
+**The program knows what a phrase claims only from its blanks and conditions.** It warns if plain
+words such as "tomorrow", "bedtime" or a title have no condition, but it can't understand English.
+
+## What's proved, and what's tested
+Proved, for every week once it has been read:
+- Every line is made of your phrases. Their conditions are true on that feed and date, and so is
+  the title, time or day that was chosen for each blank.
+- A line's counted words, at its voice's pace, take no longer than its gap.
+- Each gap appears exactly once in the plan, and is unfilled only if no true phrase fits.
+- Everything that's played is among the recordings, and every recording is played.
+- A `last before` condition holds at no more than one gap a day on a feed.
+
+Only tested:
+- Reading the files, including the later feed's hour, and writing the playout list and scripts.
+- The calendar, saying times in words, joining a line's text together, and counting its words.
+- Reuse, rest and priority, against a brute-force model. The plan is greedy, so it may not have the
+  fewest recordings possible.
+- That the folder is written whole or not at all, and never over earlier scripts.
+- The whole program, by an audit of every sentence in a week of 2,900 gaps. Planning that week takes
+  under a second.
+
+Each run checks that no two of its recordings have the same name. Between runs, that rests on a
+48-bit hash.

@@ -1,0 +1,19 @@
+#!/bin/sh
+# Runs the built program, $PROGRAM, on the example week, as README.md does.
+set -eu
+project=$(dirname "$0")/..
+
+code=0
+"$PROGRAM" "$project/example" links > printed 2>&1 || code=$?
+test "$code" = 1
+grep -E '^(Filled|Unfilled)' "$project/README.md" | diff - printed
+test "$(ls links | tr '\n' ' ')" = 'playout.csv script-maya.txt script-tom.txt '
+
+# Each feed has its own last programme before bedtime.
+grep -q '^main,2027-01-11,18:45,.*before bedtime' links/playout.csv
+grep -q '^plus1,2027-01-11,18:50,.*before bedtime' links/playout.csv
+test "$(grep -c 'before bedtime' links/playout.csv)" = 14
+
+# The same week always gives the same files.
+"$PROGRAM" "$project/example" again > /dev/null || test $? = 1
+diff -r links again
