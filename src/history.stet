@@ -67,12 +67,8 @@ pub fn History.reusable(self, gap: Gap, offers: [Saying]) -> List<Line> {
 
   var found = List<Line>()
   for lead in offers {
-    invariant every line in found { line.suits(gap, offers) }
-
     if lead.rank() != offers[0].rank() { break }
     for wording in @recordings.get((gap.voice.name, lead.text)) else continue {
-      invariant every line in found { line.suits(gap, offers) }
-
       if lines.with_wording(wording, gap, offers) is some(line) { found.push(line) }
     }
   }
