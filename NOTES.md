@@ -16,6 +16,7 @@
 4. No gap is left unfilled if there's something true to say that fits.
 5. Nobody records a line that's never played, or records the same words twice.
 6. A recording's name never comes to mean other words, and scripts are never overwritten.
+7. A line has at most one phrase of each part, in order, whether it's new or reused.
 
 ## Other rules
 - A word is a run of letters. "Twenty-five" is two, and each digit or sign such as & is one. Length
@@ -26,6 +27,7 @@
 - If no other line is possible, a recording is repeated before its rest is over.
 - A new line prefers the phrases that its feed has gone longest without. It leaves out an optional
   one that's heard within half an hour, unless the line would then be an early repeat.
+- A line never has two phrases with the same words.
 - If no `main` phrase is true and fits, a greeting or another part can fill a gap alone.
 - Times are said exactly and on a twelve-hour clock, so "six o'clock" may be reused at 18:00.
 - Titles match exactly, capitals included. Voices' names match whatever their case or punctuation.

@@ -69,7 +69,7 @@ pub fn History.reusable(self, gap: Gap, offers: [Saying]) -> List<Line> {
   for lead in offers {
     if lead.rank() != offers[0].rank() { break }
     for wording in @recordings.get((gap.voice.name, lead.text)) else continue {
-      if lines.with_wording(wording, gap, offers) is some(line) { found.push(line) }
+      if lines.with_wording(wording, lead, gap, offers) is some(line) { found.push(line) }
     }
   }
 

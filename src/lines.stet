@@ -1,9 +1,13 @@
 // Puts together a line for one gap, from the phrases that are true there.
-import ./phrases { Saying }
+import ./phrases { Part, Saying }
 import ./timing { Gap }
 
 // The sayings are in the order that they're spoken.
-pub data Line { sayings: List<Saying> }
+pub type Line { pub readonly sayings: List<Saying> }
+  // It has at most one phrase of each part, in order, whether it's new or reused.
+  claim every later in 0..@sayings.size {
+    every earlier in 0..later { Int(@sayings[earlier].part) < Int(@sayings[later].part) }
+  }
 
 pub fn Line.text(self) -> Text { @sayings.map(saying => saying.text).join(" ") }
 
@@ -20,16 +24,24 @@ pub spec fn Line.suits(self, gap: Gap, offers: [Saying]) -> Bool {
   @sayings.size > 0 and @sayings.all(saying => offers.has(saying)) and gap.has_room_for(@text())
 }
 
-// Returns the line that has these words, if they're all on offer and it fits.
-pub fn with_wording(wording: [Text], gap: Gap, offers: [Saying]) -> Line? {
+// Returns a line that has these words and this lead, if the offers make one and it fits. Phrases of
+// different parts can have the same words, so each takes the first part that it can.
+pub fn with_wording(wording: [Text], lead: Saying, gap: Gap, offers: [Saying]) -> Line? {
   claim if result is some(line) { line.suits(gap, offers) }
 
-  var line = Line { sayings: [] }
-  for text in wording {
-    line.sayings.push(try offers.first_where(offer => offer.text == text))
+  var sayings = List<Saying>()
+  for part in Part.all {
+    text = wording.get(sayings.size) else break
+    saying = offers.first_where(offer => {
+      offer.part == part and offer.text == text and (text != lead.text or offer == lead)
+    }) else continue
+
+    sayings.push(saying)
   }
 
-  if line.sayings.size > 0 and gap.has_room_for(line.text()) { line } else { none }
+  if sayings.size < wording.size or not sayings.has(lead) { return none }
+  line = Line { sayings }
+  if gap.has_room_for(line.text()) { line } else { none }
 }
 
 // Adds as many of the offers from `first` on as fit, and backs off until the line is wanted. A line

@@ -78,6 +78,42 @@ test "reuse never costs a gap its bedtime phrase" {
     == ["Up next, Moles.", "Up next, Moles. Then bed!"]
 }
 
+test "a recording isn't reused where its words would be parts in the wrong order" {
+  schedule = samples.on_both_feeds([(0, "11:30", 30, "Pip")])
+  gaps = [gap_at(0, "11:30", 9), gap_at(0, "12:30", 9, :plus1)]
+  phrases = [
+    phrase(:hello, "Hooray!", "morning"),
+    phrase(:goodbye, "Hooray!", "afternoon"),
+    phrase(:main, `Here is {next}.`),
+  ]
+  expect plan(Week { schedule, gaps, phrases }, 3h).map(link => words_of(link))
+    == ["Hooray! Here is Pip.", "Here is Pip. Hooray!"]
+}
+
+test "a recording isn't reused where its words would be two phrases of one part" {
+  phrases = [
+    phrase(:hello, "Hooray!", "afternoon"),
+    phrase(:main, "Hooray!", "evening"),
+    phrase(:main, `Here is {next}.`),
+  ]
+  expect said([gap_at(0, "17:30", 9), gap_at(0, "18:30", 9, :plus1)], phrases)
+    == ["Hooray! Here is Moles.", "Hooray!"]
+}
+
+test "words that two parts share are reused in the part that suits the recording" {
+  gaps = [gap_at(0, "17:30", 9), gap_at(0, "18:30", 9, :plus1)]
+  phrases = [
+    phrase(:goodbye, "Hooray!", "evening"),
+    phrase(:hello, "Hooray!"),
+    phrase(:main, `Here is {next}.`),
+  ]
+  expect said(gaps, phrases) == ["Hooray! Here is Moles.", "Hooray! Here is Moles."]
+
+  // Here the goodbye has to be said, and the hello can't stand in for it.
+  expect said(gaps, phrases + [phrase(:goodbye, "Hooray!", "evening", priority: 1)])
+    == ["Hooray! Here is Moles.", "Here is Moles. Hooray!"]
+}
+
 fn two_ways() -> List<Phrase> {
   [phrase(:main, `Up next, {next}.`), phrase(:main, `Here's {next}.`)]
 }
@@ -125,6 +161,7 @@ fn possible_lines(week: Week, gap: Gap) -> List<Text> {
   for part in phrases.Part.all {
     for (text, has_lead) in copy drafts {
       for saying in fits.filter(each => each.part == part) {
+        if text.contains(saying.text) { continue }
         is_lead = saying.priority == top and (part == :main or not needs_main)
         drafts.push(("{text} {saying.text}", has_lead or is_lead))
       }
@@ -148,6 +185,11 @@ fn phrase_book() -> List<Phrase> {
     phrase(:main, `First {next} and then {then}.`),
     phrase(:goodbye, "Then bed!", "last before 19:00", priority: 2),
     phrase(:goodbye, "Enjoy!"),
+    // The same words are in several parts, depending on the time.
+    phrase(:hello, "Enjoy!", "before 18:30"),
+    phrase(:main, "Hello!", "from 18:00"),
+    phrase(:goodbye, "Hello!", "from 19:00", priority: 1),
+    phrase(:recap, `Here's {previous}.`),
   ]
 }
 
@@ -156,7 +198,7 @@ type ShortLength = Int where 0 <= it <= 12
 type RestHours = Int where 0 <= it <= 30
 
 // Makes two evenings of half-hour programmes, with a gap before each on both feeds.
-fn drawn_week(draws: [Draw; 12], is_left_out: [Bool; 8]) -> Week {
+fn drawn_week(draws: [Draw; 12], is_left_out: [Bool; 12]) -> Week {
   var shows = Schedule.new(), gaps = List<Gap>(), kept = List<Phrase>()
   for index, draw in draws {
     title = if draw.is_second_title { "Moles" } else { "Pip" }
@@ -182,7 +224,7 @@ fn drawn_week(draws: [Draw; 12], is_left_out: [Bool; 8]) -> Week {
 
 test "nothing new is recorded if a recording would do, and nothing is repeated early if a new line would" (
   draws: [Draw; 12],
-  is_left_out: [Bool; 8],
+  is_left_out: [Bool; 12],
   hours: RestHours,
 ) {
   week = drawn_week(draws, is_left_out)
