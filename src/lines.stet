@@ -24,10 +24,15 @@ pub spec fn Line.suits(self, gap: Gap, offers: [Saying]) -> Bool {
   @sayings.size > 0 and @sayings.all(saying => offers.has(saying)) and gap.has_room_for(@text())
 }
 
+// The offers have to be in order of preference, so that the first is a lead.
+pub spec fn Line.has_lead(self, offers: [Saying]) -> Bool {
+  offers.size > 0 and any saying in @sayings { saying.rank() == offers[0].rank() }
+}
+
 // Returns a line that has these words and this lead, if the offers make one and it fits. Phrases of
 // different parts can have the same words, so each takes the first part that it can.
 pub fn with_wording(wording: [Text], lead: Saying, gap: Gap, offers: [Saying]) -> Line? {
-  claim if result is some(line) { line.suits(gap, offers) }
+  claim if result is some(line) { line.suits(gap, offers) and line.sayings.has(lead) }
 
   var sayings = List<Saying>()
   for part in Part.all {
@@ -53,8 +58,8 @@ fn extend(
   first: Size,
   is_wanted: fn(Line) -> Bool,
 ) -> Line? {
-  proved require line.suits(gap, offers)
-  claim if result is some(found) { found.suits(gap, offers) }
+  proved require line.suits(gap, offers) and line.has_lead(offers)
+  claim if result is some(found) { found.suits(gap, offers) and found.has_lead(offers) }
 
   for index in first..offers.size {
     longer = line.joined_by(offers[index]) else continue
@@ -69,7 +74,7 @@ fn extend(
 // offers have to be in order of preference, with the leads first.
 pub fn compose(gap: Gap, offers: [Saying], is_wanted: fn(Line) -> Bool) -> Line? {
   proved require every offer in offers { gap.has_room_for(Line.of(offer).text()) }
-  claim if result is some(line) { line.suits(gap, offers) }
+  claim if result is some(line) { line.suits(gap, offers) and line.has_lead(offers) }
 
   for index, lead in offers {
     if lead.rank() != offers[0].rank() { break }

@@ -29,11 +29,21 @@ pub fn Week.true_sayings(self, gap: Gap) -> List<Saying> {
   @phrases.filter_map(phrase => phrase.say(situation))
 }
 
-// A line is made of phrases that are true at its gap, and fits it. A gap is unfilled only if no
-// true phrase would fit.
+// This doesn't use `rank`, so that a slip there can't change the rule too.
+spec fn outranks(saying: Saying, other: Saying) -> Bool {
+  saying.priority > other.priority
+    or (saying.priority == other.priority and saying.part == :main and other.part != :main)
+}
+
+// A line is made of phrases that are true at its gap, and fits it. No true phrase that would fit
+// outranks all of them. A gap is unfilled only if no true phrase would fit.
 pub spec fn Link.is_right(self, week: Week) -> Bool {
   match @outcome {
-    :filled(line) => line.suits(@gap, week.true_sayings(@gap))
+    :filled(line) => line.suits(@gap, week.true_sayings(@gap)) and any lead in line.sayings {
+      every other in week.true_sayings(@gap) {
+        if @gap.has_room_for(Line.of(other).text()) { not outranks(other, lead) }
+      }
+    }
     :unfilled(_) => every saying in week.true_sayings(@gap) {
       not @gap.has_room_for(Line.of(saying).text())
     }
@@ -50,7 +60,7 @@ const extras_rest = 30m
 // Returns a line that this feed hasn't just heard, and if it can, one without extras that it has.
 fn write_line(gap: Gap, offers: [Saying], history: History, rest: Duration) -> Line? {
   proved require every offer in offers { gap.has_room_for(Line.of(offer).text()) }
-  claim if result is some(line) { line.suits(gap, offers) }
+  claim if result is some(line) { line.suits(gap, offers) and line.has_lead(offers) }
 
   fresh = offers.filter(saying => {
     is_extra = saying.part != :main and saying.rank() != offers[0].rank()
@@ -66,7 +76,7 @@ fn write_line(gap: Gap, offers: [Saying], history: History, rest: Duration) -> L
 fn choose(gap: Gap, offers: [Saying], history: History, rest: Duration) -> Line {
   proved require offers.size > 0
   proved require every offer in offers { gap.has_room_for(Line.of(offer).text()) }
-  claim result.suits(gap, offers)
+  claim result.suits(gap, offers) and result.has_lead(offers)
 
   reusable = history.reusable(gap, offers)
   rested = reusable.filter(line => history.line_distance(gap, line) >= rest)
