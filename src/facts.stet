@@ -47,6 +47,11 @@ spec fn has_role(show: Show, role: Role, shows: [Show], feed: Feed, at: Minute) 
   }
 }
 
+// The programme that has this role, in terms of the whole schedule.
+pub spec fn show_with(role: Role, shows: [Show], feed: Feed, at: Minute) -> Show? {
+  shows.first_where(show => has_role(show, role, shows, feed, at))
+}
+
 // What each fact means, in terms of the whole schedule.
 pub spec fn is_true(fact: Fact, shows: [Show], feed: Feed, at: Minute) -> Bool {
   midnight = day_number(at) * 1440
@@ -101,6 +106,8 @@ fn find_show(role: Role, schedule: Schedule, feed: Feed, at: Minute) -> Show? {
     has_role(show, role, schedule.shows, feed, at) == (result == show)
   }
 
+  claim result == show_with(role, schedule.shows, feed, at)
+
   match role {
     :previous => schedule.ending(feed, at)
     :next => schedule.starting(feed, at)
@@ -116,6 +123,8 @@ fn find_show(role: Role, schedule: Schedule, feed: Feed, at: Minute) -> Show? {
 
 // The part of the schedule that matters at one gap. It's found once, and asked about many times.
 pub type Situation {
+  pub readonly shows: ProofOnly<List<Show>>,
+  pub readonly feed: Feed,
   pub readonly at: Minute,
   previous: Show?,
   next: Show?,
@@ -127,8 +136,18 @@ pub type Situation {
   tomorrow: List<Show>,
 }
 
+// Returns whether it gives the same answers as the whole schedule would.
+pub spec fn Situation.is_faithful(self) -> Bool {
+  (every role: Role { @show(role) == show_with(role, @shows, @feed, @at) })
+    and every fact: Fact { @holds(fact) == is_true(fact, @shows, @feed, @at) }
+}
+
 pub fn Situation.new(schedule: Schedule, feed: Feed, at: Minute) -> Situation {
-  claim result.at == at
+  claim result.shows == schedule.shows and result.feed == feed and result.at == at
+  claim every role: Role {
+    result.show(role) == show_with(role, schedule.shows, feed, at)
+  }
+
   claim every fact: Fact {
     result.holds(fact) == is_true(fact, schedule.shows, feed, at)
   } by {
@@ -137,6 +156,8 @@ pub fn Situation.new(schedule: Schedule, feed: Feed, at: Minute) -> Situation {
 
   today = day_number(at)
   Situation {
+    shows: proof_only(schedule.shows),
+    feed,
     at,
     previous: find_show(:previous, schedule, feed, at),
     next: find_show(:next, schedule, feed, at),

@@ -1,6 +1,7 @@
 // The producer's phrases, and what each one says at a gap.
-import ./clock
+import ./clock { Minute }
 import ./facts { Fact, Role, Situation }
+import ./schedule { Feed, Show }
 
 // A line has at most one phrase from each part, in this order.
 pub type Part = hello | recap | main | goodbye
@@ -16,73 +17,71 @@ pub data Phrase {
   priority: Size,
 }
 
-// A phrase with its blanks filled in, and all that it then claims.
-pub data Saying { part: Part, pattern: Text, priority: Size, text: Text, facts: List<Fact> }
+// A phrase with its blanks filled in.
+pub data Saying { part: Part, pattern: Text, priority: Size, text: Text }
 
 // A lower rank comes first. Of the sayings that are true at a gap and fit it, those with the first
 // rank are its leads, and its line has to include one of them.
 pub fn Saying.rank(self) -> (Int, Bool) { (-@priority, @part != :main) }
 
-fn Piece.can_fill(self, situation: Situation) -> Bool {
+// What a piece has to say at this time on this feed, or none if it's about a programme that isn't
+// on.
+spec fn Piece.true_words(self, shows: [Show], feed: Feed, at: Minute) -> Text? {
   match self {
-    :title(role) | :start(role) => situation.holds(:exists(role))
-    :words(_) | :time | :day => true
+    :words(words) => words
+    :title(role) => (try facts.show_with(role, shows, feed, at)).title
+    :start(role) => clock.spoken((try facts.show_with(role, shows, feed, at)).start.floor_mod(720))
+    :time => clock.spoken(at.floor_mod(720))
+    :day => clock.day_name(clock.weekday(at))
   }
 }
 
-// Returns the words for this piece, and the fact that they state if it's a blank.
-fn Piece.fill(self, situation: Situation) -> (Text, Fact?) {
-  proved require @can_fill(situation)
-  claim (result.1 is none) == (self is :words(_))
-  claim if result.1 is some(fact) { situation.holds(fact) }
-  claim if self is :title(role) { result.1 == :titled(role, result.0) }
-
-  match self {
-    :words(words) => (words, none)
-    :title(role) => {
-      show = situation.show(role) else panic("the blank can be filled")
-      (show.title, :titled(role, show.title))
-    }
-    :start(role) => {
-      show = situation.show(role) else panic("the blank can be filled")
-      face = clock.face(show.start)
-      (clock.spoken(face), :starts_at(role, face))
-    }
-    :time => {
-      face = clock.face(situation.at)
-      (clock.spoken(face), :time_is(face))
-    }
-    :day => {
-      weekday = clock.weekday(situation.at)
-      (clock.day_name(weekday), :days(weekday, weekday))
-    }
-  }
+// A phrase is true if its conditions hold and its blanks can be filled.
+pub spec fn Phrase.is_true(self, shows: [Show], feed: Feed, at: Minute) -> Bool {
+  (every fact in @conditions { facts.is_true(fact, shows, feed, at) })
+    and every piece in @pieces { piece.true_words(shows, feed, at) is not none }
 }
 
-pub fn Phrase.is_true(self, situation: Situation) -> Bool {
-  @conditions.all(fact => situation.holds(fact)) and @pieces.all(piece => piece.can_fill(situation))
+// Returns whether this is the phrase, word for word, with the truth in each of its blanks.
+pub spec fn Saying.is_filled_from(
+  self,
+  phrase: Phrase,
+  shows: [Show],
+  feed: Feed,
+  at: Minute,
+) -> Bool {
+  @part == phrase.part
+    and @pattern == phrase.pattern
+    and @priority == phrase.priority
+    and @text.bytes
+      == phrase.pieces.flat_map(piece => (piece.true_words(shows, feed, at) else "").bytes)
+}
+
+fn Piece.fill(self, situation: Situation) -> Text? {
+  proved require situation.is_faithful()
+  claim result == @true_words(situation.shows, situation.feed, situation.at)
+
+  match self {
+    :words(words) => words
+    :title(role) => (try situation.show(role)).title
+    :start(role) => clock.spoken(clock.face((try situation.show(role)).start))
+    :time => clock.spoken(clock.face(situation.at))
+    :day => clock.day_name(clock.weekday(situation.at))
+  }
 }
 
 // Returns none if the phrase isn't true there.
 pub fn Phrase.say(self, situation: Situation) -> Saying? {
-  claim (result is not none) == @is_true(situation)
+  proved require situation.is_faithful()
+  claim (result is not none) == @is_true(situation.shows, situation.feed, situation.at)
   claim if result is some(saying) {
-    every fact in saying.facts { situation.holds(fact) }
+    saying.is_filled_from(self, situation.shows, situation.feed, situation.at)
   }
 
-  claim if result is some(saying) {
-    every fact in @conditions { saying.facts.has(fact) }
-  }
-
-  if not @is_true(situation) { return none }
-  var text = "", stated = @conditions
-  for piece in @pieces {
-    (words, fact) = piece.fill(situation)
-    text.add(words)
-    if fact is some(claimed) { stated.push(claimed) }
-  }
-
-  Saying { part: @part, pattern: @pattern, priority: @priority, text, facts: stated }
+  if not @conditions.all(fact => situation.holds(fact)) { return none }
+  var text = ""
+  for piece in @pieces { text.add(try piece.fill(situation)) }
+  Saying { part: @part, pattern: @pattern, priority: @priority, text }
 }
 
 pub type PhraseError = unmatched_brace | unknown_blank(Text) | unknown_condition(Text)

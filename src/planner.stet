@@ -15,14 +15,21 @@ pub type Outcome = filled(Line) | unfilled(Unfilled)
 pub data Link { gap: Gap, outcome: Outcome }
 
 pub fn Week.true_sayings(self, gap: Gap) -> List<Saying> {
+  // Each is one of the producer's phrases that's true there, with the truth in its blanks.
   claim every saying in result {
-    every fact in saying.facts { facts.is_true(fact, @schedule.shows, gap.feed, gap.at) }
+    any phrase in @phrases {
+      phrase.is_true(@schedule.shows, gap.feed, gap.at)
+        and saying.is_filled_from(phrase, @schedule.shows, gap.feed, gap.at)
+    }
   }
 
-  // They're just the producer's phrases, and none that's true is missed.
-  claim every saying: Saying {
-    result.has(saying)
-      == @phrases.any(phrase => phrase.say(Situation(@schedule, gap.feed, gap.at)) == saying)
+  // No phrase that's true is missed.
+  claim every phrase in @phrases {
+    if phrase.is_true(@schedule.shows, gap.feed, gap.at) {
+      any saying in result {
+        saying.is_filled_from(phrase, @schedule.shows, gap.feed, gap.at)
+      }
+    }
   }
 
   situation = Situation(@schedule, gap.feed, gap.at)
