@@ -16,16 +16,32 @@ pub type Face = Int where 0 <= it < 12 * hour
 // 1 is Monday.
 pub type Weekday = Int where 1 <= it <= 7
 
-pub fn day_number(at: Minute) -> time.DayNumber { at.floor_div(day) }
+pub fn day_number(at: Minute) -> time.DayNumber {
+  claim result * 24 * 60 <= at < (result + 1) * 24 * 60
 
-pub fn date(at: Minute) -> time.Date { time.Date.from_day_number(day_number(at)) }
+  at.floor_div(day)
+}
 
-pub fn time_of_day(at: Minute) -> TimeOfDay { at.floor_mod(day) }
+pub fn date(at: Minute) -> time.Date {
+  claim result.day_number() == day_number(at)
+
+  proof time.date_round_trip_from_day(day_number(at))
+  time.Date.from_day_number(day_number(at))
+}
+
+pub fn time_of_day(at: Minute) -> TimeOfDay {
+  claim day_number(at) * 24 * 60 + result == at
+
+  at.floor_mod(day)
+}
 
 pub fn face(at: Minute) -> Face { at.floor_mod(12 * hour) }
 
-// 1970 began on a Thursday.
-pub fn weekday(at: Minute) -> Weekday { (day_number(at) + 3).floor_mod(7) + 1 }
+pub fn weekday(at: Minute) -> Weekday {
+  claim result == date(at).weekday()
+
+  (day_number(at) + 3).floor_mod(7) + 1  // 1970 began on a Thursday.
+}
 
 // Reads a time such as 7:05 or 19:05, or 19:05:00 as a spreadsheet may save it.
 pub fn parse_time(text: Str) -> TimeOfDay? {

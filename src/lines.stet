@@ -9,9 +9,20 @@ pub type Line { pub readonly sayings: List<Saying> }
     every earlier in 0..later { Int(@sayings[earlier].part) < Int(@sayings[later].part) }
   }
 
-pub fn Line.text(self) -> Text { @sayings.map(saying => saying.text).join(" ") }
+pub fn Line.text(self) -> Text {
+  // Nothing is said but the sayings, and none is left out.
+  claim if @sayings.size > 0 {
+    result.bytes + " " == @sayings.flat_map(saying => saying.text.bytes + " ")
+  }
 
-pub fn Line.of(saying: Saying) -> Line { Line { sayings: [saying] } }
+  @sayings.map(saying => saying.text).join(" ")
+}
+
+pub fn Line.of(saying: Saying) -> Line {
+  claim result.sayings == [saying] and result.text() == saying.text
+
+  Line { sayings: [saying] }
+}
 
 // Returns none if the line already has that part, or those words.
 fn Line.joined_by(self, saying: Saying) -> Line? {

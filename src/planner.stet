@@ -45,6 +45,7 @@ spec fn outranks(saying: Saying, other: Saying) -> Bool {
 // A line is made of phrases that are true at its gap, and fits it. No true phrase that would fit
 // outranks all of them. A gap is unfilled only if no true phrase would fit.
 pub spec fn Link.is_right(self, week: Week) -> Bool {
+  opaque
   match @outcome {
     :filled(line) => line.suits(@gap, week.true_sayings(@gap)) and any lead in line.sayings {
       every other in week.true_sayings(@gap) {
@@ -122,6 +123,8 @@ pub fn plan(week: Week, rest: Duration) -> List<Link> {
     invariant every each: Gap {
       links.count(link => link.gap == each) == gaps[..done].count(other => other == each)
     }
+
+    invariant every link in links { link.is_right(week) }
 
     link = fill(week, gap, history, rest)
     if link.outcome is :filled(line) { history.add(gap, line) }

@@ -14,6 +14,13 @@ pub fn Recording.name(self) -> Text {
 }
 
 pub fn played_in(link: Link) -> Recording? {
+  claim match link.outcome {
+    :filled(line) => result is some(recording)
+      and recording.voice == link.gap.voice
+      and recording.text == line.text()
+    :unfilled(_) => result is none
+  }
+
   :filled(line) = link.outcome else return none
   Recording { voice: link.gap.voice, text: line.text() }
 }

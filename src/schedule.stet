@@ -10,6 +10,9 @@ pub table Feed | delay: Int {
 pub data Show { feed: Feed, start: Minute, end: Minute, title: Text } where start < end
 
 pub fn Show.overlaps(self, other: Show) -> Bool {
+  // There's a minute when both are on the same feed.
+  claim result == (@feed == other.feed and max(@start, other.start) < min(@end, other.end))
+
   @feed == other.feed and @start < other.end and other.start < @end
 }
 

@@ -48,6 +48,8 @@ fn is_accent(char: Char) -> Bool { unicode.category(char).label.starts_with("M")
 
 // Estimates how long this voice takes to say the text. It rounds up, so that no link runs over.
 pub fn Voice.length(self, text: Str) -> Seconds {
+  claim (result.units - 1) * @pace < count_words(text) * 60 * 100 <= result.units * @pace
+
   Seconds.units((count_words(text) * 6000).ceil_div(@pace))
 }
 
