@@ -31,7 +31,8 @@
 - If no `main` phrase is true and fits, a greeting or another part can fill a gap alone.
 - Times are said exactly and on a twelve-hour clock, so "six o'clock" may be reused at 18:00.
 - Titles match exactly, capitals included. Voices' names match whatever their case or punctuation.
-- A feed that has already been on air since midnight has no `opening` that day.
+- A feed that has already been on air since midnight has no `opening` that day. One that went off
+  air at midnight exactly does have one.
 - Times are local clock times. A clock change while a feed is on air isn't allowed for.
 - Overlapping programmes, two gaps at one time on a feed, and a gap where no programme starts or
   ends are mistakes. The first mistake stops the run, and nothing is written.

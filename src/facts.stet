@@ -74,7 +74,8 @@ pub spec fn is_true(fact: Fact, shows: [Show], feed: Feed, at: Minute) -> Bool {
       show.feed == feed and show.start == at and show.end <= midnight + bedtime
     }) and not any show in shows { show.feed == feed and at < show.start < midnight + bedtime }
     :opening => (any show in shows { show.feed == feed and show.start == at })
-      and not any show in shows { show.feed == feed and midnight <= show.end <= at }
+      and (not any show in shows { show.feed == feed and show.end == at })
+      and not any show in shows { show.feed == feed and midnight < show.end <= at }
     :closing => (any show in shows { show.feed == feed and show.end == at })
       and not any show in shows { show.feed == feed and at <= show.start < midnight + 1440 }
     :pausing => (any show in shows { show.feed == feed and show.end == at })
@@ -94,6 +95,27 @@ pub proof fn only_one_is_last(
   require at < later and day_number(at) == day_number(later)
   require is_true(:last_before(bedtime), shows, feed, at)
   claim not is_true(:last_before(bedtime), shows, feed, later)
+}
+
+spec fn is_off_air(schedule: Schedule, feed: Feed, from: Int, until: Int) -> Bool {
+  every show in schedule.shows {
+    if show.feed == feed { show.end <= from or until <= show.start }
+  }
+}
+
+// A child is welcomed to the day only if there has been nothing to watch yet, and always is if the
+// feed comes on air then.
+pub proof fn opening_is_first(schedule: Schedule, show: Show) {
+  require schedule.shows.has(show)
+  claim is_true(:opening, schedule.shows, show.feed, show.start)
+    == (is_off_air(schedule, show.feed, day_number(show.start) * 1440, show.start)
+      and is_off_air(schedule, show.feed, show.start - 1, show.start))
+}
+
+// A child who is told "that's all for today" misses nothing by switching off.
+pub proof fn nothing_follows_closing(schedule: Schedule, feed: Feed, at: Minute) {
+  require is_true(:closing, schedule.shows, feed, at)
+  claim is_off_air(schedule, feed, at, (day_number(at) + 1) * 1440)
 }
 
 fn shows_tomorrow(schedule: Schedule, feed: Feed, at: Minute) -> List<Show> {
@@ -165,7 +187,7 @@ pub fn Situation.new(schedule: Schedule, feed: Feed, at: Minute) -> Situation {
     repeat: find_show(:repeat, schedule, feed, at),
     first_tomorrow: find_show(:first_tomorrow, schedule, feed, at),
     ended_today: schedule.shows.filter(show => {
-      show.feed == feed and show.end <= at and day_number(show.end) == today
+      show.feed == feed and today * clock.day < show.end <= at
     }),
     later_today: schedule.shows.filter(show => {
       show.feed == feed and show.start > at and day_number(show.start) == today
@@ -197,7 +219,7 @@ pub fn Situation.holds(self, fact: Fact) -> Bool {
     :last_before(bedtime) => @next is some(show)
       and clock.time_of_day(@at) + (show.end - show.start) <= bedtime
       and @later_today.all(later => clock.time_of_day(later.start) >= bedtime)
-    :opening => @next is not none and @ended_today.is_empty()
+    :opening => @next is not none and @previous is none and @ended_today.is_empty()
     :closing => @previous is not none and @next is none and @later_today.is_empty()
     :pausing => @previous is not none and @next is none and not @later_today.is_empty()
   }

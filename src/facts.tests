@@ -65,3 +65,14 @@ test "past midnight, the later feed has another day and another tomorrow" {
   later = Situation(schedule, :plus1, on(5, "00:30"))
   expect not later.holds(:back_tomorrow(:previous)) and later.holds(:days(6, 7))
 }
+
+test "a feed that went off air at midnight exactly still opens in the morning" {
+  schedule = on_both_feeds([(0, "22:30", 30, "Owls"), (1, "07:00", 30, "Pip")])
+  expect Situation(schedule, :plus1, on(1, "08:00")).holds(:opening)
+}
+
+test "a feed that's on air through midnight doesn't open that day" {
+  schedule =
+    on_both_feeds([(0, "22:30", 30, "Owls"), (0, "23:00", 1, "Moles"), (1, "07:00", 30, "Pip")])
+  expect not Situation(schedule, :plus1, on(1, each("00:00", "08:00"))).holds(:opening)
+}
