@@ -53,23 +53,79 @@ fn explain(why: Unfilled) -> Text {
   }
 }
 
+// A row gives its gap, and either the recording that's played there or the word UNFILLED.
+spec fn is_row_for(row: [Text], link: Link) -> Bool {
+  gap = link.gap
+  row.size == 9
+    and row[0] == gap.feed.name
+    and row[1] == "{clock.date(gap.at)}"
+    and row[2] == clock.time_text(gap.at)
+    and row[3] == "{gap.seconds}"
+    and row[4] == gap.voice.name
+    and if recordings.played_in(link) is some(recording) {
+      row[5] == recording.name()
+        and row[6] == "{gap.voice.length(recording.text)}"
+        and row[7] == recording.text
+        and row[8] == ""
+    } else {
+      row[5] == "UNFILLED" and row[7] == "" and row[8] != ""
+    }
+}
+
+// Returns whether a CSV reader finds a header in this text, and then a row for each link, in order.
+spec fn is_playout_list(text: Str, links: [Link]) -> Bool {
+  any table: List<List<Text>> {
+    csv.is_written_table(text, table, ',', true)
+      and table.size == links.size + 1
+      and every index, link in links { is_row_for(table[index + 1], link) }
+  }
+}
+
 fn playout_list(links: [Link]) -> Text {
+  claim is_playout_list(result, links)
+
+  var table: List<List<Text>> = [
+    ["feed", "date", "time", "gap", "voice", "recording", "length", "words", "problem"],
+  ]
+  for done, link in links {
+    invariant table.size == done + 1 and every row in table { row.size == 9 }
+    invariant every index in 0..done { is_row_for(table[index + 1], links[index]) }
+
+    table.push(playout_row(link))
+  }
+
+  as_csv(table)
+}
+
+fn as_csv(table: [List<Text>]) -> Text {
+  proved require every row in table { row.size > 0 }
+  claim csv.is_written_table(result, table, ',', true)
+
   var sheet = csv.Writer.for_people(',', line_ending: :lf)
-  sheet.write_row([
-    "feed", "date", "time", "gap", "voice", "recording", "length", "words", "problem",
-  ])
-  for link in links {
-    gap = link.gap
-    sheet.write_cell(gap.feed.name)
-    sheet.write_cell("{clock.date(gap.at)}")
-    sheet.write_cell(clock.time_text(gap.at))
-    sheet.write_cell("{gap.seconds}")
-    sheet.write_cell(gap.voice.name)
-    for cell in outcome_cells(link) { sheet.write_cell(cell) }
-    sheet.end_row()
+  for done, row in table {
+    invariant sheet.escapes_formulas() and sheet.separator_byte() == ',' and sheet.is_between_rows()
+    invariant csv.is_written_table(sheet.pending_text(), table[..done], ',', true)
+
+    spec before = sheet
+    sheet.write_row(row)
+    proof csv.written_table_grows(sheet.pending_text(), before.pending_text(), table, done, sheet)
   }
 
   sheet.take_text()
+}
+
+fn playout_row(link: Link) -> List<Text> {
+  claim is_row_for(result, link)
+
+  gap = link.gap
+  gap_cells: List<Text> = [
+    gap.feed.name,
+    "{clock.date(gap.at)}",
+    clock.time_text(gap.at),
+    "{gap.seconds}",
+    gap.voice.name,
+  ]
+  gap_cells + outcome_cells(link)
 }
 
 fn outcome_cells(link: Link) -> List<Text> {
