@@ -2,7 +2,7 @@
 import csv
 import ./clock
 import ./planner { Link, Unfilled }
-import ./recordings { Recording }
+import ./recordings { Needed, Recording, is_needed_for, played_in }
 import ./timing { Gap, Voice }
 
 pub data Document { name: Text, text: Text }
@@ -17,7 +17,7 @@ pub fn documents(links: [Link]) -> List<Document> {
   for voice, _ in needed.keys().group_by(recording => recording.voice) {
     written.push(Document {
       name: "script-{timing.slug(voice.name)}.txt",
-      text: script(voice, needed),
+      text: script(voice, takes(voice, needed, proof_only(links))),
     })
   }
 
@@ -62,7 +62,7 @@ spec fn is_row_for(row: [Text], link: Link) -> Bool {
     and row[2] == clock.time_text(gap.at)
     and row[3] == "{gap.seconds}"
     and row[4] == gap.voice.name
-    and if recordings.played_in(link) is some(recording) {
+    and if played_in(link) is some(recording) {
       row[5] == recording.name()
         and row[6] == "{gap.voice.length(recording.text)}"
         and row[7] == recording.text
@@ -130,16 +130,44 @@ fn playout_row(link: Link) -> List<Text> {
 
 fn outcome_cells(link: Link) -> List<Text> {
   if link.outcome is :unfilled(why) { return ["UNFILLED", "", "", explain(why)] }
-  recording = recordings.played_in(link) else panic("the gap is filled")
+  recording = played_in(link) else panic("the gap is filled")
   [recording.name(), "{recording.voice.length(recording.text)}", recording.text, ""]
 }
 
 data Take { recording: Recording, first: Gap, tightest: Gap, plays: Size }
 
+// Its recording is played, and the announcer is allowed the time of the shortest gap that it's in.
+spec fn Take.is_right(self, links: [Link]) -> Bool {
+  @plays == links.count(link => played_in(link) == @recording)
+    and (any link in links { played_in(link) == @recording and link.gap == @tightest })
+    and every link in links {
+      if played_in(link) == @recording { @tightest.seconds <= link.gap.seconds }
+    }
+}
+
+// Returns whether these are just the recordings that are played in this voice, once each.
+spec fn are_takes_for(to_record: [Take], voice: Voice, links: [Link]) -> Bool {
+  (every each in to_record { each.recording.voice == voice and each.is_right(links) })
+    and every link in links {
+      if played_in(link) is some(recording) and recording.voice == voice {
+        to_record.count(each => each.recording == recording) == 1
+      }
+    }
+}
+
 // Returns this voice's recordings, in the order that they're needed.
-fn takes(voice: Voice, needed: Map<Recording, List<Gap>>) -> List<Take> {
+fn takes(voice: Voice, needed: Needed, links: ProofOnly<List<Link>>) -> List<Take> {
+  proved require is_needed_for(needed, links)
+  claim are_takes_for(result, voice, links)
+
   var found = List<Take>()
   for recording, gaps in needed {
+    invariant every each in found { each.recording.voice == voice and each.is_right(links) }
+    invariant every other: Recording {
+      is_done = needed.has(other) and not _rest.has(other) and other.voice == voice
+      found.count(each => each.recording == other) == if is_done { 1 } else { 0 }
+    }
+
     if recording.voice != voice { continue }
     first = gaps.min_by(gap => gap.at) else panic("every recording is played")
     tightest = gaps.min_by(gap => gap.seconds) else panic("every recording is played")
@@ -149,8 +177,7 @@ fn takes(voice: Voice, needed: Map<Recording, List<Gap>>) -> List<Take> {
   found.sorted_by(each => each.first.at)
 }
 
-fn script(voice: Voice, needed: Map<Recording, List<Gap>>) -> Text {
-  to_record = takes(voice, needed)
+fn script(voice: Voice, to_record: [Take]) -> Text {
   count = to_record.size.with_noun("recording", "recordings")
   var text = "Recording script for {voice.name}\n{count}, at {voice.pace} words a minute\n"
   for index, each in to_record {

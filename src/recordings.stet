@@ -25,20 +25,32 @@ pub fn played_in(link: Link) -> Recording? {
   Recording { voice: link.gap.voice, text: line.text() }
 }
 
-// Returns each recording once, with the gaps that it's played in.
-pub fn needed_for(links: [Link]) -> Map<Recording, List<Gap>> {
-  // Whatever is played is recorded.
-  claim every link in links {
+pub type Needed = Map<Recording, List<Gap>>
+
+pub spec fn is_needed_for(needed: Needed, links: [Link]) -> Bool {
+  is_all_recorded = every link in links {
     if played_in(link) is some(recording) {
-      result.get(recording) is some(gaps) and gaps.has(link.gap)
+      needed.get(recording) is some(gaps) and gaps.has(link.gap)
     }
   }
 
-  // Whatever is recorded is played.
-  claim every recording, _ in result { links.any(link => played_in(link) == recording) }
+  is_all_played = every recording, gaps in needed {
+    0 < gaps.size == links.count(link => played_in(link) == recording) and every gap in gaps {
+      links.any(link => played_in(link) == recording and link.gap == gap)
+    }
+  }
+
+  is_all_recorded and is_all_played
+}
+
+// Returns each recording once, with the gaps that it's played in.
+pub fn needed_for(links: [Link]) -> Needed {
+  claim is_needed_for(result, links)
 
   var needed = Map<Recording, List<Gap>>()
-  for link in links {
+  for done, link in links {
+    invariant is_needed_for(needed, links[..done])
+
     if played_in(link) is some(recording) { needed.get_or_insert(recording, []).push(link.gap) }
   }
 
