@@ -7,21 +7,63 @@ import ./timing { Gap, Voice }
 
 pub data Document { name: Text, text: Text }
 
+spec fn Document.is_script_for(self, voice: Voice, links: [Link]) -> Bool {
+  opaque
+  @name == "script-{timing.slug(voice.name)}.txt" and any to_record: List<Take> {
+    are_takes_for(to_record, voice, links) and is_script_of(@text, voice, to_record)
+  }
+}
+
 pub fn documents(links: [Link]) -> List<Document> {
+  claim result.size > 0
+    and result[0].name == "playout.csv"
+    and is_playout_list(result[0].text, links)
+
+  // Every voice that's played has its script, and there's no other document.
+  claim every link in links {
+    if link.outcome is :filled(_) {
+      any document in result { document.is_script_for(link.gap.voice, links) }
+    }
+  }
+
+  claim every document in result[1..] {
+    any link in links {
+      link.outcome is :filled(_) and document.is_script_for(link.gap.voice, links)
+    }
+  }
+
   needed = recordings.needed_for(links)
   if Set.of(needed.map((recording, _) => recording.name())).size != needed.size {
     panic("two recordings' names have the same hash")
   }
 
   var written: List<Document> = [Document { name: "playout.csv", text: playout_list(links) }]
-  for voice, _ in needed.keys().group_by(recording => recording.voice) {
-    written.push(Document {
-      name: "script-{timing.slug(voice.name)}.txt",
-      text: script(voice, takes(voice, needed, proof_only(links))),
-    })
-  }
+  for voice in voices_in(links) { written.push(script_for(voice, needed, proof_only(links))) }
 
   written
+}
+
+fn voices_in(links: [Link]) -> List<Voice> {
+  claim every voice: Voice {
+    result.has(voice) == links.any(link => link.outcome is :filled(_) and link.gap.voice == voice)
+  }
+
+  var voices = List<Voice>()
+  for link in links {
+    if link.outcome is :filled(_) { voices.push_unique(link.gap.voice) }
+  }
+
+  voices
+}
+
+fn script_for(voice: Voice, needed: Needed, links: ProofOnly<List<Link>>) -> Document {
+  proved require is_needed_for(needed, links)
+  claim result.is_script_for(voice, links)
+
+  Document {
+    name: "script-{timing.slug(voice.name)}.txt",
+    text: script(voice, takes(voice, needed, links)),
+  }
 }
 
 // Returns the lines to show the producer: the totals, and then each unfilled gap.
@@ -177,17 +219,48 @@ fn takes(voice: Voice, needed: Needed, links: ProofOnly<List<Link>>) -> List<Tak
   found.sorted_by(each => each.first.at)
 }
 
-fn script(voice: Voice, to_record: [Take]) -> Text {
+// An entry puts the recording's words under its name, with the time that they have to fit.
+spec fn is_entry_for(entry: Str, number: Int, each: Take) -> Bool {
+  entry.starts_with("\n{number}. {each.recording.name()}\n")
+    and entry.contains(" no more than {each.tightest.seconds} s.")
+    and entry.ends_with("\n\n       {each.recording.text}\n")
+}
+
+fn script_entry(number: Int, each: Take) -> Text {
+  claim is_entry_for(result, number, each)
+
+  words = each.recording.text
+  name = "\n{number}. {each.recording.name()}\n"
+  length = "   About {each.recording.voice.length(words)} s, and"
+  limit = " no more than {each.tightest.seconds} s."
+  plays = " {each.plays.with_noun("play", "plays")}, from {when_and_where(each.first)}."
+  name + length + limit + plays + "\n\n       {words}\n"
+}
+
+fn script_heading(voice: Voice, to_record: [Take]) -> Text {
   count = to_record.size.with_noun("recording", "recordings")
-  var text = "Recording script for {voice.name}\n{count}, at {voice.pace} words a minute\n"
-  for index, each in to_record {
-    words = each.recording.text
-    plays = each.plays.with_noun("play", "plays")
-    text.add("\n{index + 1}. {each.recording.name()}\n")
-    text.add("   About {voice.length(words)} s, and no more than {each.tightest.seconds} s.")
-    text.add(" {plays}, from {when_and_where(each.first)}.\n\n")
-    text.add("       {words}\n")
+  "Recording script for {voice.name}\n{count}, at {voice.pace} words a minute\n"
+}
+
+// A script has a heading, an entry for each take, and nothing else.
+spec fn is_script_of(text: Str, voice: Voice, to_record: [Take]) -> Bool {
+  any entries: List<Text> {
+    text.bytes == script_heading(voice, to_record).bytes + entries.join("").bytes
+      and entries.size == to_record.size
+      and every index, each in to_record { is_entry_for(entries[index], index + 1, each) }
+  }
+}
+
+fn script(voice: Voice, to_record: [Take]) -> Text {
+  claim is_script_of(result, voice, to_record)
+
+  var entries = List<Text>()
+  for done, each in to_record {
+    invariant entries.size == done
+    invariant every index in 0..done { is_entry_for(entries[index], index + 1, to_record[index]) }
+
+    entries.push(script_entry(done + 1, each))
   }
 
-  text
+  script_heading(voice, to_record) + entries.join("")
 }
