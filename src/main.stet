@@ -11,6 +11,26 @@ import ./planner
 import ./sheets { Sheet }
 import ./warnings
 
+// Only `save` changes anything on disk, and it never asks to replace a folder that has files in it.
+claim never uses files except [
+  files.read,
+  file_trees.save_tree_with,
+  file_trees.TreeWriter.add_file,
+]
+
+claim never uses file_trees.save_tree_with except [save]
+claim before file_trees.save_tree_with(_, options, _) { not options.replace_target }
+
+// What's saved is the paperwork for the whole plan of the week that was read.
+claim before save(_, documents) {
+  last input.read_week returned week
+    and last planner.plan(planned, _) returned links
+    and last paperwork.documents(listed) returned written
+    and planned == week
+    and listed == links
+    and documents == written
+}
+
 // Writes the announcements between a week of children's programmes.
 //
 // Exits with 0 if every gap is filled, 1 if some aren't, 2 for a mistake in the input, and 3 if
