@@ -39,6 +39,8 @@ class Viewer:
         self.previous = ends[feed].get(at)
         self.next, self.next_ends = starts[feed].get(at, (None, None))
         self.then = starts[feed].get(self.next_ends, (None,))[0]
+        midnight = at.replace(hour=0, minute=0)
+        self.is_first = not self.previous and not any(midnight < end < at for end in ends[feed])
         self.today = by_date[feed].get(at.date(), [])
         self.tomorrow = by_date[feed].get(at.date() + DAY, [])
 
@@ -53,6 +55,11 @@ PHRASES = [
     ("hello", "It's {day}.", "", "", lambda v, day: day == v.at.strftime("%A")),
     ("hello", "The time is {time}.", "", "", lambda v, time: is_time(time, v.at)),
     ("hello", "Happy weekend.", "weekend", "", lambda v: v.at.weekday() >= 5),
+    ("hello", "Welcome to a new day.", "opening", "1", lambda v: v.next and v.is_first),
+    ("hello", "Good afternoon.", "afternoon", "", lambda v: 12 <= v.at.hour < 18),
+    ("hello", "Good evening.", "evening", "", lambda v: v.at.hour >= 18),
+    ("hello", "Tea is ready.", "from 16:30; before 17:15", "",
+     lambda v: "16:30" <= f"{v.at:%H:%M}" < "17:15"),
     ("recap", "That was {previous}.", "", "", lambda v, title: title == v.previous),
     ("recap", "More of that tomorrow.", "previous back tomorrow", "",
      lambda v: any(title == v.previous for _, title in v.tomorrow)),
@@ -66,6 +73,12 @@ PHRASES = [
     ("main", "That's all for today.", "closing", "", lambda v: all(t < v.at for t, _ in v.today)),
     ("main", "We're back later.", "back later", "",
      lambda v: not v.next and any(t > v.at for t, _ in v.today)),
+    ("goodbye", "This one is on tomorrow too.", "next back tomorrow", "",
+     lambda v: any(title == v.next for _, title in v.tomorrow)),
+    ("goodbye", "Tomorrow starts with {first tomorrow}.", "", "",
+     lambda v, title: title == min(v.tomorrow)[1]),
+    ("goodbye", "We open at {opening time}.", "", "",
+     lambda v, time: is_time(time, min(v.tomorrow)[0])),
     ("goodbye", "Enjoy yourselves.", "", "", lambda v: True),
 ]
 
@@ -155,6 +168,8 @@ for row in rows:
         heard.add(index)
     if viewer.next and room >= 4:
         assert ("bedtime" in row["words"]) == viewer.is_last_before_bed(), row
+    if viewer.next and room >= 5:
+        assert ("a new day" in row["words"]) == viewer.is_first, row
 
 assert not gaps, "a gap isn't in the playout list"
 assert played == set(scripted), "a recording is never played"
