@@ -37,11 +37,14 @@ test "a row for both feeds is an hour later on the second, and a row for one is 
   expect week.phrases == [samples.phrase(:main, "Hello!", "weekend", 2)]
 }
 
+expect week_with(shows: "2027-01-11,9:00,10,Owls,Plus1").schedule.shows[2].feed == :plus1
+
 test "mistakes in the schedule" {
   expect mistake(shows: "2027-02-30,9:00,5,A,")
     == `date should be like 2027-01-11, not "2027-02-30"`
   expect mistake(shows: "2027-01-11,9am,5,A,") == `time should be like 07:30, not "9am"`
   expect mistake(shows: "2027-01-11,9:00,0,A,") == `minutes should be at least 1, not "0"`
+  expect mistake(shows: "2027-01-11,9:00,7.5,A,") == `minutes should be a whole number, not "7.5"`
   expect mistake(shows: "2027-01-11,9:00,5,,") == `programme should be a title, not ""`
   expect mistake(shows: "2027-01-11,9:00,5,A,2")
     == `feed should be main, plus1, both or blank, not "2"`
@@ -70,6 +73,7 @@ test "mistakes in the phrases" {
   expect mistake(words: "intro,Hi,,") == `part should be hello, recap, main or goodbye, not "intro"`
   expect mistake(words: "main,...,,") == `words should be something to say, not "..."`
   expect mistake(words: `main,{nxt},,`) == `there's no blank called {nxt}`
+  expect mistake(words: `main,{next,,`) == "the words have a brace without its partner"
   expect mistake(words: "main,Hi,bedtime,") == `there's no condition "bedtime"`
   expect mistake(words: "main,Hi,,-1")
     == `priority should be a whole number from 0 up, or blank, not "-1"`

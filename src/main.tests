@@ -97,6 +97,24 @@ test "a doubtful phrase gets a warning, and the week is still planned" with scen
   })
 }
 
+test "a recording rests for three hours, or as many as are asked for" with scenarios {
+  (second, options, recordings) = each(
+    ("09:59", "", "2 recordings"),
+    ("10:00", "", "1 recording"),
+    ("10:59", "--rest 4", "2 recordings"),
+    ("11:00", "--rest 4", "1 recording"),
+    ("07:01", "--rest 0", "1 recording"),
+  )
+  with_week(() => {
+    write_file("week/phrases.csv", "part,words,when,priority\nmain,Hello!,,\nmain,Hooray!,,")
+    rows = "2027-01-11,07:00,1,Pip,main\n2027-01-11,{second},1,Pip,main"
+    write_file("week/schedule.csv", "date,time,minutes,programme,feed\n{rows}")
+    write_file("week/gaps.csv", "date,time,seconds,voice,feed\n{rows.replace("Pip", "Maya")}")
+    expect run_command("week {options}".trim())
+      == CommandResult { stdout: "Filled 2 of 2 gaps with {recordings}.\n" }
+  })
+}
+
 test "earlier scripts are never overwritten" with scenarios {
   with_week(() => {
     write_file("out/script-tom.txt", "recorded on Friday")

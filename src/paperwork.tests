@@ -50,5 +50,13 @@ test "the playout list has every gap, and each voice's script has its recordings
     """
 }
 
+test "words that a spreadsheet would run as a formula are marked in the list, but not in the script" {
+  phrases = [phrase(:main, "=SUM(A1)")]
+  week = Week { schedule: evenings(), gaps: [gap_at(0, "17:00", 10)], phrases }
+  written = documents(planner.plan(week, 3h))
+  expect csv.rows(written[0].text, ',')[1][7] == "'=SUM(A1)"
+  expect written[1].text.ends_with(" =SUM(A1)\n")
+}
+
 // Producers keep audio files under these names, so a later version mustn't change them.
 expect name_of("Maya", "Up next, Pip.") == "maya-61bea36e2702"

@@ -151,6 +151,32 @@ test "an extra that was just heard is left out, unless the line would be a repea
     == ["Here's Pip. Enjoy!", "Here's Moles.", "Here's Moles. Enjoy!"]
 }
 
+// Returns the lines before Pip and then Moles, which starts this many minutes later.
+fn two_links(minutes: Int, phrases: [Phrase]) -> List<Text> {
+  second = "17:{minutes.zero_pad(2)}"
+  schedule = samples.on_both_feeds([(0, "17:00", minutes, "Pip"), (0, second, 10, "Moles")])
+  gaps = [gap_at(0, "17:00", 9), gap_at(0, second, 9)]
+  plan(Week { schedule, gaps, phrases }, 3h).map(link => words_of(link))
+}
+
+test "an extra rests for half an hour" {
+  phrases = [phrase(:main, `Here's {next}.`), phrase(:goodbye, "Enjoy!")]
+  expect two_links(29, phrases) == ["Here's Pip. Enjoy!", "Here's Moles."]
+  expect two_links(30, phrases) == ["Here's Pip. Enjoy!", "Here's Moles. Enjoy!"]
+}
+
+test "a main phrase isn't an extra, even if another has priority" {
+  phrases = [phrase(:main, `Here's {next}.`), phrase(:goodbye, `Enjoy {next}!`, priority: 1)]
+  expect two_links(10, phrases) == ["Here's Pip. Enjoy Pip!", "Here's Moles. Enjoy Moles!"]
+}
+
+test "of two rested recordings, the one whose phrase has gone unheard for longer is played" {
+  gaps = [gap_at(0, "17:00", 9), gap_at(0, "18:00", 9), gap_at(1, "17:00", 9)]
+  expect said(gaps, two_ways()) == ["Up next, Pip.", "Here's Pip.", "Up next, Pip."]
+  expect said(gaps + [gap_at(0, "18:30", 9)], two_ways())
+    == ["Up next, Pip.", "Here's Pip.", "Up next, Moles.", "Here's Pip."]
+}
+
 // Lists every line that could fill the gap, by trying each choice of phrases.
 fn possible_lines(week: Week, gap: Gap) -> List<Text> {
   fits = week.true_sayings(gap).filter(saying => takes_no_longer(saying.text, gap))

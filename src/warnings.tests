@@ -10,13 +10,22 @@ test "words that need a condition are pointed out until they have one" {
     (`{next} is back tomorrow!`, "tomorrow", "next back tomorrow"),
     ("Last one before bedtime.", "bedtime", "last before 19:00"),
     ("Morning, all!", "Morning", "morning"),
+    ("Good afternoon!", "afternoon", "afternoon"),
+    ("Good evening!", "evening", "evening"),
+    ("More tonight!", "tonight", "from 17:00"),
+    ("It's nearly six o'clock.", "clock", "from 17:55; before 18:00"),
+    ("It's the weekend!", "weekend", "weekend"),
+    ("See you tomorrow!", "tomorrow", "open tomorrow"),
     ("Friday's here!", "Friday", "friday"),
   )
   expect warned(words, "opening") == ["says \"{word}\", but no condition checks that"]
   expect warned(words, when).is_empty()
 }
 
-expect warned(`More tomorrow at {repeat time}.`).is_empty()
+test "a blank that's about tomorrow checks that word" {
+  blank = each(`{repeat time}`, `{opening time}`, `{first tomorrow}`)
+  expect warned("More tomorrow: {blank}.").is_empty()
+}
 
 test "a programme that's named in plain words needs a condition, and one that's in the schedule" {
   expect warned("Here's Pip!") == ["names Pip, but no condition checks that"]

@@ -1,6 +1,7 @@
 #!/bin/sh
 # Runs the built program, $PROGRAM, on the example week, as README.md does.
 set -eu
+umask 022
 project=$(dirname "$0")/..
 
 code=0
@@ -9,11 +10,15 @@ test "$code" = 1
 grep -E '^(Filled|Unfilled)' "$project/README.md" | diff - printed
 test "$(ls links | tr '\n' ' ')" = 'playout.csv script-maya.txt script-tom.txt '
 
+# Announcers can read what the producer wrote.
+ls -l links/script-tom.txt | grep -q '^-rw-r--r--'
+
 # Each feed has its own last programme before bedtime.
 grep -q '^main,2027-01-11,18:45,.*before bedtime' links/playout.csv
 grep -q '^plus1,2027-01-11,18:50,.*before bedtime' links/playout.csv
 test "$(grep -c 'before bedtime' links/playout.csv)" = 14
 
-# The same week always gives the same files.
+# The same week always gives the same files, and an empty folder will do for them.
+mkdir again
 "$PROGRAM" "$project/example" again > /dev/null || test $? = 1
 diff -r links again
