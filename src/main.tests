@@ -1,5 +1,7 @@
 // These tests run the real main on a simulated machine.
-import server/scenarios { CommandResult, check_all_or_nothing, read_file, run_command, write_file }
+import server/scenarios {
+  CommandResult, check_all_or_nothing, check_concurrent, read_file, run_command, write_file,
+}
 
 const schedule_csv = """
   date,time,minutes,programme,feed
@@ -130,4 +132,14 @@ test "earlier scripts are never overwritten" with scenarios {
 
 test "whatever fails, all of the files are written or none" with scenarios {
   with_week(() => check_all_or_nothing("week out"))
+}
+
+test "if two runs write to one folder at once, it gets the files of just one" with scenarios {
+  with_week(() => {
+    write_file("other/schedule.csv", schedule_csv)
+    write_file("other/gaps.csv", gaps_csv.replace("Tom", "Ade"))
+    write_file("other/voices.csv", "voice,pace\nMaya,150\nAde,120\n")
+    write_file("other/phrases.csv", "part,words,when,priority\nmain,Hello!,,")
+    check_concurrent("week out", "other out")
+  })
 }
