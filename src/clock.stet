@@ -25,7 +25,6 @@ pub fn day_number(at: Minute) -> time.DayNumber {
 pub fn date(at: Minute) -> time.Date {
   claim result.day_number() == day_number(at)
 
-  proof time.date_round_trip_from_day(day_number(at))
   time.Date.from_day_number(day_number(at))
 }
 

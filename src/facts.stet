@@ -172,8 +172,6 @@ pub fn Situation.new(schedule: Schedule, feed: Feed, at: Minute) -> Situation {
 
   claim every fact: Fact {
     result.holds(fact) == is_true(fact, schedule.shows, feed, at)
-  } by {
-    cases fact
   }
 
   today = day_number(at)

@@ -145,7 +145,7 @@ fn as_csv(table: [List<Text>]) -> Text {
 
   var sheet = csv.Writer.for_people(',', line_ending: :lf)
   for done, row in table {
-    invariant sheet.escapes_formulas() and sheet.separator_byte() == ',' and sheet.is_between_rows()
+    // The text so far reads back as the rows so far, and the library's lemma adds one more.
     invariant csv.is_written_table(sheet.pending_text(), table[..done], ',', true)
 
     spec before = sheet

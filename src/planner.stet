@@ -124,8 +124,6 @@ pub fn plan(week: Week, rest: Duration) -> List<Link> {
       links.count(link => link.gap == each) == gaps[..done].count(other => other == each)
     }
 
-    invariant every link in links { link.is_right(week) }
-
     link = fill(week, gap, history, rest)
     if link.outcome is :filled(line) { history.add(gap, line) }
     links.push(link)
