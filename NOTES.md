@@ -6,6 +6,9 @@
 - **Is a programme that runs past bedtime "the last one before bedtime"?** We say no, and nor is
   the one before it. That evening the phrase isn't used, since either could mislead.
 - **What is "tomorrow" just after midnight?** We say the next calendar date on that feed.
+- **When does tomorrow start on a feed that's on air past midnight?** We say at midnight. So if the
+  later feed's last programme starts at 00:10, that's its `{first tomorrow}` and `{opening time}`,
+  and its sign-off at 00:30 is `back later` and not `closing`.
 - **Who chooses a gap's voice?** We say the producer, since announcers work to a rota.
 - **Which wins, reuse or variety?** Variety for a few hours on one feed, and reuse otherwise.
 
@@ -23,6 +26,8 @@
   is rounded up to a hundredth of a second, and pauses are taken to be part of a voice's pace.
 - A line may be much shorter than its gap. Nothing pads it, and a recording that's true is reused
   even where a longer line could be written.
+- A recording is found for reuse phrase by phrase. Words that were recorded as one phrase aren't
+  looked for where it takes two to say them, or the other way round.
 - The longest gaps are planned first, so a gap never reuses a line written for a shorter one.
 - If no other line is possible, a recording is repeated before its rest is over.
 - A new line prefers the phrases that its feed has gone longest without. It leaves out an optional

@@ -70,22 +70,43 @@ Put conditions in `when`, with `;` between them.
 words such as "tomorrow", "bedtime" or a title have no condition, but it can't understand English.
 
 ## What's proved, and what's tested
-Proved, for every week once it has been read:
-- Every line is made of your phrases. Their conditions are true on that feed and date, and so is
-  the title, time or day that was chosen for each blank.
-- A line's counted words, at its voice's pace, take no longer than its gap.
-- Each gap appears exactly once in the plan, and is unfilled only if no true phrase fits.
-- Everything that's played is among the recordings, and every recording is played.
-- A `last before` condition holds at no more than one gap a day on a feed.
+The proofs start at a week that has been read, and stop at the text that's handed over to be saved.
+They cover every run that gets that far, and don't say that a run can't crash.
+
+Proved of the plan:
+- Every line is your phrases word for word, with a space between them. Their conditions are true on
+  that feed and date, and each blank has the title, time or day that the schedule gives it. Putting
+  a time or a day into English is only tested, for all 720 times and all seven days.
+- A line has at most one phrase of each part, in order, whether it's new or reused. It includes one
+  with the highest priority of those that are true and fit, and a `main` one if there's a tie.
+- A line's words, at its voice's pace, take no longer than its gap. Counting them is only tested.
+- Each gap appears exactly once, and is unfilled only if no true phrase fits.
+- `last before` a given time holds at no more than one gap a day on a feed. `opening` holds just
+  where a feed comes on air for the first time that day, and nothing is on for the rest of the day
+  after `closing`.
+
+Proved of the files' text:
+- The playout list has one row for each gap, with its feed, date, time, seconds and voice, and
+  either its recording's name, length and words or `UNFILLED`. Writing a time as 07:05 and making a
+  name are only tested.
+- Every voice that's played has a script, and no other does. It has one entry for each recording
+  that's played in that voice, and none for any other. An entry has the recording's name, its words,
+  and the seconds of the shortest gap that it's played in.
+- What's handed over to be saved is those files, for the whole week that was read. Nothing else
+  changes the disk, and the save never asks to replace a folder that has files in it.
 
 Only tested:
-- Reading the files, including the later feed's hour, and writing the playout list and scripts.
-- The calendar, saying times in words, joining a line's text together, and counting its words.
-- Reuse, rest and priority, against a brute-force model. The plan is greedy, so it may not have the
-  fewest recordings possible.
-- That the folder is written whole or not at all, and never over earlier scripts.
-- The whole program, by an audit of every sentence in a week of 2,900 gaps. Planning that week takes
-  under a second.
+- Reading the files. That includes the later feed's hour, which blank or condition each name stands
+  for, and refusing two gaps at one time or two voices with one name.
+- Reuse and rest, against a brute-force model, and the other rules for variety, by examples. The
+  plan is greedy, so it may not have the fewest recordings possible.
+- The playout list's header and order, why a gap is unfilled, the rest of a script's wording, the
+  warnings, the summary and the exit code.
+- That the folder is written whole or not at all, and never over earlier scripts, even if the power
+  fails or two runs race for it.
+- The whole program. test/weeks.py checks the files and summary of 300 made-up weeks against the
+  rules on this page, and fails unless it hears every kind of blank and condition. test/audit.py
+  listens to every sentence in a week of 2,900 gaps. Planning that week takes under a second.
 
-Each run checks that no two of its recordings have the same name. Between runs, that rests on a
-48-bit hash.
+Checked at run time: before it writes, each run checks that no two of its recordings have the same
+name. Between runs, that rests on a 48-bit hash.
