@@ -26,6 +26,18 @@ test "a phrase isn't said if a blank has nothing true to go in it" {
   expect said_at("19:00", `Up next, {next}.`) is none
 }
 
+test "the end of the evening before isn't announced as tomorrow's opening" {
+  schedule =
+    on_both_feeds([(0, "22:30", 40, "Bears"), (0, "23:10", 20, "Owls"), (1, "07:00", 30, "Pip")])
+  main = Situation(schedule, :main, on(0, "22:30"))
+  later = Situation(schedule, :plus1, on(0, "23:30"))
+
+  (words, on_main) = each((`{opening time}`, "seven o'clock"), (`{first tomorrow}`, "Pip"))
+  expect phrase(:main, words).say(main) is some(saying) and saying.text == on_main
+  expect phrase(:main, words).say(later) is none
+  expect phrase(:main, "See you tomorrow!", "open tomorrow").say(later) is not none
+}
+
 test "each condition is true at just the gaps where it should be" {
   cases: List<(Str, Str)> = [
     ("", "17:30 18:00 18:20 19:00"),
