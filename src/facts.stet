@@ -112,6 +112,16 @@ pub proof fn opening_is_first(schedule: Schedule, show: Show) {
       and is_off_air(schedule, show.feed, show.start - 1, show.start))
 }
 
+// A child who is told when tomorrow opens, or with what, finds the feed coming on air then, and has
+// missed nothing that day. If the feed does open so, that can always be said.
+pub proof fn tomorrow_opens_as_told(schedule: Schedule, show: Show, at: Minute) {
+  require schedule.shows.has(show)
+  claim has_role(show, :first_tomorrow, schedule.shows, show.feed, at)
+    == (day_number(show.start) == day_number(at) + 1
+      and is_off_air(schedule, show.feed, day_number(show.start) * 1440, show.start)
+      and is_off_air(schedule, show.feed, show.start - 1, show.start))
+}
+
 // A child who is told "that's all for today" misses nothing by switching off.
 pub proof fn nothing_follows_closing(schedule: Schedule, feed: Feed, at: Minute) {
   require is_true(:closing, schedule.shows, feed, at)
