@@ -6,9 +6,10 @@
 - **Is a programme that runs past bedtime "the last one before bedtime"?** We say no, and nor is
   the one before it. That evening the phrase isn't used, since either could mislead.
 - **What is "tomorrow" just after midnight?** We say the next calendar date on that feed.
-- **When does tomorrow start on a feed that's on air past midnight?** We say at midnight. So if the
-  later feed's last programme starts at 00:10, that's its `{first tomorrow}` and `{opening time}`,
-  and its sign-off at 00:30 is `back later` and not `closing`.
+- **When does tomorrow start on a feed that's on air past midnight?** We say at midnight. So the
+  later feed's sign-off at 00:30 is `back later` and not `closing`, and a programme at 00:10 is
+  "back tomorrow" at 23:30. That day has no `opening`, so `{first tomorrow}` and `{opening time}`
+  aren't said the day before. A broadcast day, which starts at say 04:00, would change all of these.
 - **Who chooses a gap's voice?** We say the producer, since announcers work to a rota.
 - **Which wins, reuse or variety?** Variety for a few hours on one feed, and reuse otherwise.
 

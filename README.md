@@ -49,7 +49,7 @@ the phrases that are true and fit, it includes one with the highest `priority` (
 | `{previous}`, `{next}` | the programme that has just ended, and the one that's starting |
 | `{then}`, `{then time}` | the programme straight after the next, and when it starts |
 | `{repeat time}` | when the previous programme is first on tomorrow |
-| `{first tomorrow}`, `{opening time}` | tomorrow's first programme, and when it starts |
+| `{first tomorrow}`, `{opening time}` | the programme that opens tomorrow, and when it starts |
 | `{time}`, `{day}` | the time and day now, as in "ten past six" and "Monday" |
 
 Put conditions in `when`, with `;` between them.

@@ -8,7 +8,7 @@ pub type Role =
   | next            // is about to start
   | then            // follows straight after the next
   | repeat          // the previous programme's first showing tomorrow
-  | first_tomorrow  // the first programme to start tomorrow
+  | first_tomorrow  // opens tomorrow, unless the feed is on air through midnight
 
 pub type Fact =
   | exists(Role)
@@ -22,9 +22,16 @@ pub type Fact =
   | opening
   | closing
   | pausing  // going off air, until later today
+  | on_tomorrow
 
 spec fn is_tomorrow(show: Show, feed: Feed, at: Minute) -> Bool {
   show.feed == feed and day_number(show.start) == day_number(at) + 1
+}
+
+// Returns whether the feed is off air just before this time, and has been all day.
+spec fn is_yet_to_open(shows: [Show], feed: Feed, at: Minute) -> Bool {
+  (not any show in shows { show.feed == feed and show.end == at })
+    and not any show in shows { show.feed == feed and day_number(at) * 1440 < show.end <= at }
 }
 
 spec fn has_role(show: Show, role: Role, shows: [Show], feed: Feed, at: Minute) -> Bool {
@@ -41,9 +48,7 @@ spec fn has_role(show: Show, role: Role, shows: [Show], feed: Feed, at: Minute) 
       and every other in shows {
         if is_tomorrow(other, feed, at) and other.title == show.title { show.start <= other.start }
       }
-    :first_tomorrow => is_tomorrow(show, feed, at) and every other in shows {
-      if is_tomorrow(other, feed, at) { show.start <= other.start }
-    }
+    :first_tomorrow => is_tomorrow(show, feed, at) and is_yet_to_open(shows, feed, show.start)
   }
 }
 
@@ -74,13 +79,13 @@ pub spec fn is_true(fact: Fact, shows: [Show], feed: Feed, at: Minute) -> Bool {
       show.feed == feed and show.start == at and show.end <= midnight + bedtime
     }) and not any show in shows { show.feed == feed and at < show.start < midnight + bedtime }
     :opening => (any show in shows { show.feed == feed and show.start == at })
-      and (not any show in shows { show.feed == feed and show.end == at })
-      and not any show in shows { show.feed == feed and midnight < show.end <= at }
+      and is_yet_to_open(shows, feed, at)
     :closing => (any show in shows { show.feed == feed and show.end == at })
       and not any show in shows { show.feed == feed and at <= show.start < midnight + 1440 }
     :pausing => (any show in shows { show.feed == feed and show.end == at })
       and (not any show in shows { show.feed == feed and show.start == at })
       and any show in shows { show.feed == feed and at < show.start < midnight + 1440 }
+    :on_tomorrow => any show in shows { is_tomorrow(show, feed, at) }
   }
 }
 
@@ -149,7 +154,18 @@ fn find_show(role: Role, schedule: Schedule, feed: Feed, at: Minute) -> Show? {
       repeats = shows_tomorrow(schedule, feed, at).filter(show => show.title == previous.title)
       repeats.min_by(show => show.start)
     }
-    :first_tomorrow => shows_tomorrow(schedule, feed, at).min_by(show => show.start)
+    :first_tomorrow => {
+      tomorrow = shows_tomorrow(schedule, feed, at)
+      first = try tomorrow.min_by(show => show.start)
+      midnight = day_number(first.start) * clock.day
+      runs_on = schedule.shows.any(show => {
+        show.feed == feed
+          and show.start < midnight
+          and (show.end > midnight or show.end == first.start)
+      })
+
+      if runs_on { none } else { first }
+    }
   }
 }
 
@@ -230,5 +246,6 @@ pub fn Situation.holds(self, fact: Fact) -> Bool {
     :opening => @next is not none and @previous is none and @ended_today.is_empty()
     :closing => @previous is not none and @next is none and @later_today.is_empty()
     :pausing => @previous is not none and @next is none and not @later_today.is_empty()
+    :on_tomorrow => not @tomorrow.is_empty()
   }
 }

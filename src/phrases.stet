@@ -135,7 +135,7 @@ table condition_named(name: Str) -> Fact? {
   "back later"             => :pausing
   "previous"               => :exists(:previous)
   "next"                   => :exists(:next)
-  "open tomorrow"          => :exists(:first_tomorrow)
+  "open tomorrow"          => :on_tomorrow
   "previous back tomorrow" => :back_tomorrow(:previous)
   "next back tomorrow"     => :back_tomorrow(:next)
   else                     => none

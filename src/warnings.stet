@@ -19,7 +19,7 @@ fn topic_of_word(word: Str) -> Topic? {
 
 fn topic_of_fact(fact: Fact) -> Topic? {
   match fact {
-    :back_tomorrow(_) | :exists(:first_tomorrow) => :tomorrow
+    :back_tomorrow(_) | :on_tomorrow => :tomorrow
     :between(_, _) | :last_before(_) => :time_of_day
     :days(_, _) => :day_of_week
     else => none

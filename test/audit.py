@@ -31,6 +31,11 @@ def is_time(words, moment):
     return (values[hour] * 60 + minutes - moment.hour * 60 - moment.minute) % 720 == 0
 
 
+def is_first(feed, at):
+    midnight = at.replace(hour=0, minute=0)
+    return at not in ends[feed] and not any(midnight < end < at for end in ends[feed])
+
+
 class Viewer:
     """What someone who is watching one feed sees at a gap."""
 
@@ -39,10 +44,11 @@ class Viewer:
         self.previous = ends[feed].get(at)
         self.next, self.next_ends = starts[feed].get(at, (None, None))
         self.then = starts[feed].get(self.next_ends, (None,))[0]
-        midnight = at.replace(hour=0, minute=0)
-        self.is_first = not self.previous and not any(midnight < end < at for end in ends[feed])
+        self.is_first = is_first(feed, at)
         self.today = by_date[feed].get(at.date(), [])
         self.tomorrow = by_date[feed].get(at.date() + DAY, [])
+        self.opens, self.opener = min(self.tomorrow, default=(None, None))
+        self.feed = feed
 
     def is_last_before_bed(self):
         bedtime = self.at.replace(hour=19, minute=0)
@@ -76,9 +82,9 @@ PHRASES = [
     ("goodbye", "This one is on tomorrow too.", "next back tomorrow", "",
      lambda v: any(title == v.next for _, title in v.tomorrow)),
     ("goodbye", "Tomorrow starts with {first tomorrow}.", "", "",
-     lambda v, title: title == min(v.tomorrow)[1]),
+     lambda v, title: title == v.opener and is_first(v.feed, v.opens)),
     ("goodbye", "We open at {opening time}.", "", "",
-     lambda v, time: is_time(time, min(v.tomorrow)[0])),
+     lambda v, time: is_time(time, v.opens) and is_first(v.feed, v.opens)),
     ("goodbye", "Enjoy yourselves.", "", "", lambda v: True),
 ]
 

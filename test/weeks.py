@@ -67,6 +67,8 @@ def truth_at(at, shows):
     previous, next_ = first(lambda s: s.end == at), first(lambda s: s.start == at)
     then = next_ and first(lambda s: s.start == next_.end)
     opener = first(is_tomorrow)
+    if opener and is_on_air(min(midnight + DAY, opener.start - MINUTE), opener.start):
+        opener = None  # The feed is still on from the evening before.
     repeat = first_tomorrow(previous)
     blanks = {
         "previous": previous and previous.title,
@@ -91,7 +93,7 @@ def truth_at(at, shows):
         "opening": not previous and not is_on_air(midnight, at),
         "closing": not is_on_air(at, midnight + DAY),
         "back later": not next_ and is_on_air(at, midnight + DAY),
-        "open tomorrow": opener,
+        "open tomorrow": first(is_tomorrow),
         "morning": at.hour < 12,
         "afternoon": 12 <= at.hour < 18,
         "evening": at.hour >= 18,
