@@ -76,3 +76,11 @@ test "a feed that's on air through midnight doesn't open that day" {
     on_both_feeds([(0, "22:30", 30, "Owls"), (0, "23:00", 1, "Moles"), (1, "07:00", 30, "Pip")])
   expect not Situation(schedule, :plus1, on(1, each("00:00", "08:00"))).holds(:opening)
 }
+
+test "a day isn't called over when the schedule has only its spill from the evening before" {
+  schedule = on_both_feeds([(6, "22:30", 40, "Bears"), (6, "23:10", 20, "Owls")])
+  (on_main, on_later, fact) =
+    each(("23:30", "00:30", Fact.closing), ("23:10", "00:10", Fact.last_before(24 * 60)))
+  expect Situation(schedule, :main, on(6, on_main)).holds(fact)
+  expect not Situation(schedule, :plus1, on(7, on_later)).holds(fact)
+}
