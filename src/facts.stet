@@ -133,6 +133,25 @@ pub proof fn nothing_follows_closing(schedule: Schedule, feed: Feed, at: Minute)
   claim is_off_air(schedule, feed, at, (day_number(at) + 1) * 1440)
 }
 
+// The channel goes on after the last day that's listed. Whatever it shows then, a child has been
+// told the truth. The facts about a role cover the blanks too.
+pub proof fn stays_true_whatever_follows(
+  fact: Fact,
+  listed: [Show],
+  last_day: Int,
+  shown: [Show],
+  feed: Feed,
+  at: Minute,
+) {
+  require every show in listed { shown.has(show) }
+  require every show in shown {
+    listed.has(show) == (show.start - show.feed.delay < (last_day + 1) * 1440)
+  }
+
+  require is_true(fact, listed, feed, at)
+  claim is_true(fact, shown, feed, at)
+}
+
 fn shows_tomorrow(schedule: Schedule, feed: Feed, at: Minute) -> List<Show> {
   schedule.shows.filter(show => show.feed == feed and day_number(show.start) == day_number(at) + 1)
 }
