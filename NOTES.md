@@ -39,6 +39,8 @@
 - Titles match exactly, capitals included. Voices' names match whatever their case or punctuation.
 - A feed that has already been on air since midnight has no `opening` that day. One that went off
   air at midnight exactly does have one.
+- If a feed spills past midnight after the last day that's listed, `closing` and `last before`
+  don't hold there, since the rest of that day is unknown.
 - Times are local clock times. A clock change while a feed is on air isn't allowed for.
 - Overlapping programmes, two gaps at one time on a feed, and a gap where no programme starts or
   ends are mistakes. The first mistake stops the run, and nothing is written.

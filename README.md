@@ -37,7 +37,8 @@ Four CSV files, in UTF-8. They need all of these columns, and others are ignored
   Write `main` or `plus1` for a row that's on just one, at the time that its viewers see it.
 - Times are as in a listing: a programme's minutes include its gaps, and a gap is at a time when a
   programme starts or ends. Between programmes that don't touch, the feed is off air.
-- Give whole days, and add the day after the week, so that its last day can talk about tomorrow.
+- Give whole days, from midnight to midnight on the main feed. Add the day after the week, so that
+  its last day can talk about tomorrow.
 
 ### Phrases
 A line has at most one phrase of each `part`, in the order `hello`, `recap`, `main`, `goodbye`. Of

@@ -34,6 +34,14 @@ spec fn is_yet_to_open(shows: [Show], feed: Feed, at: Minute) -> Bool {
     and not any show in shows { show.feed == feed and day_number(at) * 1440 < show.end <= at }
 }
 
+// Returns whether the schedule reaches this day, so that it can tell what isn't on. What spills
+// past midnight from the evening before doesn't count.
+spec fn is_day_listed(shows: [Show], feed: Feed, at: Minute) -> Bool {
+  any show in shows {
+    show.feed == feed and show.start - feed.delay >= day_number(at) * 1440
+  }
+}
+
 spec fn has_role(show: Show, role: Role, shows: [Show], feed: Feed, at: Minute) -> Bool {
   show.feed == feed and match role {
     :previous => show.end == at
@@ -75,12 +83,15 @@ pub spec fn is_true(fact: Fact, shows: [Show], feed: Feed, at: Minute) -> Bool {
     :time_is(face) => at.floor_mod(720) == face
     :days(first, last) => first <= clock.weekday(at) <= last
     :between(from, until) => midnight + from <= at < midnight + until
-    :last_before(bedtime) => (any show in shows {
-      show.feed == feed and show.start == at and show.end <= midnight + bedtime
-    }) and not any show in shows { show.feed == feed and at < show.start < midnight + bedtime }
+    :last_before(bedtime) => is_day_listed(shows, feed, at)
+      and (any show in shows {
+        show.feed == feed and show.start == at and show.end <= midnight + bedtime
+      })
+      and not any show in shows { show.feed == feed and at < show.start < midnight + bedtime }
     :opening => (any show in shows { show.feed == feed and show.start == at })
       and is_yet_to_open(shows, feed, at)
-    :closing => (any show in shows { show.feed == feed and show.end == at })
+    :closing => is_day_listed(shows, feed, at)
+      and (any show in shows { show.feed == feed and show.end == at })
       and not any show in shows { show.feed == feed and at <= show.start < midnight + 1440 }
     :pausing => (any show in shows { show.feed == feed and show.end == at })
       and (not any show in shows { show.feed == feed and show.start == at })
@@ -201,6 +212,7 @@ pub type Situation {
   ended_today: List<Show>,
   later_today: List<Show>,
   tomorrow: List<Show>,
+  is_day_listed: Bool,
 }
 
 // Returns whether it gives the same answers as the whole schedule would.
@@ -236,6 +248,9 @@ pub fn Situation.new(schedule: Schedule, feed: Feed, at: Minute) -> Situation {
       show.feed == feed and show.start > at and day_number(show.start) == today
     }),
     tomorrow: shows_tomorrow(schedule, feed, at),
+    is_day_listed: schedule.shows.any(show => {
+      show.feed == feed and show.start >= today * clock.day + feed.delay
+    }),
   }
 }
 
@@ -259,11 +274,13 @@ pub fn Situation.holds(self, fact: Fact) -> Bool {
     :time_is(face) => clock.face(@at) == face
     :days(first, last) => first <= clock.weekday(@at) <= last
     :between(from, until) => from <= clock.time_of_day(@at) < until
-    :last_before(bedtime) => @next is some(show)
+    :last_before(bedtime) => @is_day_listed
+      and @next is some(show)
       and clock.time_of_day(@at) + (show.end - show.start) <= bedtime
       and @later_today.all(later => clock.time_of_day(later.start) >= bedtime)
     :opening => @next is not none and @previous is none and @ended_today.is_empty()
-    :closing => @previous is not none and @next is none and @later_today.is_empty()
+    :closing =>
+      @is_day_listed and @previous is not none and @next is none and @later_today.is_empty()
     :pausing => @previous is not none and @next is none and not @later_today.is_empty()
     :on_tomorrow => not @tomorrow.is_empty()
   }

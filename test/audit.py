@@ -49,10 +49,12 @@ class Viewer:
         self.tomorrow = by_date[feed].get(at.date() + DAY, [])
         self.opens, self.opener = min(self.tomorrow, default=(None, None))
         self.feed = feed
+        self.is_listed = at < MONDAY + 7 * DAY  # After that, anything may be on.
 
     def is_last_before_bed(self):
         bedtime = self.at.replace(hour=19, minute=0)
-        return self.next_ends <= bedtime and not any(self.at < t < bedtime for t, _ in self.today)
+        is_last = self.is_listed and not any(self.at < t < bedtime for t, _ in self.today)
+        return self.next_ends <= bedtime and is_last
 
 
 # Each has a part, words, conditions, a priority, and what makes those words true.
@@ -76,7 +78,8 @@ PHRASES = [
     ("main", "Stay for {then} at {then time}.", "", "",
      lambda v, title, time: title == v.then and is_time(time, v.next_ends)),
     ("main", "Last one before bedtime.", "last before 19:00", "1", Viewer.is_last_before_bed),
-    ("main", "That's all for today.", "closing", "", lambda v: all(t < v.at for t, _ in v.today)),
+    ("main", "That's all for today.", "closing", "",
+     lambda v: v.is_listed and all(t < v.at for t, _ in v.today)),
     ("main", "We're back later.", "back later", "",
      lambda v: not v.next and any(t > v.at for t, _ in v.today)),
     ("goodbye", "This one is on tomorrow too.", "next back tomorrow", "",

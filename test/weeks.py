@@ -45,9 +45,10 @@ def say_time(at):
     return f"{amount} to {NUMBERS[(at.hour + 1) % 12]}"
 
 
-def truth_at(at, shows):
+def truth_at(at, shows, feed):
     """Returns what goes in each blank, or None, and whether each condition holds."""
     midnight = at.replace(hour=0, minute=0)
+    is_listed = any(show.start >= midnight + HOUR * (feed == "plus1") for show in shows)
 
     def first(is_wanted):
         return min(filter(is_wanted, shows), default=None)
@@ -62,7 +63,8 @@ def truth_at(at, shows):
         return any(show.start < end and start < show.end for show in shows)
 
     def is_last_before(bedtime):
-        return next_ and next_.end <= bedtime and not first(lambda s: at < s.start < bedtime)
+        is_last = is_listed and not first(lambda s: at < s.start < bedtime)
+        return next_ and next_.end <= bedtime and is_last
 
     previous, next_ = first(lambda s: s.end == at), first(lambda s: s.start == at)
     then = next_ and first(lambda s: s.start == next_.end)
@@ -91,7 +93,7 @@ def truth_at(at, shows):
         "last before 19:00": is_last_before(midnight + 19 * HOUR),
         "last before 24:00": is_last_before(midnight + DAY),
         "opening": not previous and not is_on_air(midnight, at),
-        "closing": not is_on_air(at, midnight + DAY),
+        "closing": is_listed and not is_on_air(at, midnight + DAY),
         "back later": not next_ and is_on_air(at, midnight + DAY),
         "open tomorrow": first(is_tomorrow),
         "morning": at.hour < 12,
@@ -105,7 +107,7 @@ def truth_at(at, shows):
     return blanks, conditions
 
 
-BLANKS, CONDITIONS = map(list, truth_at(datetime(2027, 1, 11), []))
+BLANKS, CONDITIONS = map(list, truth_at(datetime(2027, 1, 11), [], "main"))
 
 
 def write(name, header, rows):
@@ -189,7 +191,7 @@ def make_week():
 
 
 def true_sayings(week, gap):
-    blanks, conditions = truth_at(gap.at, week.shows[gap.feed])
+    blanks, conditions = truth_at(gap.at, week.shows[gap.feed], gap.feed)
     for phrase in week.phrases:
         names = re.findall(r"\{(.*?)\}", phrase.words)
         if all(conditions[name] for name in phrase.when) and all(blanks[name] for name in names):
