@@ -1,8 +1,14 @@
-import ./samples { evenings, phrase }
+import ./samples { on_both_feeds, phrase }
+
+fn warned_among(titles: [Str], words: Str, when: Str) -> List<Text> {
+  var rows = List<(Int, Str, Int, Str)>()
+  for day, title in titles { rows.push((day, "17:00", 30, title)) }
+  week = Week { schedule: on_both_feeds(rows), gaps: [], phrases: [phrase(:main, words, when)] }
+  find(week).map(warning => warning.trim_prefix("the phrase \"{words}\" ") + "")
+}
 
 fn warned(words: Str, when: Str = "") -> List<Text> {
-  week = Week { schedule: evenings(), gaps: [], phrases: [phrase(:main, words, when)] }
-  find(week).map(warning => warning.trim_prefix("the phrase \"{words}\" ") + "")
+  warned_among(["Pip", "Moles", "Owls"], words, when)
 }
 
 test "words that need a condition are pointed out until they have one" {
@@ -32,4 +38,9 @@ test "a programme that's named in plain words needs a condition, and one that's 
   expect warned("Here's Pip!", "next is Pip").is_empty() and warned("Pipe down!").is_empty()
   expect warned("Here's Bedtime Bear!", "next is Bedtime Bear")
     == ["needs Bedtime Bear, which isn't in the schedule"]
+}
+
+test "a condition on one programme doesn't check another whose title starts the same way" {
+  expect warned_among(["Pip", "Pip and Pickle"], "Here's Pip and Pickle!", "next is Pip")
+    == ["names Pip and Pickle, but no condition checks that"]
 }
