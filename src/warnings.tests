@@ -44,3 +44,17 @@ test "a condition on one programme doesn't check another whose title starts the 
   expect warned_among(["Pip", "Pip and Pickle"], "Here's Pip and Pickle!", "next is Pip")
     == ["names Pip and Pickle, but no condition checks that"]
 }
+
+test "a title is checked by a condition on just that title, however the titles overlap" {
+  titles: List<Str> = ["Pip", "Bear", "Pip Pip", "Pip Bear", "Bear Pip", "Pip Bear Pip", "Pippa"]
+  checked = titles[each(0..titles.size)]
+  other = titles[each(0..titles.size)]
+  when = "next is {checked}"
+  expect warned_among([checked, other], "Here's {checked}!", when).is_empty()
+  expect warned_among([checked], "{checked}, {checked}, hooray!", when).is_empty()
+  if other != checked {
+    words = each("Here's {other}!", "It's {checked} and {other}!", "It's {other} and {checked}!")
+    expect warned_among([checked, other], words, when)
+      == ["names {other}, but no condition checks that"]
+  }
+}
