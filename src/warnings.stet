@@ -35,31 +35,55 @@ fn is_checked(topic: Topic, phrase: Phrase) -> Bool {
     or phrase.conditions.any(fact => topic_of_fact(fact) == topic)
 }
 
-// Returns the text's words, with one space on each side of every word and no punctuation.
-fn spaced(text: Str) -> Text {
+// Returns the text's words, with no punctuation.
+fn words_in(text: Str) -> List<Text> {
   words =
     unicode.split_where(text, char => not unicode.is_letter(char) and not unicode.is_digit(char))
-  " {words.filter(word => not word.is_empty()).join(" ")} "
+  words.filter(word => not word.is_empty()).map(word => copy word)
+}
+
+// Some of a phrase's plain words, by their positions.
+data Span { from: Int, until: Int }
+
+fn Span.is_inside_any(self, others: [Span]) -> Bool {
+  others.any(other => other.from <= @from and @until <= other.until)
+}
+
+fn mentions(title: Str, plain: [Text]) -> List<Span> {
+  wanted = words_in(title)
+  var found = List<Span>()
+  for from in 0..plain.size {
+    if not wanted.is_empty() and plain[from..].first_items(wanted.size) == wanted {
+      found.push(Span { from, until: from + wanted.size })
+    }
+  }
+
+  found
 }
 
 fn warnings_about(phrase: Phrase, titles: Set<Text>) -> List<Text> {
-  var found = List<Text>(), plain = ""
+  var found = List<Text>(), plain = List<Text>(), checked = List<Span>()
   for piece in phrase.pieces {
-    if piece is :words(words) { plain.add(spaced(words)) }
+    // A blank leaves an empty word, so that no title is found across it.
+    if piece is :words(words) { plain.append(words_in(words)) } else { plain.push("") }
   }
 
   for fact in phrase.conditions {
     :titled(_, title) = fact else continue
     if not titles.has(title) { found.push("needs {title}, which isn't in the schedule") }
-    plain = plain.replace(spaced(title), " ")
+    checked.append(mentions(title, plain))
   }
 
   for title in titles {
-    if plain.contains(spaced(title)) { found.push("names {title}, but no condition checks that") }
+    if mentions(title, plain).any(span => not span.is_inside_any(checked)) {
+      found.push("names {title}, but no condition checks that")
+    }
   }
 
-  for word in plain.words() {
-    if topic_of_word(word.lower_ascii()) is some(topic) and not is_checked(topic, phrase) {
+  for at, word in plain {
+    topic = topic_of_word(word.lower_ascii()) else continue
+    span = Span { from: at, until: at + 1 }
+    if not span.is_inside_any(checked) and not is_checked(topic, phrase) {
       found.push_unique("says \"{word}\", but no condition checks that")
     }
   }
