@@ -177,6 +177,21 @@ test "of two rested recordings, the one whose phrase has gone unheard for longer
     == ["Up next, Pip.", "Here's Pip.", "Up next, Moles.", "Here's Pip."]
 }
 
+test "phrases that are listed many times are planned promptly, and as if they were listed once" {
+  book = [
+    phrase(:hello, "Hi!"),
+    phrase(:recap, "Well!"),
+    phrase(:main, "More soon."),
+    phrase(:goodbye, "Bye!"),
+  ]
+
+  // There are eight lines to say, so the ninth gap has to look through them all.
+  schedule = samples.on_both_feeds(List.filled_by(9, day => (day, "17:00", 30, "Pip")))
+  week = Week { schedule, gaps: List.filled_by(9, day => gap_at(day, "17:00", 9)), phrases: book }
+  padded = Week { ..week, phrases: List.filled(100, book).flat_map(each => each) }
+  expect plan(padded, 24h * 9) == plan(week, 24h * 9)
+}
+
 // Lists every line that could fill the gap, by trying each choice of phrases.
 fn possible_lines(week: Week, gap: Gap) -> List<Text> {
   fits = week.true_sayings(gap).filter(saying => takes_no_longer(saying.text, gap))
