@@ -81,15 +81,36 @@ fn extend(
   if is_wanted(line) { line } else { none }
 }
 
+// Keeps the first of the offers that have the same part and words. The rest could only make the
+// same lines again.
+fn without_copies(offers: [Saying]) -> List<Saying> {
+  claim every saying in result { offers.has(saying) }
+  claim result.first() == offers.first()
+
+  var kept = List<Saying>(), seen = Set<(Part, Text)>()
+  for done, offer in offers {
+    invariant if done == 0 {
+      kept.is_empty() and seen.is_empty()
+    } else {
+      kept.first() == offers[0]
+    }
+
+    if seen.add((offer.part, offer.text)) { kept.push(offer) }
+  }
+
+  kept
+}
+
 // Returns the best line that includes a lead and is wanted, or none if no such line fits. The
 // offers have to be in order of preference, with the leads first.
 pub fn compose(gap: Gap, offers: [Saying], is_wanted: fn(Line) -> Bool) -> Line? {
   proved require every offer in offers { gap.has_room_for(Line.of(offer).text()) }
   claim if result is some(line) { line.suits(gap, offers) and line.has_lead(offers) }
 
-  for index, lead in offers {
+  distinct = without_copies(offers)
+  for index, lead in distinct {
     if lead.rank() != offers[0].rank() { break }
-    if extend(Line.of(lead), gap, offers, index + 1, is_wanted) is some(line) { return line }
+    if extend(Line.of(lead), gap, distinct, index + 1, is_wanted) is some(line) { return line }
   }
 
   none
