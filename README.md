@@ -15,16 +15,19 @@ That reads the week in [example/](example), which has one impossible gap, and cr
 - `playout.csv`: a row for every gap, with its recording, or `UNFILLED` and the reason.
 - `script-maya.txt` and so on: what each voice has to record, in the order that it's needed.
 
-The folder has to be new or empty. Leave it out to try a week without writing anything. A feed
-doesn't play a recording again within 3 hours if there's another line to say, and `--rest 48` makes
-that 48. The exit code is 0 if every gap is filled, 1 if some aren't, 2 for a mistake in the input,
-and 3 if the folder can't be written.
+The folder has to be new or empty. Leave it out to try a week without writing anything. An empty
+folder is replaced, so it can't be `.` or a link, and it loses any group that it was shared with.
+
+A feed doesn't play a recording again within 3 hours if the gap could take another line of the same
+priority, and `--rest 48` makes that 48. The exit code is 0 if every gap is filled, 1 if some
+aren't, 2 for a mistake in the input, and 3 if the folder can't be written.
 
 A recording's name, such as `tom-2bb1b6694a91`, comes from its voice and words. If you plan a week
 again, a name that you've already recorded is still good, though other lines may change.
 
 ## What you supply
-Four CSV files, in UTF-8. They need all of these columns, and others are ignored.
+Four CSV files in one folder, in UTF-8. They need all of these columns. Others are ignored, but no
+two may have the same name.
 
 | File | Columns | A row |
 |-|-|-|
@@ -69,6 +72,7 @@ Put conditions in `when`, with `;` between them.
 
 **The program knows what a phrase claims only from its blanks and conditions.** It warns if plain
 words such as "tomorrow", "bedtime" or a title have no condition, but it can't understand English.
+So it doesn't notice the wrong condition of the right kind, as in "Good morning!" with `evening`.
 
 ## What's proved, and what's tested
 The proofs start at a week that has been read, and stop at the text that's handed over to be saved.
@@ -82,9 +86,12 @@ Proved of the plan:
   with the highest priority of those that are true and fit, and a `main` one if there's a tie.
 - A line's words, at its voice's pace, take no longer than its gap. Counting them is only tested.
 - Each gap appears exactly once, and is unfilled only if no true phrase fits.
-- `last before` a given time holds at no more than one gap a day on a feed. `opening` holds just
-  where a feed comes on air for the first time that day, and nothing is on for the rest of the day
-  after `closing`.
+- `last before` a given time holds at no more than one gap a day on a feed, and nothing is on for
+  the rest of the day after `closing`.
+- `opening` holds just where a feed comes on air, having shown nothing since midnight.
+  `{opening time}` and `{first tomorrow}` give that time and programme tomorrow, if there's one.
+- What's said stays true whatever the channel shows after the last day that you list, as long as
+  you list whole days.
 
 Proved of the files' text:
 - The playout list has one row for each gap, with its feed, date, time, seconds and voice, and
