@@ -1,44 +1,49 @@
 # Notes
 
 ## Open questions about the spec
-- **Is bedtime an hour later on the later feed?** We say no. Bedtime is a time on the viewer's
-  clock, so the two feeds have different last programmes before it.
-- **Is a programme that runs past bedtime "the last one before bedtime"?** We say no, and nor is
-  the one before it. That evening the phrase isn't used, since either could mislead.
-- **What is "tomorrow" just after midnight?** We say the next calendar date on that feed.
-- **When does tomorrow start on a feed that's on air past midnight?** We say at midnight. So the
-  later feed's sign-off at 00:30 is `back later` and not `closing`, and a programme at 00:10 is
-  "back tomorrow" at 23:30. That day has no `opening`, so `{first tomorrow}` and `{opening time}`
-  aren't said the day before. A broadcast day, which starts at say 04:00, would change all of these.
-- **Who chooses a gap's voice?** We say the producer, since announcers work to a rota.
-- **Which wins, reuse or variety?** Variety for a few hours on one feed, and reuse otherwise.
-- **Must every possible reuse be found?** We say no. Recordings are matched phrase by phrase, so
-  "Hello! Here's Pip." as one phrase isn't found where it takes two, or the other way round. That
-  can cost a recording, but nothing untrue is said.
-- **How early can "the last one before bedtime" be?** We set no limit. If a feed is off air from
-  09:20 until bedtime, it's said at 09:10. Adding `from 17:00` to the phrase prevents that.
-- **Is a feed ever on air when the clocks change?** We assume not, and take times as they're
-  written. An hour's programme from 00:30 that spring night seems to end at 01:30, with an hour off
-  air before the next at 02:30, so `back later` would be said.
-- **Is playout.csv read by a playout system or in Excel?** We assume a system, and write no
-  byte-order mark. Without one Excel may garble "Zoë", in a recording's name too. With one, a system
-  may not recognize the first column.
+- **Is a line worth recording if a part of it has already run long?** We say yes, since priority
+  drops "only if it must". If the take of "Last one: Pip." overruns, "Hello! Last one: Pip." is
+  scripted where its estimate fits. It may well run long too, and the next plan then drops it.
+- **What if voices.csv respells a voice that has recordings?** A name depends on the spelling, so we
+  keep the spelling that the library or the earlier list was named under, and nothing is recorded
+  again. If they have several, the one in voices.csv wins, or else the first. Recordings under the
+  others stay in the library, but aren't played.
 
 ## Rules that must always hold
 1. Children are never told anything that isn't true on their feed, on that date.
-2. A link never runs over its gap, at the pace of the voice that reads it.
+2. A link never runs over its gap, at the pace of the voice that reads it, or as it was measured.
 3. Every gap gets exactly one recording, or is listed as unfilled.
 4. No gap is left unfilled if there's something true to say that fits.
 5. Nobody records a line that's never played, or records the same words twice.
 6. A recording's name never comes to mean other words, and scripts are never overwritten.
 7. A line has at most one phrase of each part, in order, whether it's new or reused.
+8. Every recording that's played is either made or scripted, never both.
+9. The library that's written loses no made recording.
+10. With `--keep`, a gap whose recording still suits it never changes.
 
 ## Other rules
+- Bedtime is a time on the viewer's clock, so each feed has its own last programme before it.
+- If a programme runs past bedtime, neither it nor the one before is "the last one before bedtime".
+- "The last one before bedtime" can be at any hour. If a feed is off air from 09:20 until bedtime,
+  it's said at 09:10. Adding `from 17:00` to the phrase prevents that.
+- "Tomorrow" is the next calendar date on that feed, even just after midnight.
+- playout.csv is for a playout system, and has no byte-order mark. recorded.csv has one.
+- A made recording, or one in the earlier list, suits its gap however its words divide into phrases.
+  Reuse of one that isn't made goes phrase by phrase, which can cost a recording.
+- A gap prefers a made recording that suits it and has had its rest. One that fills half the gap, by
+  its measured length, comes first, or else the longest. Of equals, it takes the one whose phrases
+  its feed has gone longest without.
+- A take that's too long for one gap is still made. It's played where it fits, and never scripted.
+- Measured seconds have at most two decimals, as a gap's do. An empty library still has its header.
+- A library row with blank seconds isn't checked, and nor is an earlier row for a gap that has gone,
+  beyond its feed, date and time.
+- The library that's written has just the four columns. Its scripted rows are in the scripts' order.
 - A word is a run of letters. "Twenty-five" is two, and each digit or sign such as & is one. Length
   is rounded up to a hundredth of a second, and pauses are taken to be part of a voice's pace.
 - A line may be much shorter than its gap. Nothing pads it, and a recording that's true is reused
   even where a longer line could be written.
-- The longest gaps are planned first, so a gap never reuses a line written for a shorter one.
+- Kept gaps are settled first, and then the longest. So a gap reuses a line that was written for a
+  shorter one only if that line is made or kept.
 - If no other line is possible, a recording is repeated before its rest is over. A longer gap
   doesn't give up a line because a shorter one nearby will need it.
 - A new line prefers the phrases that its feed has gone longest without. It leaves out an optional
@@ -56,4 +61,5 @@
 - Overlapping programmes, two gaps at one time on a feed, and a gap where no programme starts or
   ends are mistakes. The first mistake stops the run, and nothing is written.
 - Every gap that's listed is planned, even if they span more than seven days.
-- A cell of the playout list that a spreadsheet would run as a formula gets a ' before it.
+- A cell of the playout list or the library that a spreadsheet would run as a formula gets a '
+  before it, which is taken off when the file is read again.
