@@ -173,7 +173,7 @@ fn playout_row(link: Link) -> List<Text> {
 fn outcome_cells(link: Link) -> List<Text> {
   if link.outcome is :unfilled(why) { return ["UNFILLED", "", "", explain(why)] }
   recording = played_in(link) else panic("the gap is filled")
-  [recording.name(), "{recording.voice.length(recording.text)}", recording.text, ""]
+  [recording.name(), "{link.gap.voice.length(recording.text)}", recording.text, ""]
 }
 
 data Take { recording: Recording, first: Gap, tightest: Gap, plays: Size }
@@ -189,9 +189,9 @@ spec fn Take.is_right(self, links: [Link]) -> Bool {
 
 // Returns whether these are just the recordings that are played in this voice, once each.
 spec fn are_takes_for(to_record: [Take], voice: Voice, links: [Link]) -> Bool {
-  (every each in to_record { each.recording.voice == voice and each.is_right(links) })
+  (every each in to_record { each.recording.voice == voice.name and each.is_right(links) })
     and every link in links {
-      if played_in(link) is some(recording) and recording.voice == voice {
+      if played_in(link) is some(recording) and recording.voice == voice.name {
         to_record.count(each => each.recording == recording) == 1
       }
     }
@@ -204,13 +204,13 @@ fn takes(voice: Voice, needed: Needed, links: ProofOnly<List<Link>>) -> List<Tak
 
   var found = List<Take>()
   for recording, gaps in needed {
-    invariant every each in found { each.recording.voice == voice and each.is_right(links) }
+    invariant every each in found { each.recording.voice == voice.name and each.is_right(links) }
     invariant every other: Recording {
-      is_done = needed.has(other) and not _rest.has(other) and other.voice == voice
+      is_done = needed.has(other) and not _rest.has(other) and other.voice == voice.name
       found.count(each => each.recording == other) == if is_done { 1 } else { 0 }
     }
 
-    if recording.voice != voice { continue }
+    if recording.voice != voice.name { continue }
     first = gaps.min_by(gap => gap.at) else panic("every recording is played")
     tightest = gaps.min_by(gap => gap.seconds) else panic("every recording is played")
     found.push(Take { recording, first, tightest, plays: gaps.size })
@@ -231,7 +231,7 @@ fn script_entry(number: Int, each: Take) -> Text {
 
   words = each.recording.text
   name = "\n{number}. {each.recording.name()}\n"
-  length = "   About {each.recording.voice.length(words)} s, and"
+  length = "   About {each.first.voice.length(words)} s, and"
   limit = " no more than {each.tightest.seconds} s."
   plays = " {each.plays.with_noun("play", "plays")}, from {when_and_where(each.first)}."
   name + length + limit + plays + "\n\n       {words}\n"

@@ -6,9 +6,7 @@ fn documents_for(gaps: [Gap]) -> List<Document> {
   documents(planner.plan(Week { schedule: evenings(), gaps, phrases }, 3h))
 }
 
-fn name_of(voice: Str, text: Str) -> Text {
-  Recording { voice: Voice { name: voice, pace: 60 }, text }.name()
-}
+fn name_of(voice: Str, text: Str) -> Text { Recording { voice, text }.name() }
 
 test "the playout list has every gap, and each voice's script has its recordings once" {
   written = documents_for([

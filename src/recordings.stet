@@ -2,27 +2,28 @@
 import codec
 import sha256
 import ./planner { Link }
-import ./timing { Gap, Voice }
+import ./timing { Gap }
 
-pub data Recording { voice: Voice, text: Text }
+// `voice` is just a name, since a recording outlasts a week's paces and rota.
+pub data Recording { voice: Text, text: Text }
 
 // The name depends only on who says what. So if the week is planned again after some of it has been
 // recorded, a name in the new playout list can't call up an old recording of other words.
 pub fn Recording.name(self) -> Text {
-  digest = sha256.sha256("{@voice.name}\n{@text}")
-  "{timing.slug(@voice.name)}-{codec.hex(digest[..6])}"
+  digest = sha256.sha256("{@voice}\n{@text}")
+  "{timing.slug(@voice)}-{codec.hex(digest[..6])}"
 }
 
 pub fn played_in(link: Link) -> Recording? {
   claim match link.outcome {
     :filled(line) => result is some(recording)
-      and recording.voice == link.gap.voice
+      and recording.voice == link.gap.voice.name
       and recording.text == line.text()
     :unfilled(_) => result is none
   }
 
   :filled(line) = link.outcome else return none
-  Recording { voice: link.gap.voice, text: line.text() }
+  Recording { voice: link.gap.voice.name, text: line.text() }
 }
 
 pub type Needed = Map<Recording, List<Gap>>
