@@ -1,18 +1,32 @@
-// Turns the producer's four files into a week to plan.
+// Turns the producer's files into a week to plan.
+import csv
 import time
 import ./clock { Minute }
+import ./library { Library }
 import ./phrases { Part, Phrase }
 import ./planner { Week }
+import ./recordings { Recording }
 import ./schedule { Feed, Schedule, Show }
 import ./sheets { Row, Sheet }
-import ./timing { Gap, Pace, Voice }
+import ./timing { Gap, Pace, Seconds, Voice }
 
-pub data Files { schedule: Sheet, gaps: Sheet, voices: Sheet, phrases: Sheet }
+pub data Files {
+  schedule: Sheet,
+  gaps: Sheet,
+  voices: Sheet,
+  phrases: Sheet,
+  recorded: Sheet? = none,
+}
 
 pub fn read_week(files: Files) -> Week {
   shows = read_schedule(files.schedule)
-  gaps = read_gaps(files.gaps, shows, read_voices(files.voices))
-  Week { schedule: shows, gaps, phrases: read_phrases(files.phrases) }
+  voices = read_voices(files.voices)
+  Week {
+    schedule: shows,
+    gaps: read_gaps(files.gaps, shows, voices),
+    phrases: read_phrases(files.phrases),
+    library: read_library(files.recorded, voices),
+  }
 }
 
 // Returns when the row is on air, on each of its feeds. A row for one feed gives the time on that
@@ -124,4 +138,35 @@ fn read_phrase(row: Row) -> Phrase {
 
 fn parse_priority(text: Str) -> Size? {
   if text.is_empty() { 0 } else { Size.of(try text.to_int()) }
+}
+
+fn read_library(file: Sheet?, voices: Map<Text, Voice>) -> Library {
+  sheet = file else return Library.absent()
+  var lengths = Map<Recording, Seconds>()
+  for row in sheet.rows(["recording", "voice", "words", "seconds"]) {
+    if row.cell("seconds").is_empty() { continue }
+    seconds = timing.parse_seconds(row.cell("seconds")) else fail bad_length(row)
+    if seconds == 0 { fail bad_length(row) }
+
+    recording = read_recording(row, voices)
+    if lengths.has(recording) { fail row.mistake("{recording.name()} is already listed") }
+    lengths[recording] = seconds
+  }
+
+  Library.of(lengths)
+}
+
+fn bad_length(row: Row) -> sheets.Mistake {
+  row.expected("seconds", "above 0, like 3 or 2.75, or blank")
+}
+
+// A name depends on how its voice is spelled, which can be as in voices.csv or as in the row.
+fn read_recording(row: Row, voices: Map<Text, Voice>) -> Recording {
+  voice = csv.unescape_formula(row.cell("voice"))
+  text = csv.unescape_formula(row.cell("words"))
+  spellings: List<Text> = [voices.get(timing.slug(voice))?.name else voice, voice]
+  spellings
+      .map(spelling => Recording { voice: spelling, text })
+      .first_where(recording => recording.name() == row.cell("recording"))
+    else fail row.expected("recording", "the name for that voice and words")
 }

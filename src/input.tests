@@ -1,8 +1,8 @@
 import ./samples { on }
 
 // Each argument is rows to add to a file that's otherwise valid, starting at its line 3.
-fn week_with(shows: Str = "", gaps: Str = "", voices: Str = "", words: Str = "") -> Week {
-  read_week(Files {
+fn files_with(shows: Str = "", gaps: Str = "", voices: Str = "", words: Str = "") -> Files {
+  Files {
     schedule: Sheet {
       name: "s",
       text: "date,time,minutes,programme,feed\n2027-01-11,23:00,30,Pip,\n{shows}",
@@ -13,7 +13,11 @@ fn week_with(shows: Str = "", gaps: Str = "", voices: Str = "", words: Str = "")
     },
     voices: Sheet { name: "v", text: "voice,pace\nMaya,150\n{voices}" },
     phrases: Sheet { name: "p", text: "part,words,when,priority\nMain,Hello!,weekend,2\n{words}" },
-  })
+  }
+}
+
+fn week_with(shows: Str = "", gaps: Str = "", voices: Str = "", words: Str = "") -> Week {
+  read_week(files_with(shows, gaps, voices, words))
 }
 
 fn mistake(shows: Str = "", gaps: Str = "", voices: Str = "", words: Str = "") -> Text {
@@ -77,4 +81,50 @@ test "mistakes in the phrases" {
   expect mistake(words: "main,Hi,bedtime,") == `there's no condition "bedtime"`
   expect mistake(words: "main,Hi,,-1")
     == `priority should be a whole number from 0 up, or blank, not "-1"`
+}
+
+fn name_of(voice: Str, text: Str) -> Text { Recording { voice, text }.name() }
+
+fn library_sheet(rows: [Text]) -> Sheet {
+  Sheet { name: "r", text: "recording,voice,words,seconds\n{rows.join("\n")}" }
+}
+
+fn made_in(rows: [Text]) -> List<Text> {
+  week = read_week(Files { ..files_with(), recorded: library_sheet(rows) })
+  week.library.lengths.map((recording, seconds) => "{recording.voice}: {recording.text} {seconds}")
+}
+
+test "the library has the rows with seconds, in order, even for a voice that's away" {
+  expect made_in([
+    "{name_of("Tom", "Hi!")},Tom,Hi!,1.7",
+    "{name_of("Maya", "Hi!")},Maya,Hi!,",
+    "not made,so,not checked, ",
+    "{name_of("Maya", "Hi!")},MAYA,Hi!,0.01",
+    "{name_of("@Ade", "=Hi")},'@Ade,'=Hi,2",
+    "{name_of("Maya", "'Tis time!")},Maya,'Tis time!,3",
+  ]) == ["Tom: Hi! 1.70", "Maya: Hi! 0.01", "@Ade: =Hi 2.00", "Maya: 'Tis time! 3.00"]
+}
+
+test "a take's seconds have to be above 0" {
+  seconds = each("0", "0.00", "-1", "1.005", "long")
+  expect made_in(["{name_of("Maya", "Hi!")},Maya,Hi!,{seconds}"]) fails sheets.Mistake {
+    message: "seconds should be above 0, like 3 or 2.75, or blank, not \"{seconds}\"",
+    ..,
+  }
+}
+
+test "a recording can't be listed twice" {
+  name = name_of("Maya", "Hi!")
+  expect made_in([
+    "{name},Maya,Hi!,1",
+    "{name},{each("Maya", "maya")},Hi!,1",
+  ]) fails sheets.Mistake { file: "r", line: 3, message: "{name} is already listed" }
+}
+
+test "a recording's name has to be the one for its voice and words" {
+  name = each(name_of("Tom", "Hi!"), name_of("Maya", "Hi"), "")
+  expect made_in(["{name},Maya,Hi!,1"]) fails sheets.Mistake {
+    message: "recording should be the name for that voice and words, not \"{name}\"",
+    ..,
+  }
 }

@@ -36,7 +36,8 @@ claim before save(_, documents) {
 // Exits with 0 if every gap is filled, 1 if some aren't, 2 for a mistake in the input, and 3 if
 // OUT can't be written.
 data Options {
-  week: cli.File,   // a folder with schedule.csv, gaps.csv, voices.csv and phrases.csv
+  // a folder with schedule.csv, gaps.csv, voices.csv, phrases.csv and any recorded.csv
+  week: cli.File,
   out: cli.File?,   // a new folder for the scripts and playout list; leave it out to try a week
   rest: Hours = 3,  // hours that a feed goes before it plays a recording again
 }
@@ -51,11 +52,16 @@ fn read_files(folder: Path) -> input.Files {
     gaps: read_sheet(folder, "gaps.csv"),
     voices: read_sheet(folder, "voices.csv"),
     phrases: read_sheet(folder, "phrases.csv"),
+    recorded: read_optional_sheet(folder, "recorded.csv"),
   }
 }
 
 fn read_sheet(folder: Path, name: Str) -> Sheet {
   Sheet { name, text: io.read_text("{folder}/{name}") }
+}
+
+fn read_optional_sheet(folder: Path, name: Str) -> Sheet? {
+  read_sheet(folder, name) catch io.Error { reason: :missing, .. } { return none }
 }
 
 // The folder appears whole or not at all, so a playout list is never beside another run's scripts.

@@ -143,3 +143,15 @@ test "if two runs write to one folder at once, it gets the files of just one" wi
     check_concurrent("week out", "other out")
   })
 }
+
+test "a library that can't be read is a mistake, and isn't taken for a missing one" with scenarios {
+  (path, problem) = each(
+    ("week/recorded.csv", "recorded.csv, line 1: there's no column called recording"),
+    ("week/recorded.csv/notes.txt", "week/recorded.csv: it's a folder"),
+  )
+  with_week(() => {
+    write_file(path, "")
+    expect run_command("week out")
+      == CommandResult { exit_code: 2, stderr: "between-shows: {problem}\n" }
+  })
+}

@@ -1,12 +1,18 @@
 // Decides what's said in every gap of the week.
 import ./facts { Situation }
 import ./history { History }
+import ./library { Library }
 import ./lines { Line }
 import ./phrases { Phrase, Saying }
 import ./schedule { Schedule }
 import ./timing { Gap, Seconds }
 
-pub data Week { schedule: Schedule, gaps: List<Gap>, phrases: List<Phrase> }
+pub data Week {
+  schedule: Schedule,
+  gaps: List<Gap>,
+  phrases: List<Phrase>,
+  library: Library = Library.absent(),
+}
 
 pub type Unfilled = nothing_true | too_short(needed: Seconds)
 
