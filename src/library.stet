@@ -1,6 +1,6 @@
 // The recordings that have been made already.
 import ./recordings { Recording }
-import ./timing { Seconds }
+import ./timing { Gap, Seconds, Voice }
 
 pub type Library {
   // An empty library isn't the same as none, since the summary reports on it.
@@ -13,4 +13,25 @@ pub fn Library.absent() -> Library { Library {} }
 
 pub fn Library.of(take lengths: Map<Recording, Seconds>) -> Library {
   Library { is_supplied: true, lengths }
+}
+
+// Returns none if the recording isn't made.
+pub fn Library.measured(self, voice: Voice, text: Str) -> Seconds? {
+  @lengths.get(Recording { voice: voice.name, text })
+}
+
+// Returns the shortest gap that these words could be played in.
+pub fn Library.room_needed(self, voice: Voice, text: Str) -> Seconds {
+  estimate = voice.length(text)
+  max(estimate, @measured(voice, text) else return estimate)
+}
+
+pub fn Library.fits(self, gap: Gap, text: Str) -> Bool {
+  // The estimate fits, and so does any take of those words in that voice.
+  claim result
+    == (gap.has_room_for(text) and every recording, seconds in @lengths {
+      if recording.voice == gap.voice.name and recording.text == text { seconds <= gap.seconds }
+    })
+
+  @room_needed(gap.voice, text) <= gap.seconds
 }

@@ -53,64 +53,126 @@ spec fn outranks(saying: Saying, other: Saying) -> Bool {
 pub spec fn Link.is_right(self, week: Week) -> Bool {
   opaque
   match @outcome {
-    :filled(line) => line.suits(@gap, week.true_sayings(@gap)) and any lead in line.sayings {
-      every other in week.true_sayings(@gap) {
-        if @gap.has_room_for(Line.of(other).text()) { not outranks(other, lead) }
+    :filled(line) => line.suits(@gap, week.true_sayings(@gap))
+      and week.library.fits(@gap, line.text())
+      and any lead in line.sayings {
+        every other in week.true_sayings(@gap) {
+          if week.library.fits(@gap, Line.of(other).text()) { not outranks(other, lead) }
+        }
       }
-    }
     :unfilled(_) => every saying in week.true_sayings(@gap) {
-      not @gap.has_room_for(Line.of(saying).text())
+      not week.library.fits(@gap, Line.of(saying).text())
     }
   }
 }
 
-fn why_unfilled(gap: Gap, sayings: [Saying]) -> Unfilled {
-  :too_short(sayings.map(saying => gap.voice.length(saying.text)).min() else return :nothing_true)
+fn why_unfilled(week: Week, gap: Gap) -> Unfilled {
+  needs = week.true_sayings(gap).map(saying => week.library.room_needed(gap.voice, saying.text))
+  :too_short(needs.min() else return :nothing_true)
+}
+
+// What a gap can say. The offers are in order of preference, and `fallback` is a line that they
+// make, which has a lead and fits.
+data Choices { offers: List<Saying>, fallback: Line }
+
+spec fn Choices.allow(self, line: Line, gap: Gap, library: Library) -> Bool {
+  line.suits(gap, @offers) and line.has_lead(@offers) and library.fits(gap, line.text())
+}
+
+spec fn Choices.are_usable(self, gap: Gap, library: Library) -> Bool {
+  @allow(@fallback, gap, library)
+    and every offer in @offers { gap.has_room_for(Line.of(offer).text()) }
+}
+
+// Returns none if no true line fits. A phrase whose take ran long can still be part of another
+// line, so it gives way to a lower rank only if all of those are too long as well.
+fn choices_at(week: Week, gap: Gap, history: History) -> Choices? {
+  claim match result {
+    some(choices) => choices.are_usable(gap, week.library) and every line: Line {
+      if choices.allow(line, gap, week.library) {
+        Link { gap, outcome: :filled(line) }.is_right(week)
+      }
+    }
+    none => every saying in week.true_sayings(gap) {
+      not week.library.fits(gap, Line.of(saying).text())
+    }
+  }
+
+  var offers = week.true_sayings(gap).filter(saying => gap.has_room_for(Line.of(saying).text()))
+  offers.sort_by(saying => (saying.rank(), -history.phrase_distance(gap, saying).seconds()))
+  for first in 0..offers.size {
+    fallback = fitting_line(gap, offers[first..], week.library) else continue
+    return Choices { offers: offers.split_off(first), fallback }
+  }
+
+  none
+}
+
+// Returns the first offer alone if that fits, or else any line with a lead that does.
+fn fitting_line(gap: Gap, offers: [Saying], library: Library) -> Line? {
+  proved require offers.size > 0
+  proved require every offer in offers { gap.has_room_for(Line.of(offer).text()) }
+  claim match result {
+    some(line) =>
+      line.suits(gap, offers) and line.has_lead(offers) and library.fits(gap, line.text())
+    none => not library.fits(gap, Line.of(offers[0]).text())
+  }
+
+  alone = Line.of(offers[0])
+  if library.fits(gap, alone.text()) { return alone }
+  lines.compose(gap, offers, line => library.fits(gap, line.text()))
 }
 
 // A new line leaves out a greeting or another extra that its feed hears within this time.
 const extras_rest = 30m
 
 // Returns a line that this feed hasn't just heard, and if it can, one without extras that it has.
-fn write_line(gap: Gap, offers: [Saying], history: History, rest: Duration) -> Line? {
+fn write_line(
+  gap: Gap,
+  offers: [Saying],
+  library: Library,
+  history: History,
+  rest: Duration,
+) -> Line? {
   proved require every offer in offers { gap.has_room_for(Line.of(offer).text()) }
-  claim if result is some(line) { line.suits(gap, offers) and line.has_lead(offers) }
+  claim if result is some(line) {
+    line.suits(gap, offers) and line.has_lead(offers) and library.fits(gap, line.text())
+  }
 
   fresh = offers.filter(saying => {
     is_extra = saying.part != :main and saying.rank() != offers[0].rank()
     not is_extra or history.phrase_distance(gap, saying) >= extras_rest
   })
 
-  lines.compose(gap, fresh, line => history.line_distance(gap, line) >= rest)
-    else lines.compose(gap, offers, line => history.line_distance(gap, line) >= rest)
+  lines.compose(gap, fresh, line => is_playable(gap, line, library, history, rest))
+    else lines.compose(gap, offers, line => is_playable(gap, line, library, history, rest))
+}
+
+// Returns whether the line has had its rest, and fits even if it's made.
+fn is_playable(gap: Gap, line: Line, library: Library, history: History, rest: Duration) -> Bool {
+  history.line_distance(gap, line) >= rest and library.fits(gap, line.text())
 }
 
 // Reuses a recording that has had its rest, or else writes a new one. If there's no new line to
-// write, an early repeat is better than silence. The offers have to be in order of preference.
-fn choose(gap: Gap, offers: [Saying], history: History, rest: Duration) -> Line {
-  proved require offers.size > 0
-  proved require every offer in offers { gap.has_room_for(Line.of(offer).text()) }
-  claim result.suits(gap, offers) and result.has_lead(offers)
+// write, an early repeat is better than silence.
+fn choose(gap: Gap, choices: Choices, library: Library, history: History, rest: Duration) -> Line {
+  proved require choices.are_usable(gap, library)
+  claim choices.allow(result, gap, library)
 
-  reusable = history.reusable(gap, offers)
+  reusable = history.reusable(gap, choices.offers).filter(line => library.fits(gap, line.text()))
   rested = reusable.filter(line => history.line_distance(gap, line) >= rest)
   rested.max_by(line => line.sayings.map(saying => history.phrase_distance(gap, saying)).sorted())
-    else write_line(gap, offers, history, rest)
+    else write_line(gap, choices.offers, library, history, rest)
     else reusable.max_by(line => history.line_distance(gap, line))
-    else Line.of(offers[0])
+    else choices.fallback
 }
 
 fn fill(week: Week, gap: Gap, history: History, rest: Duration) -> Link {
   claim result.gap == gap and result.is_right(week)
 
-  sayings = week.true_sayings(gap)
-  var offers = sayings.filter(saying => gap.has_room_for(Line.of(saying).text()))
-  if offers.is_empty() {
-    return Link { gap, outcome: :unfilled(why_unfilled(gap, sayings)) }
-  }
-
-  offers.sort_by(saying => (saying.rank(), -history.phrase_distance(gap, saying).seconds()))
-  Link { gap, outcome: :filled(choose(gap, offers, history, rest)) }
+  choices = choices_at(week, gap, history)
+    else return Link { gap, outcome: :unfilled(why_unfilled(week, gap)) }
+  Link { gap, outcome: :filled(choose(gap, choices, week.library, history, rest)) }
 }
 
 // Returns the links in the order that they're played, one feed after the other. `rest` is how

@@ -1,4 +1,4 @@
-import ./samples { evenings, gap_at, phrase }
+import ./samples { evenings, gap_at, made, phrase }
 
 fn words_of(link: Link) -> Text {
   match link.outcome {
@@ -190,6 +190,51 @@ test "phrases that are listed many times are planned promptly, and as if they we
   week = Week { schedule, gaps: List.filled_by(9, day => gap_at(day, "17:00", 9)), phrases: book }
   padded = Week { ..week, phrases: List.filled(100, book).flat_map(each => each) }
   expect plan(padded, 24h * 9) == plan(week, 24h * 9)
+}
+
+fn said_with(library: Library, gaps: [Gap], phrases: [Phrase], rest: Duration = 3h) -> List<Text> {
+  plan(Week { schedule: evenings(), gaps, phrases, library }, rest).map(link => words_of(link))
+}
+
+test "a made recording fits only if its estimate and its measured length both do" {
+  phrases = [phrase(:main, `Here's {next}.`)]
+  long = made([("Here's Pip.", 2.8)])
+  expect said_with(long, [gap_at(0, "17:00", 2.8)], phrases) == ["Here's Pip."]
+  expect said_with(long, [gap_at(0, "17:00", 2.79)], phrases) == ["too_short(2.80)"]
+  expect said_with(long, [gap_at(0, "17:00", 2, voice: "Tom")], phrases) == ["Here's Pip."]
+  expect said_with(made([("Here's Pip.", 1)]), [gap_at(0, "17:00", 1.99)], phrases)
+    == ["too_short(2.00)"]
+}
+
+test "a take that ran long isn't reused in a shorter gap, even as the last resort" {
+  gaps = [gap_at(0, "17:00", 5), gap_at(0, "18:00", 4)]
+  expect said_with(
+    made([("Here's Pip.", 5)]),
+    gaps,
+    [phrase(:main, `Here's {next}.`)],
+    each(0h, 3h),
+  ) == ["Here's Pip.", "too_short(5.00)"]
+}
+
+test "where a take is too long, priority drops only if no other line with that phrase fits" {
+  gaps = [gap_at(0, "18:30", 4)]
+  phrases = [
+    phrase(:hello, "Hello!"),
+    phrase(:main, `Here's {next}.`),
+    phrase(:main, `Last one: {next}.`, "last before 19:00", priority: 2),
+  ]
+  alone: (Str, Seconds) = ("Last one: Moles.", 4.01)
+  greeted: (Str, Seconds) = ("Hello! Last one: Moles.", 4.01)
+  expect said_with(made([alone]), gaps, phrases) == ["Hello! Last one: Moles."]
+  expect said_with(made([greeted]), gaps, phrases) == ["Last one: Moles."]
+  expect said_with(made([alone, greeted]), gaps, phrases) == ["Hello! Here's Moles."]
+}
+
+test "a gap is filled if each phrase ran long alone, but they fit together" {
+  phrases = [phrase(:hello, "Hello!"), phrase(:main, `Here's {next}.`)]
+  library = made([("Hello!", 3.5), ("Here's Pip.", 4)])
+  expect said_with(library, [gap_at(0, "17:00", 3)], phrases) == ["Hello! Here's Pip."]
+  expect said_with(library, [gap_at(0, "17:00", 2.99)], phrases) == ["too_short(3.50)"]
 }
 
 // Lists every line that could fill the gap, by trying each choice of phrases.

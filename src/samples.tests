@@ -1,6 +1,8 @@
 // Helpers for writing schedules and phrases in tests.
 import ./clock { Minute }
+import ./library { Library }
 import ./phrases { Part, Phrase }
+import ./recordings { Recording }
 import ./schedule { Feed, Schedule, Show }
 import ./timing { Gap, Seconds, Voice }
 
@@ -47,4 +49,9 @@ pub fn evenings() -> Schedule {
     (1, "17:00", 30, "Pip"),
     (1, "17:30", 30, "Owls"),
   ])
+}
+
+// Each take has its words and its measured length.
+pub fn made(takes: [(Str, Seconds)], voice: Str = "Maya") -> Library {
+  Library.of(Map.of(takes, ((text, seconds)) => (Recording { voice, text }, seconds)))
 }
