@@ -7,17 +7,26 @@ pub type Library {
   pub readonly is_supplied: Bool = false,
   // The measured length of each recording, in the producer's order.
   pub readonly lengths: Map<Recording, Seconds> = Map(),
+  // Their voices and words, sorted.
+  index: List<(Text, Text)> = [],
 }
 
 pub fn Library.absent() -> Library { Library {} }
 
 pub fn Library.of(take lengths: Map<Recording, Seconds>) -> Library {
-  Library { is_supplied: true, lengths }
+  index = lengths.map((recording, _) => (recording.voice, recording.text)).sorted()
+  Library { is_supplied: true, lengths, index }
 }
 
 // Returns none if the recording isn't made.
 pub fn Library.measured(self, voice: Voice, text: Str) -> Seconds? {
   @lengths.get(Recording { voice: voice.name, text })
+}
+
+// Returns whether any recording in this voice starts with these words.
+pub fn Library.has_start(self, voice: Voice, start: Str) -> Bool {
+  at = @index.partition_point(((name, text)) => (name[..], text[..]) < (voice.name[..], start))
+  @index.get(at) is some((name, text)) and name == voice.name and text.starts_with(start)
 }
 
 // Returns the shortest gap that these words could be played in.

@@ -115,3 +115,32 @@ pub fn compose(gap: Gap, offers: [Saying], is_wanted: fn(Line) -> Bool) -> Line?
 
   none
 }
+
+// Returns this line, and each one that goes on from it and passes `is_start` after every phrase.
+fn continuations(line: Line, offers: [Saying], is_start: fn(Str) -> Bool) -> List<Line> {
+  proved require line.sayings.all(saying => offers.has(saying))
+  claim every each in result { each.sayings.all(saying => offers.has(saying)) }
+
+  var found: List<Line> = [line]
+  for offer in offers {
+    if line.sayings.any(said => Int(said.part) >= Int(offer.part) or said.text == offer.text) {
+      continue
+    }
+
+    longer = Line { sayings: (copy line.sayings) + [offer] }
+    if is_start(longer.text()) { found.append(continuations(longer, offers, is_start)) }
+  }
+
+  found
+}
+
+// Returns the lines that have a lead and fit, of those whose words pass `is_start` after every
+// phrase. That finds some known words however they divide into phrases, without trying every line.
+// The offers have to be in order of preference.
+pub fn search(gap: Gap, offers: [Saying], is_start: fn(Str) -> Bool) -> List<Line> {
+  claim every line in result { line.suits(gap, offers) and line.has_lead(offers) }
+
+  continuations(Line { sayings: [] }, without_copies(offers), is_start).filter(line => {
+    line.sayings.any(saying => saying.rank() == offers[0].rank()) and gap.has_room_for(line.text())
+  })
+}

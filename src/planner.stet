@@ -153,15 +153,44 @@ fn is_playable(gap: Gap, line: Line, library: Library, history: History, rest: D
   history.line_distance(gap, line) >= rest and library.fits(gap, line.text())
 }
 
-// Reuses a recording that has had its rest, or else writes a new one. If there's no new line to
-// write, an early repeat is better than silence.
+// Returns a made recording that has had its rest: one that fills half the gap, or else the longest.
+fn made_line(
+  gap: Gap,
+  choices: Choices,
+  library: Library,
+  history: History,
+  rest: Duration,
+) -> Line? {
+  claim if result is some(line) { choices.allow(line, gap, library) }
+
+  lines
+    .search(gap, choices.offers, start => library.has_start(gap.voice, start))
+    .filter(line => library.measured(gap.voice, line.text()) is not none)
+    .filter(line => is_playable(gap, line, library, history, rest))
+    .max_by(line => {
+      length = library.measured(gap.voice, line.text()) else panic("it's made")
+
+      // All that fill half the gap are equally good.
+      (min(length.units, gap.seconds.units.ceil_div(2)), freshness(gap, line, history))
+    })
+}
+
+// This is greater for a line whose phrases the feed has gone longer without.
+fn freshness(gap: Gap, line: Line, history: History) -> List<Duration> {
+  line.sayings.map(saying => history.phrase_distance(gap, saying)).sorted()
+}
+
+// Reuses a recording that has had its rest, a made one if it can, or else writes a new one. If
+// there's no new line to write, an early repeat is better than silence.
 fn choose(gap: Gap, choices: Choices, library: Library, history: History, rest: Duration) -> Line {
   proved require choices.are_usable(gap, library)
   claim choices.allow(result, gap, library)
 
+  if made_line(gap, choices, library, history, rest) is some(line) { return line }
+
   reusable = history.reusable(gap, choices.offers).filter(line => library.fits(gap, line.text()))
   rested = reusable.filter(line => history.line_distance(gap, line) >= rest)
-  rested.max_by(line => line.sayings.map(saying => history.phrase_distance(gap, saying)).sorted())
+  rested.max_by(line => freshness(gap, line, history))
     else write_line(gap, choices.offers, library, history, rest)
     else reusable.max_by(line => history.line_distance(gap, line))
     else choices.fallback

@@ -190,6 +190,9 @@ test "phrases that are listed many times are planned promptly, and as if they we
   week = Week { schedule, gaps: List.filled_by(9, day => gap_at(day, "17:00", 9)), phrases: book }
   padded = Week { ..week, phrases: List.filled(100, book).flat_map(each => each) }
   expect plan(padded, 24h * 9) == plan(week, 24h * 9)
+
+  library = made([("Hi! Well! More soon. Bye!", 5), ("More soon.", 10)])
+  expect plan(Week { ..padded, library }, 24h * 9) == plan(Week { ..week, library }, 24h * 9)
 }
 
 fn said_with(library: Library, gaps: [Gap], phrases: [Phrase], rest: Duration = 3h) -> List<Text> {
@@ -235,6 +238,55 @@ test "a gap is filled if each phrase ran long alone, but they fit together" {
   library = made([("Hello!", 3.5), ("Here's Pip.", 4)])
   expect said_with(library, [gap_at(0, "17:00", 3)], phrases) == ["Hello! Here's Pip."]
   expect said_with(library, [gap_at(0, "17:00", 2.99)], phrases) == ["too_short(3.50)"]
+}
+
+fn three_parts() -> List<Phrase> {
+  [phrase(:hello, "Hello!"), phrase(:main, `Here's {next}.`), phrase(:goodbye, "Enjoy!")]
+}
+
+test "a made recording is preferred, if its words make a line that's true in that voice" {
+  gaps = [gap_at(0, "17:00", 9)]
+  expect said_with(made([("Here's Pip.", 1)]), gaps, three_parts()) == ["Here's Pip."]
+
+  unsuitable = each(
+    made([("Here's Pip.", 2)], voice: "Tom"),
+    made([("Here's Moles.", 2)]),
+    made([("Here's Pip. Bye!", 3)]),
+    made([("Enjoy! Here's Pip.", 3)]),
+    made([("Hello! Enjoy!", 3)]),
+  )
+  expect said_with(unsuitable, gaps, three_parts()) == ["Hello! Here's Pip. Enjoy!"]
+}
+
+test "a made recording suits a gap however its words divide into phrases" {
+  phrases = [
+    phrase(:hello, "Hello!"),
+    phrase(:hello, "Hello! Hello!"),
+    phrase(:main, `Hello! Here's {next}.`),
+    phrase(:main, `Here's {next}. Enjoy!`),
+    phrase(:goodbye, "Bye!"),
+  ]
+  words = each("Hello! Hello! Here's Pip.", "Hello! Hello! Here's Pip. Enjoy!")
+  expect said_with(made([(words, 5)]), [gap_at(0, "17:00", 9)], phrases) == [words]
+}
+
+test "of made recordings, one that fills half the gap is played, or else the longest" {
+  gaps = [gap_at(0, "17:00", 7.01), gap_at(0, "18:00", 7.01)]
+  phrases = two_ways() + [phrase(:main, `Now it's {next}.`)]
+  library = made([("Up next, Pip.", 3.4), ("Here's Pip.", 3.5), ("Now it's Pip.", 1)])
+  expect said_with(library, gaps, phrases, rest: 0h) == ["Here's Pip.", "Here's Pip."]
+
+  // Those that fill half take turns, and the longer has no advantage.
+  halves = made([("Up next, Pip.", 7), ("Here's Pip.", 3.51), ("Now it's Pip.", 3.5)])
+  expect said_with(halves, gaps, phrases, rest: 0h).sorted() == ["Here's Pip.", "Up next, Pip."]
+}
+
+test "a new line is written before a made recording is repeated early" {
+  gaps = [gap_at(0, "17:00", 9), gap_at(0, "18:00", 9)]
+  library = made([("Here's Pip.", 2)])
+  expect said_with(library, gaps, two_ways(), rest: 61m) == ["Here's Pip.", "Up next, Pip."]
+  expect said_with(library, gaps, two_ways(), rest: 60m) == ["Here's Pip.", "Here's Pip."]
+  expect said_with(library, gaps, two_ways()[1..]) == ["Here's Pip.", "Here's Pip."]
 }
 
 // Lists every line that could fill the gap, by trying each choice of phrases.
