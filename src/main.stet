@@ -25,9 +25,10 @@ claim before file_trees.save_tree_with(_, options, _) { not options.replace_targ
 claim before save(_, documents) {
   last input.read_week returned week
     and last planner.plan(planned, _) returned links
-    and last paperwork.documents(listed) returned written
+    and last paperwork.documents(listed, library) returned written
     and planned == week
     and listed == links
+    and library == week.library
     and documents == written
 }
 
@@ -92,11 +93,11 @@ fn main() -> u8 {
 
   links = planner.plan(week, 1h * options.rest)
   if options.out is some(out) {
-    save(out.path(), paperwork.documents(links)) catch e {
+    save(out.path(), paperwork.documents(links, week.library)) catch e {
       return report(3, "can't create the folder {out.path()}: {e}")
     }
   }
 
-  for line in paperwork.summary(links) { Console.print(line) }
+  for line in paperwork.summary(links, week.library) { Console.print(line) }
   if links.all(link => link.outcome is :filled(_)) { 0 } else { 1 }
 }

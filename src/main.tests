@@ -155,3 +155,101 @@ test "a library that can't be read is a mistake, and isn't taken for a missing o
       == CommandResult { exit_code: 2, stderr: "between-shows: {problem}\n" }
   })
 }
+
+test "even an empty library is counted in the summary" with scenarios {
+  with_week(() => {
+    write_file("week/recorded.csv", "recording,voice,words,seconds\n")
+    expect run_command("week") == CommandResult {
+      stdout: "Filled 6 of 6 gaps with 5 recordings.\nAlready made: 0. To record: 5.\n",
+    }
+  })
+}
+
+// Each argument is a file's rows, without its header. Maya says two words a second.
+fn write_week(shows: [Str], gaps: [Str], phrases: [Str], takes: [Str] = []) {
+  write_file("week/schedule.csv", "date,time,minutes,programme,feed\n{shows.join("\n")}\n")
+  write_file("week/gaps.csv", "date,time,seconds,voice,feed\n{gaps.join("\n")}\n")
+  write_file("week/voices.csv", "voice,pace\nMaya,120\n")
+  write_file("week/phrases.csv", "part,words,when,priority\n{phrases.join("\n")}\n")
+  if not takes.is_empty() {
+    write_file("week/recorded.csv", "recording,voice,words,seconds\n{takes.join("\n")}\n")
+  }
+}
+
+const two_shows: [Str; 2] = ["2027-01-11,07:00,10,Pip,", "2027-01-11,07:10,10,Moon Bear,"]
+const three_shows: [Str; 3] = [two_shows[0], two_shows[1], "2027-01-11,07:20,10,Pip,"]
+
+test "a made recording is played on the feed where it's true, and the other is scripted"
+    with scenarios {
+  with_week(() => {
+    write_week(
+      two_shows,
+      gaps: ["2027-01-11,07:10,6,Maya,"],
+      phrases: [`hello,It's {time}.,,`, `main,Here's {next}!,,`],
+      takes: [
+        "maya-4e1766e96819,Maya,It's ten past seven. Here's Moon Bear!,3.6",
+        "tom-d7e735b04b93,Tom,Here's Moon Bear!,1.7",
+        "maya-30b66ac3cde5,Maya,Here's Moon Bear!,",
+      ],
+    )
+    expect run_command("week out") == CommandResult {
+      stdout: "Filled 2 of 2 gaps with 2 recordings.\nAlready made: 1. To record: 1.\n",
+    }
+  })
+}
+
+test "an unfilled gap needs the longer of the estimate and the measured length" with scenarios {
+  with_week(() => {
+    write_week(
+      two_shows,
+      gaps: [
+        "2027-01-11,07:00,0.9,Maya,main",
+        "2027-01-11,07:10,2.8,Maya,main",
+        "2027-01-11,08:10,2.79,Maya,plus1",
+      ],
+      phrases: [`main,Here's {next}!,,`],
+      takes: [
+        "maya-e8bc9187edfe,Maya,Here's Pip!,0.8",
+        "maya-30b66ac3cde5,Maya,Here's Moon Bear!,2.8",
+      ],
+    )
+    stdout = """
+      Filled 1 of 3 gaps with 1 recording.
+      Already made: 1. To record: 0.
+      Unfilled: Monday 2027-01-11 07:00 on main, 0.90 s: the shortest true phrase needs 1.00 s
+      Unfilled: Monday 2027-01-11 08:10 on plus1, 2.79 s: the shortest true phrase needs 2.80 s
+
+      """
+    expect run_command("week") == CommandResult { exit_code: 1, stdout }
+  })
+}
+
+test "a made recording still has its rest" with scenarios {
+  with_week(() => {
+    write_week(
+      three_shows,
+      gaps: ["2027-01-11,07:00,3,Maya,main", "2027-01-11,07:20,3,Maya,main"],
+      phrases: [`main,Here's {next}!,,`, "main,Now it's Pip!,next is Pip,"],
+      takes: ["maya-e8bc9187edfe,Maya,Here's Pip!,1.6"],
+    )
+    expect run_command("week") == CommandResult {
+      stdout: "Filled 2 of 2 gaps with 2 recordings.\nAlready made: 1. To record: 1.\n",
+    }
+  })
+}
+
+test "a made recording with the name of other words is a mistake" with scenarios {
+  with_week(() => {
+    write_week(
+      two_shows,
+      gaps: ["2027-01-11,07:10,6,Maya,"],
+      phrases: [`main,Here's {next}!,,`],
+      takes: ["maya-e8bc9187edfe,Maya,Here's Moon Bear!,1.2"],
+    )
+    expect run_command("week") == CommandResult {
+      exit_code: 2,
+      stderr: "between-shows: recorded.csv, line 2: recording should be the name for that voice "
+        + "and words, not \"maya-e8bc9187edfe\"\n",
+    }
+  })
+}

@@ -1,6 +1,7 @@
 // Writes the playout list, and a recording script for each voice.
 import csv
 import ./clock
+import ./library { Library }
 import ./planner { Link, Unfilled }
 import ./recordings { Needed, Recording, is_needed_for, played_in }
 import ./timing { Gap, Voice }
@@ -14,30 +15,53 @@ spec fn Document.is_script_for(self, voice: Voice, links: [Link]) -> Bool {
   }
 }
 
-pub fn documents(links: [Link]) -> List<Document> {
+// The links whose recordings aren't made.
+spec fn still_to_record(links: [Link], library: Library) -> [Link] {
+  links.filter(link => played_in(link) is some(recording) and not library.lengths.has(recording))
+}
+
+pub fn documents(links: [Link], library: Library) -> List<Document> {
   claim result.size > 0
     and result[0].name == "playout.csv"
-    and is_playout_list(result[0].text, links)
+    and is_playout_list(result[0].text, links, library)
 
-  // Every voice that's played has its script, and there's no other document.
-  claim every link in links {
+  claim are_scripts_for(result[1..], still_to_record(links, library))
+
+  unmade =
+    links.filter(link => played_in(link) is some(recording) and not library.lengths.has(recording))
+  needed = recordings.needed_for(unmade)
+  known = library.lengths.keys() + needed.keys()
+  if Set.of(known.map(recording => recording.name())).size != known.size {
+    panic("two recordings' names have the same hash")
+  }
+
+  var written: List<Document> = [
+    Document { name: "playout.csv", text: playout_list(links, library) },
+  ]
+  written.append(scripts(unmade, needed))
+  written
+}
+
+// Every voice that's played in these links has its script, and there's no other document.
+spec fn are_scripts_for(written: [Document], links: [Link]) -> Bool {
+  has_all = every link in links {
     if link.outcome is :filled(_) {
-      any document in result { document.is_script_for(link.gap.voice, links) }
+      any document in written { document.is_script_for(link.gap.voice, links) }
     }
   }
 
-  claim every document in result[1..] {
+  has_all and every document in written {
     any link in links {
       link.outcome is :filled(_) and document.is_script_for(link.gap.voice, links)
     }
   }
+}
 
-  needed = recordings.needed_for(links)
-  if Set.of(needed.map((recording, _) => recording.name())).size != needed.size {
-    panic("two recordings' names have the same hash")
-  }
+fn scripts(links: [Link], needed: Needed) -> List<Document> {
+  proved require is_needed_for(needed, links)
+  claim are_scripts_for(result, links)
 
-  var written: List<Document> = [Document { name: "playout.csv", text: playout_list(links) }]
+  var written = List<Document>()
   for voice in voices_in(links) { written.push(script_for(voice, needed, proof_only(links))) }
 
   written
@@ -67,12 +91,19 @@ fn script_for(voice: Voice, needed: Needed, links: ProofOnly<List<Link>>) -> Doc
 }
 
 // Returns the lines to show the producer: the totals, and then each unfilled gap.
-pub fn summary(links: [Link]) -> List<Text> {
+pub fn summary(links: [Link], library: Library) -> List<Text> {
   needed = recordings.needed_for(links)
   filled = links.count(link => link.outcome is :filled(_))
   gap_count = links.size.with_noun("gap", "gaps")
   recording_count = needed.size.with_noun("recording", "recordings")
   var lines: List<Text> = ["Filled {filled.with_commas()} of {gap_count} with {recording_count}."]
+  if library.is_supplied {
+    made = needed.count((recording, _) => library.lengths.has(recording))
+    lines.push(
+      "Already made: {made.with_commas()}. To record: {(needed.size - made).with_commas()}."
+    )
+  }
+
   for link in links {
     if link.outcome is :unfilled(why) {
       lines.push("Unfilled: {when_and_where(link.gap)}, {link.gap.seconds} s: {explain(why)}")
@@ -96,7 +127,7 @@ fn explain(why: Unfilled) -> Text {
 }
 
 // A row gives its gap, and either the recording that's played there or the word UNFILLED.
-spec fn is_row_for(row: [Text], link: Link) -> Bool {
+spec fn is_row_for(row: [Text], link: Link, library: Library) -> Bool {
   gap = link.gap
   row.size == 9
     and row[0] == gap.feed.name
@@ -106,7 +137,7 @@ spec fn is_row_for(row: [Text], link: Link) -> Bool {
     and row[4] == gap.voice.name
     and if played_in(link) is some(recording) {
       row[5] == recording.name()
-        and row[6] == "{gap.voice.length(recording.text)}"
+        and row[6] == "{library.lengths.get(recording) else gap.voice.length(recording.text)}"
         and row[7] == recording.text
         and row[8] == ""
     } else {
@@ -115,25 +146,25 @@ spec fn is_row_for(row: [Text], link: Link) -> Bool {
 }
 
 // Returns whether a CSV reader finds a header in this text, and then a row for each link, in order.
-spec fn is_playout_list(text: Str, links: [Link]) -> Bool {
+spec fn is_playout_list(text: Str, links: [Link], library: Library) -> Bool {
   any table: List<List<Text>> {
     csv.is_written_table(text, table, ',', true)
       and table.size == links.size + 1
-      and every index, link in links { is_row_for(table[index + 1], link) }
+      and every index, link in links { is_row_for(table[index + 1], link, library) }
   }
 }
 
-fn playout_list(links: [Link]) -> Text {
-  claim is_playout_list(result, links)
+fn playout_list(links: [Link], library: Library) -> Text {
+  claim is_playout_list(result, links, library)
 
   var table: List<List<Text>> = [
     ["feed", "date", "time", "gap", "voice", "recording", "length", "words", "problem"],
   ]
   for done, link in links {
     invariant table.size == done + 1 and every row in table { row.size == 9 }
-    invariant every index in 0..done { is_row_for(table[index + 1], links[index]) }
+    invariant every index in 0..done { is_row_for(table[index + 1], links[index], library) }
 
-    table.push(playout_row(link))
+    table.push(playout_row(link, library))
   }
 
   as_csv(table)
@@ -156,8 +187,8 @@ fn as_csv(table: [List<Text>]) -> Text {
   sheet.take_text()
 }
 
-fn playout_row(link: Link) -> List<Text> {
-  claim is_row_for(result, link)
+fn playout_row(link: Link, library: Library) -> List<Text> {
+  claim is_row_for(result, link, library)
 
   gap = link.gap
   gap_cells: List<Text> = [
@@ -167,13 +198,14 @@ fn playout_row(link: Link) -> List<Text> {
     "{gap.seconds}",
     gap.voice.name,
   ]
-  gap_cells + outcome_cells(link)
+  gap_cells + outcome_cells(link, library)
 }
 
-fn outcome_cells(link: Link) -> List<Text> {
+fn outcome_cells(link: Link, library: Library) -> List<Text> {
   if link.outcome is :unfilled(why) { return ["UNFILLED", "", "", explain(why)] }
   recording = played_in(link) else panic("the gap is filled")
-  [recording.name(), "{link.gap.voice.length(recording.text)}", recording.text, ""]
+  length = library.lengths.get(recording) else link.gap.voice.length(recording.text)
+  [recording.name(), "{length}", recording.text, ""]
 }
 
 data Take { recording: Recording, first: Gap, tightest: Gap, plays: Size }

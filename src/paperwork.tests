@@ -1,9 +1,9 @@
 import ./planner { Week }
-import ./samples { evenings, gap_at, phrase }
+import ./samples { evenings, gap_at, made, phrase }
 
-fn documents_for(gaps: [Gap]) -> List<Document> {
+fn documents_for(gaps: [Gap], library: Library = Library.absent()) -> List<Document> {
   phrases = [phrase(:main, `Up next, {next}.`)]
-  documents(planner.plan(Week { schedule: evenings(), gaps, phrases }, 3h))
+  documents(planner.plan(Week { schedule: evenings(), gaps, phrases, library }, 3h), library)
 }
 
 fn name_of(voice: Str, text: Str) -> Text { Recording { voice, text }.name() }
@@ -48,10 +48,32 @@ test "the playout list has every gap, and each voice's script has its recordings
     """
 }
 
+test "scripts leave out what's made, and the playout list has its measured length" {
+  gaps = [gap_at(0, "17:00", 10), gap_at(0, "17:30", 10)]
+  written = documents_for(gaps, made([("Up next, Pip.", 2.5)]))
+  expect csv.rows(written[0].text, ',').map(row => row[6]) == ["length", "2.50", "3.00"]
+  expect written[1].text == """
+    Recording script for Maya
+    1 recording, at 60 words a minute
+
+    1. {name_of("Maya", "Up next, Moles.")}
+       About 3.00 s, and no more than 10.00 s. 1 play, from Monday 2027-01-11 17:30 on main.
+
+           Up next, Moles.
+
+    """
+}
+
+test "a voice with nothing to record gets no script" {
+  gaps = [gap_at(0, "17:00", 10), gap_at(0, "18:00", 10, voice: "Tom")]
+  expect documents_for(gaps, made([("Up next, Pip.", 2.5)])).map(document => document.name)
+    == ["playout.csv", "script-tom.txt"]
+}
+
 test "words that a spreadsheet would run as a formula are marked in the list, but not in the script" {
   phrases = [phrase(:main, "=SUM(A1)")]
   week = Week { schedule: evenings(), gaps: [gap_at(0, "17:00", 10)], phrases }
-  written = documents(planner.plan(week, 3h))
+  written = documents(planner.plan(week, 3h), week.library)
   expect csv.rows(written[0].text, ',')[1][7] == "'=SUM(A1)"
   expect written[1].text.ends_with(" =SUM(A1)\n")
 }
