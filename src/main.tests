@@ -1,4 +1,5 @@
 // These tests run the real main on a simulated machine.
+import csv
 import server/scenarios {
   CommandResult, check_all_or_nothing, check_concurrent, read_file, run_command, write_file,
 }
@@ -251,5 +252,24 @@ test "a made recording with the name of other words is a mistake" with scenarios
       stderr: "between-shows: recorded.csv, line 2: recording should be the name for that voice "
         + "and words, not \"maya-e8bc9187edfe\"\n",
     }
+  })
+}
+
+test "the library that's written can be filled in and used, and then nothing is left to record"
+    with scenarios {
+  words = each(`Here's {next}!`, "=Hi; -Hi", "'=Hi", "'Tis Zoë!", `"""Ready"", @home"`)
+  with_week(() => {
+    write_week(two_shows, gaps: ["2027-01-11,07:00,3,Maya,"], phrases: ["main,{words},,"])
+    totals = "Filled 2 of 2 gaps with 1 recording.\n"
+    expect run_command("week out") == CommandResult { stdout: totals }
+
+    blank = read_file("out/recorded.csv") else panic("it was written")
+    filled = blank.replace(",\n", ",2.5\r\n").replace(",\"\"\n", ",2.5\r\n")
+    write_file("week/recorded.csv", filled)
+    expect run_command("week next")
+      == CommandResult { stdout: "{totals}Already made: 1. To record: 0.\n" }
+    expect read_file("next/script-maya.txt") is none
+    expect read_file("next/recorded.csv") is some(next)
+      and csv.rows(next, ',') == csv.rows(filled.replace("2.5", "2.50"), ',')
   })
 }

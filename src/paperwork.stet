@@ -1,4 +1,4 @@
-// Writes the playout list, and a recording script for each voice.
+// Writes the playout list, the next library, and a recording script for each voice.
 import csv
 import ./clock
 import ./library { Library }
@@ -21,11 +21,16 @@ spec fn still_to_record(links: [Link], library: Library) -> [Link] {
 }
 
 pub fn documents(links: [Link], library: Library) -> List<Document> {
-  claim result.size > 0
+  claim result.size >= 2
     and result[0].name == "playout.csv"
     and is_playout_list(result[0].text, links, library)
 
-  claim are_scripts_for(result[1..], still_to_record(links, library))
+  claim result[1].name == "recorded.csv" and any blank: List<Recording> {
+    are_played_in(blank, still_to_record(links, library))
+      and is_library_of(result[1].text, library, blank)
+  }
+
+  claim are_scripts_for(result[2..], still_to_record(links, library))
 
   unmade =
     links.filter(link => played_in(link) is some(recording) and not library.lengths.has(recording))
@@ -37,6 +42,7 @@ pub fn documents(links: [Link], library: Library) -> List<Document> {
 
   var written: List<Document> = [
     Document { name: "playout.csv", text: playout_list(links, library) },
+    Document { name: "recorded.csv", text: next_library(library, scripted(unmade, needed)) },
   ]
   written.append(scripts(unmade, needed))
   written
@@ -206,6 +212,67 @@ fn outcome_cells(link: Link, library: Library) -> List<Text> {
   recording = played_in(link) else panic("the gap is filled")
   length = library.lengths.get(recording) else link.gap.voice.length(recording.text)
   [recording.name(), "{length}", recording.text, ""]
+}
+
+// Returns whether these are all the recordings that are played, and no others.
+spec fn are_played_in(listed: [Recording], links: [Link]) -> Bool {
+  every recording: Recording {
+    listed.has(recording) == links.any(link => played_in(link) == recording)
+  }
+}
+
+// Returns the recordings in the order of the scripts, so that their lengths are easy to fill in.
+fn scripted(links: [Link], needed: Needed) -> List<Recording> {
+  proved require is_needed_for(needed, links)
+  claim are_played_in(result, links)
+
+  var found = List<Recording>()
+  for voice in voices_in(links) {
+    found.append(takes(voice, needed, proof_only(links)).map(each => each.recording))
+  }
+
+  found
+}
+
+spec fn is_library_row(row: [Text], recording: Recording, seconds: Str) -> Bool {
+  row.size == 4
+    and row[0] == recording.name()
+    and row[1] == recording.voice
+    and row[2] == recording.text
+    and row[3] == seconds
+}
+
+// After a byte-order mark and a header, a CSV reader finds each made recording with its seconds, in
+// order, and then each of `blank` with none.
+spec fn is_library_of(text: Str, library: Library, blank: [Recording]) -> Bool {
+  made = library.lengths.entry_list()
+  text.starts_with(byte_order_mark) and any table: List<List<Text>> {
+    csv.is_written_table(text.bytes[byte_order_mark.size..], table, ',', true)
+      and table.size == 1 + made.size + blank.size
+      and (every index, entry in made {
+        is_library_row(table[1 + index], entry.key, "{entry.value}")
+      })
+      and every index, recording in blank {
+        is_library_row(table[1 + made.size + index], recording, "")
+      }
+  }
+}
+
+// Without this, Excel would garble a name such as Zoë.
+const byte_order_mark = "\u{feff}"
+
+fn next_library(library: Library, blank: [Recording]) -> Text {
+  claim is_library_of(result, library, blank)
+
+  header: List<List<Text>> = [["recording", "voice", "words", "seconds"]]
+  made = library.lengths.entry_list().map(entry => library_row(entry.key, "{entry.value}"))
+  byte_order_mark + as_csv(header + made + blank.map(recording => library_row(recording, "")))
+}
+
+fn library_row(recording: Recording, seconds: Str) -> List<Text> {
+  claim is_library_row(result, recording, seconds)
+
+  [recording.name(), recording.voice, recording.text, seconds]
 }
 
 data Take { recording: Recording, first: Gap, tightest: Gap, plays: Size }

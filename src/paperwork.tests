@@ -20,7 +20,7 @@ test "the playout list has every gap, and each voice's script has its recordings
   moles = name_of("Maya", "Up next, Moles.")
   pip = name_of("Maya", "Up next, Pip.")
   expect written.map(document => document.name)
-    == ["playout.csv", "script-maya.txt", "script-tom.txt"]
+    == ["playout.csv", "recorded.csv", "script-maya.txt", "script-tom.txt"]
   expect written[0].text == """
     feed,date,time,gap,voice,recording,length,words,problem
     main,2027-01-11,17:30,10.00,Maya,{moles},3.00,"Up next, Moles.",
@@ -31,7 +31,7 @@ test "the playout list has every gap, and each voice's script has its recordings
     plus1,2027-01-11,18:30,4.50,Maya,{moles},3.00,"Up next, Moles.",
 
     """
-  expect written[1].text == """
+  expect written[2].text == """
     Recording script for Maya
     2 recordings, at 60 words a minute
 
@@ -52,7 +52,7 @@ test "scripts leave out what's made, and the playout list has its measured lengt
   gaps = [gap_at(0, "17:00", 10), gap_at(0, "17:30", 10)]
   written = documents_for(gaps, made([("Up next, Pip.", 2.5)]))
   expect csv.rows(written[0].text, ',').map(row => row[6]) == ["length", "2.50", "3.00"]
-  expect written[1].text == """
+  expect written[2].text == """
     Recording script for Maya
     1 recording, at 60 words a minute
 
@@ -67,7 +67,28 @@ test "scripts leave out what's made, and the playout list has its measured lengt
 test "a voice with nothing to record gets no script" {
   gaps = [gap_at(0, "17:00", 10), gap_at(0, "18:00", 10, voice: "Tom")]
   expect documents_for(gaps, made([("Up next, Pip.", 2.5)])).map(document => document.name)
-    == ["playout.csv", "script-tom.txt"]
+    == ["playout.csv", "recorded.csv", "script-tom.txt"]
+}
+
+test "the next library has every made row in order, and then what's scripted, as the scripts have it" {
+  gaps = [
+    gap_at(0, "17:30", 10),
+    gap_at(0, "18:00", 10, voice: "Tom"),
+    gap_at(0, "18:00", 10, :plus1),
+    gap_at(0, "18:30", 10, voice: "Ade"),
+    gap_at(1, "17:00", 10, voice: "Ade"),
+  ]
+  library = made([("Up next, Pip.", 2.5), ("Never played.", 12)], voice: "Ade")
+  expect documents_for(gaps, library)[1].text == """
+    \u{feff}recording,voice,words,seconds
+    {name_of("Ade", "Up next, Pip.")},Ade,"Up next, Pip.",2.50
+    {name_of("Ade", "Never played.")},Ade,Never played.,12.00
+    {name_of("Maya", "Up next, Moles.")},Maya,"Up next, Moles.",
+    {name_of("Maya", "Up next, Pip.")},Maya,"Up next, Pip.",
+    {name_of("Tom", "Up next, Pip.")},Tom,"Up next, Pip.",
+    {name_of("Ade", "Up next, Moles.")},Ade,"Up next, Moles.",
+
+    """
 }
 
 test "words that a spreadsheet would run as a formula are marked in the list, but not in the script" {
@@ -75,7 +96,8 @@ test "words that a spreadsheet would run as a formula are marked in the list, bu
   week = Week { schedule: evenings(), gaps: [gap_at(0, "17:00", 10)], phrases }
   written = documents(planner.plan(week, 3h), week.library)
   expect csv.rows(written[0].text, ',')[1][7] == "'=SUM(A1)"
-  expect written[1].text.ends_with(" =SUM(A1)\n")
+  expect csv.rows(written[1].text, ',')[1][2] == "'=SUM(A1)"
+  expect written[2].text.ends_with(" =SUM(A1)\n")
 }
 
 // Producers keep audio files under these names, so a later version mustn't change them.

@@ -8,7 +8,7 @@ code=0
 "$PROGRAM" "$project/example" links > printed 2>&1 || code=$?
 test "$code" = 1
 grep -E '^(Filled|Unfilled)' "$project/README.md" | diff - printed
-test "$(ls links | tr '\n' ' ')" = 'playout.csv script-maya.txt script-tom.txt '
+test "$(ls links | tr '\n' ' ')" = 'playout.csv recorded.csv script-maya.txt script-tom.txt '
 
 # Announcers can read what the producer wrote.
 ls -l links/script-tom.txt | grep -q '^-rw-r--r--'

@@ -300,7 +300,7 @@ def check_week(week):
 
     for voice in plays:
         check_script(voice, week.paces[voice], plays[voice])
-    assert len(os.listdir("out")) == 1 + len(plays), "a voice that isn't played has a script"
+    assert len(os.listdir("out")) == 2 + len(plays), "a voice that isn't played has a script"
 
     recordings = counted(sum(map(len, plays.values())), "recording")
     filled = len(rows) - len(unfilled)
