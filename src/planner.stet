@@ -1,10 +1,12 @@
 // Decides what's said in every gap of the week.
+import ./clock { Minute }
 import ./facts { Situation }
 import ./history { History }
 import ./library { Library }
 import ./lines { Line }
 import ./phrases { Phrase, Saying }
-import ./schedule { Schedule }
+import ./recordings { Recording }
+import ./schedule { Feed, Schedule }
 import ./timing { Gap, Seconds }
 
 pub data Week {
@@ -12,7 +14,11 @@ pub data Week {
   gaps: List<Gap>,
   phrases: List<Phrase>,
   library: Library = Library.absent(),
+  earlier: Earlier = Map(),
 }
+
+// What an earlier playout list had in each gap, which is none if it was unfilled.
+pub type Earlier = Map<(Feed, Minute), Recording?>
 
 pub type Unfilled = nothing_true | too_short(needed: Seconds)
 
@@ -204,6 +210,18 @@ fn fill(week: Week, gap: Gap, history: History, rest: Duration) -> Link {
   Link { gap, outcome: :filled(choose(gap, choices, week.library, history, rest)) }
 }
 
+// Returns the gap's earlier recording as a line of this week's phrases, if it still suits the gap.
+fn kept_line(week: Week, gap: Gap) -> Line? {
+  claim if result is some(line) { Link { gap, outcome: :filled(line) }.is_right(week) }
+
+  recording = try try week.earlier.get((gap.feed, gap.at))
+  if recording.voice != gap.voice.name or not week.library.fits(gap, recording.text) { return none }
+  choices = try choices_at(week, gap, History.new())
+  lines
+    .search(gap, choices.offers, start => recording.text.starts_with(start))
+    .first_where(line => line.text() == recording.text)
+}
+
 // Returns the links in the order that they're played, one feed after the other. `rest` is how
 // long a feed should go before it plays a recording again.
 pub fn plan(week: Week, rest: Duration) -> List<Link> {
@@ -215,10 +233,20 @@ pub fn plan(week: Week, rest: Duration) -> List<Link> {
 
   // The longest gaps go first, or they'd reuse the few words that were written for short ones.
   gaps = week.gaps.sorted_by(gap => (-gap.seconds.units, gap.at, Int(gap.feed)))
+  kept = gaps.map(gap => kept_line(week, gap))
   var links = List<Link>(), history = History.new()
+  for index, gap in gaps {
+    if kept[index] is some(line) { history.add(gap, line) }
+  }
+
   for done, gap in gaps {
     invariant every each: Gap {
       links.count(link => link.gap == each) == gaps[..done].count(other => other == each)
+    }
+
+    if kept[done] is some(line) {
+      links.push(Link { gap, outcome: :filled(line) })
+      continue
     }
 
     link = fill(week, gap, history, rest)

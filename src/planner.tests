@@ -289,6 +289,60 @@ test "a new line is written before a made recording is repeated early" {
   expect said_with(library, gaps, two_ways()[1..]) == ["Here's Pip.", "Here's Pip."]
 }
 
+// Each of `played` is a time on Monday's main feed, and what Maya said then.
+fn said_again(
+  played: [(Str, Str)],
+  gaps: [Gap],
+  phrases: [Phrase],
+  library: Library = Library.absent(),
+  rest: Duration = 3h,
+) -> List<Text> {
+  var week = Week { schedule: evenings(), gaps, phrases, library }
+  for (time, text) in played {
+    week.earlier[(:main, samples.on(0, time))] = Recording { voice: "Maya", text }
+  }
+
+  plan(week, rest).map(link => words_of(link))
+}
+
+test "a gap keeps its recording, though it hasn't had its rest and a made one would do" {
+  gaps = [gap_at(0, "17:00", 9), gap_at(0, "18:00", 9)]
+  played = [("17:00", "Here's Pip."), ("18:00", "Here's Pip.")]
+  expect said_again(played, gaps, two_ways(), made([("Up next, Pip.", 5)]))
+    == ["Here's Pip.", "Here's Pip."]
+}
+
+test "a gap keeps its recording though the words now divide into other phrases" {
+  phrases = [phrase(:hello, "Hello! Here's"), phrase(:main, `{next}.`), phrase(:goodbye, "Enjoy!")]
+  expect said_again([("17:00", "Hello! Here's Pip.")], [gap_at(0, "17:00", 9)], phrases)
+    == ["Hello! Here's Pip."]
+}
+
+test "a gap loses its recording if it's untrue, too long, in another voice or outranked" {
+  played = [("17:00", "Up next, Pip.")]
+  phrases = two_ways().reversed()
+  gap = gap_at(0, "17:00", 3)
+  expect said_again(played, [gap], phrases) == ["Up next, Pip."]
+  expect said_again([("17:00", "Up next, Moles.")], [gap], phrases) == ["Here's Pip."]
+  expect said_again(played, [gap_at(0, "17:00", 2.99)], phrases) == ["Here's Pip."]
+  expect said_again(played, [gap], phrases, made([("Up next, Pip.", 3.01)])) == ["Here's Pip."]
+  expect said_again(played, [gap_at(0, "17:00", 3, voice: "Tom")], phrases) == ["Here's Pip."]
+
+  // A phrase outranks it only if some line with that phrase fits.
+  urgent = phrases + [phrase(:hello, "Welcome!", priority: 1)]
+  expect said_again(played, [gap], urgent) == ["Welcome! Here's Pip."]
+  expect said_again(played, [gap], urgent, made([("Welcome!", 4), ("Welcome! Here's Pip.", 4)]))
+    == ["Up next, Pip."]
+}
+
+test "a kept recording counts for rest and reuse, even at a longer and earlier gap" {
+  gaps = [gap_at(0, "17:00", 9), gap_at(0, "18:00", 3)]
+  expect said_again([("18:00", "Up next, Pip.")], gaps, two_ways())
+    == ["Here's Pip.", "Up next, Pip."]
+  expect said_again([("18:00", "Here's Pip.")], gaps, two_ways(), rest: 1h)
+    == ["Here's Pip.", "Here's Pip."]
+}
+
 // Lists every line that could fill the gap, by trying each choice of phrases.
 fn possible_lines(week: Week, gap: Gap) -> List<Text> {
   fits = week.true_sayings(gap).filter(saying => takes_no_longer(saying.text, gap))
