@@ -4,7 +4,7 @@ import time
 import ./clock { Minute }
 import ./library { Library }
 import ./phrases { Part, Phrase }
-import ./planner { Week }
+import ./planner { Earlier, Week }
 import ./recordings { Recording }
 import ./schedule { Feed, Schedule, Show }
 import ./sheets { Row, Sheet }
@@ -16,25 +16,26 @@ pub data Files {
   voices: Sheet,
   phrases: Sheet,
   recorded: Sheet? = none,
+  earlier: Sheet? = none,
 }
 
 pub fn read_week(files: Files) -> Week {
   shows = read_schedule(files.schedule)
   voices = read_voices(files.voices)
+  gaps = read_gaps(files.gaps, shows, voices)
   Week {
     schedule: shows,
-    gaps: read_gaps(files.gaps, shows, voices),
+    gaps,
     phrases: read_phrases(files.phrases),
     library: read_library(files.recorded, voices),
+    earlier: read_earlier(files.earlier, gaps, voices),
   }
 }
 
 // Returns when the row is on air, on each of its feeds. A row for one feed gives the time on that
 // feed. A row for both gives the time on the main feed.
 fn air_times(row: Row) -> List<(Feed, Minute)> {
-  date = time.Date.parse(row.cell("date")) else fail row.expected("date", "like 2027-01-11")
-  minutes = clock.parse_time(row.cell("time")) else fail row.expected("time", "like 07:30")
-  at = date.day_number() * clock.day + minutes
+  at = listed_time(row)
   match row.cell("feed").lower_ascii() {
     "" | "both" => [
       (:main, on_calendar(at, row)),
@@ -44,6 +45,12 @@ fn air_times(row: Row) -> List<(Feed, Minute)> {
     "plus1" | "+1" => [(:plus1, on_calendar(at, row))]
     else => fail row.expected("feed", "main, plus1, both or blank")
   }
+}
+
+fn listed_time(row: Row) -> Int {
+  date = time.Date.parse(row.cell("date")) else fail row.expected("date", "like 2027-01-11")
+  minutes = clock.parse_time(row.cell("time")) else fail row.expected("time", "like 07:30")
+  date.day_number() * clock.day + minutes
 }
 
 fn on_calendar(at: i128, row: Row) -> Minute {
@@ -158,6 +165,27 @@ fn read_library(file: Sheet?, voices: Map<Text, Voice>) -> Library {
 
 fn bad_length(row: Row) -> sheets.Mistake {
   row.expected("seconds", "above 0, like 3 or 2.75, or blank")
+}
+
+// Reads an earlier playout list, without its rows for gaps that have gone.
+fn read_earlier(file: Sheet?, gaps: [Gap], voices: Map<Text, Voice>) -> Earlier {
+  sheet = file else return Map()
+  places = Set.of(gaps.map(gap => (gap.feed, gap.at)))
+  var earlier: Earlier = Map()
+  for row in sheet.rows(["feed", "date", "time", "voice", "recording", "words"]) {
+    feed =
+      Feed.from_name(row.cell("feed").lower_ascii()) else fail row.expected("feed", "main or plus1")
+    at = on_calendar(listed_time(row), row)
+    if not places.has((feed, at)) { continue }
+    if earlier.has((feed, at)) {
+      fail row.mistake("there's already a row for the gap at {clock.time_text(at)} on {feed.name}")
+    }
+
+    is_filled = row.cell("recording") != "UNFILLED"
+    earlier[(feed, at)] = if is_filled { read_recording(row, voices) } else { none }
+  }
+
+  earlier
 }
 
 // A name depends on how its voice is spelled, which can be as in voices.csv or as in the row.

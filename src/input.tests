@@ -128,3 +128,39 @@ test "a recording's name has to be the one for its voice and words" {
     ..,
   }
 }
+
+fn earlier_sheet(rows: [Text]) -> Sheet {
+  Sheet { name: "e", text: "feed,date,time,voice,recording,words\n{rows.join("\n")}" }
+}
+
+fn earlier_in(rows: [Text]) -> Earlier {
+  read_week(Files { ..files_with(), earlier: earlier_sheet(rows) }).earlier
+}
+
+test "an earlier list gives each gap's recording, and rows for gaps that have gone are ignored" {
+  earlier = earlier_in([
+    "main,2027-01-11,23:00,Tom,{name_of("Tom", "=Hi")},'=Hi",
+    "plus1,2027-01-12,00:00,Maya,UNFILLED,",
+    "plus1,2027-01-11,23:00,Maya,wrong,Hi!",
+    "plus1,2027-01-11,23:00,Maya,UNFILLED,",
+  ])
+  expect earlier.keys() == [(:main, on(0, "23:00")), (:plus1, on(1, "00:00"))]
+  expect earlier.values() == [Recording { voice: "Tom", text: "=Hi" }, none]
+}
+
+test "mistakes in an earlier list" {
+  (row, message) = each(
+    ("main,2027-01-11,23:00,Maya,UNFILLED,", "there's already a row for the gap at 23:00 on main"),
+    (",2027-01-12,00:00,Maya,UNFILLED,", `feed should be main or plus1, not ""`),
+    ("plus1,12/01/2027,00:00,Maya,UNFILLED,", `date should be like 2027-01-11, not "12/01/2027"`),
+    (
+      "plus1,2027-01-12,00:00,Maya,maya-61bea36e2702,Hi!",
+      `recording should be the name for that voice and words, not "maya-61bea36e2702"`,
+    ),
+  )
+  expect earlier_in(["main,2027-01-11,23:00,Maya,UNFILLED,", row]) fails sheets.Mistake {
+    file: "e",
+    line: 3,
+    message,
+  }
+}

@@ -1,4 +1,4 @@
-// between-shows WEEK [OUT]
+// between-shows WEEK [OUT] [--keep FILE]
 //
 // Plans the links for the week in one folder, and writes the scripts and playout list to another.
 import cli
@@ -41,19 +41,23 @@ data Options {
   week: cli.File,
   out: cli.File?,   // a new folder for the scripts and playout list; leave it out to try a week
   rest: Hours = 3,  // hours that a feed goes before it plays a recording again
+  keep: cli.File?,  // an earlier playout list, whose recordings stay wherever they still suit
 }
 
 type Hours = Int where 0 <= it <= 7 * 24  // At the most, nothing is repeated all week.
 
-Options is cli.Cli { week as "WEEK", out as "OUT", rest as "--rest HOURS" }
+Options is cli.Cli {
+  week as "WEEK", out as "OUT", rest as "--rest HOURS", keep as "--keep FILE"
+}
 
-fn read_files(folder: Path) -> input.Files {
+fn read_files(folder: Path, keep: Path?) -> input.Files {
   input.Files {
     schedule: read_sheet(folder, "schedule.csv"),
     gaps: read_sheet(folder, "gaps.csv"),
     voices: read_sheet(folder, "voices.csv"),
     phrases: read_sheet(folder, "phrases.csv"),
     recorded: read_optional_sheet(folder, "recorded.csv"),
+    earlier: keep.map(path => Sheet { name: "{path}", text: io.read_text(path) }),
   }
 }
 
@@ -87,7 +91,10 @@ fn report(exit_code: u8, message: Str) -> u8 {
 
 fn main() -> u8 {
   options = cli.read<Options>("between-shows") catch e { return cli.report(e) }
-  files = read_files(options.week.path()) catch e { return report(2, e.unquoted()) }
+  files = read_files(options.week.path(), options.keep?.path()) catch e {
+    return report(2, e.unquoted())
+  }
+
   week = input.read_week(files) catch mistake { return report(2, "{mistake}") }
   for warning in warnings.find(week) { io.print_error("between-shows: warning: {warning}") }
 
@@ -98,6 +105,6 @@ fn main() -> u8 {
     }
   }
 
-  for line in paperwork.summary(links, week.library) { Console.print(line) }
+  for line in paperwork.summary(links, week.library, week.earlier) { Console.print(line) }
   if links.all(link => link.outcome is :filled(_)) { 0 } else { 1 }
 }

@@ -273,3 +273,117 @@ test "the library that's written can be filled in and used, and then nothing is 
       and csv.rows(next, ',') == csv.rows(filled.replace("2.5", "2.50"), ',')
   })
 }
+
+fn write_old_list(rows: [Str]) {
+  header = "feed,date,time,gap,voice,recording,length,words,problem"
+  write_file("old.csv", "{header}\n{rows.join("\n")}\n")
+}
+
+test "a gap that was unfilled takes the longest made recording that suits it" with scenarios {
+  with_week(() => {
+    write_week(
+      two_shows,
+      gaps: ["2027-01-11,07:10,7,Maya,main"],
+      phrases: ["hello,Hello!,,", `main,Here's {next}!,,`, "goodbye,Enjoy!,,"],
+      takes: [
+        "maya-30b66ac3cde5,Maya,Here's Moon Bear!,1.5",
+        "maya-7f2c6d46888e,Maya,Enjoy! Here's Moon Bear!,4",
+        "maya-2f40ea45fc43,Maya,Hello! Here's Moon Bear! Enjoy!,2.6",
+        "maya-51edd480e351,Maya,Hello! Enjoy!,3.5",
+        "maya-22c07350403d,Maya,Hello! Here's Moon Bear!,2.1",
+      ],
+    )
+    write_old_list(["main,2027-01-11,07:10,7.00,Maya,UNFILLED,,,no phrase is true here"])
+    stdout = """
+      Filled 1 of 1 gap with 1 recording.
+      Already made: 1. To record: 0.
+      Changed: Monday 2027-01-11 07:10 on main, from UNFILLED to maya-2f40ea45fc43
+
+      """
+    expect run_command("week --keep old.csv") == CommandResult { stdout }
+  })
+}
+
+test "a take that ran long isn't kept, though its gap then loses the bedtime phrase"
+    with scenarios {
+  with_week(() => {
+    write_week(
+      ["2027-01-11,18:30,15,Pip,", "2027-01-11,18:45,15,Moon Bear,"],
+      gaps: ["2027-01-11,18:45,4,Maya,main"],
+      phrases: [
+        `main,Last one before bedtime: {next}.,last before 19:00,2`,
+        `main,Here's {next}!,,`,
+      ],
+      takes: ["maya-4805624d0c5a,Maya,Last one before bedtime: Moon Bear.,4.2"],
+    )
+    write_old_list([
+      "main,2027-01-11,18:45,4.00,Maya,maya-4805624d0c5a,3.00,Last one before bedtime: Moon Bear.,",
+    ])
+    stdout = """
+      Filled 1 of 1 gap with 1 recording.
+      Already made: 0. To record: 1.
+      Changed: Monday 2027-01-11 18:45 on main, from maya-4805624d0c5a to maya-30b66ac3cde5
+
+      """
+    expect run_command("week --keep old.csv") == CommandResult { stdout }
+  })
+}
+
+test "only the untrue link changes, and planning once more changes nothing" with scenarios {
+  with_week(() => {
+    write_week(
+      three_shows,
+      gaps: [
+        "2027-01-11,07:00,3,Maya,main",
+        "2027-01-11,07:10,3,Maya,main",
+        "2027-01-11,07:20,3,Maya,main",
+      ],
+      phrases: [`main,Here's {next}!,,`, "main,Now it's Pip!,next is Pip,"],
+    )
+    write_old_list([
+      "main,2027-01-11,07:00,3.00,Maya,maya-a44681d29cc3,1.50,Now it's Pip!,",
+      "main,2027-01-11,07:10,3.00,Maya,maya-ae6cbacf260e,1.50,Here's Tiny Diggers!,",
+      "main,2027-01-11,07:20,3.00,Maya,maya-a44681d29cc3,1.50,Now it's Pip!,",
+      "main,2027-01-11,07:30,3.00,Maya,maya-1075b82dc132,1.50,Here's Captain Sock!,",
+    ])
+    totals = "Filled 3 of 3 gaps with 2 recordings.\n"
+    change = "Changed: Monday 2027-01-11 07:10 on main, from maya-ae6cbacf260e to maya-30b66ac3cde5"
+    expect run_command("week out --keep old.csv") == CommandResult { stdout: "{totals}{change}\n" }
+    expect run_command("week --keep out/playout.csv") == CommandResult { stdout: totals }
+  })
+}
+
+test "changes come before unfilled gaps, and a new gap or one that's still unfilled has none"
+    with scenarios {
+  with_week(() => {
+    write_week(
+      two_shows,
+      gaps: ["2027-01-11,07:00,3,Maya,main", "2027-01-11,07:10,1,Maya,"],
+      phrases: [`main,Here's {next}!,,`],
+    )
+    write_old_list([
+      "plus1,2027-01-11,08:10,3.00,Maya,maya-30b66ac3cde5,1.50,Here's Moon Bear!,",
+      "main,2027-01-11,07:10,1.00,Maya,UNFILLED,,,the shortest true phrase needs 1.50 s",
+    ])
+    stdout = """
+      Filled 1 of 3 gaps with 1 recording.
+      Changed: Monday 2027-01-11 08:10 on plus1, from maya-30b66ac3cde5 to UNFILLED
+      Unfilled: Monday 2027-01-11 07:10 on main, 1.00 s: the shortest true phrase needs 1.50 s
+      Unfilled: Monday 2027-01-11 08:10 on plus1, 1.00 s: the shortest true phrase needs 1.50 s
+
+      """
+    expect run_command("week --keep old.csv") == CommandResult { exit_code: 1, stdout }
+  })
+}
+
+test "an earlier list that can't be read is a mistake, and nothing is written" with scenarios {
+  (file, problem) = each(
+    ("old.csv", "old.csv: no such file or folder"),
+    ("week/gaps.csv", "week/gaps.csv, line 1: there's no column called recording"),
+  )
+  with_week(() => {
+    expect run_command("week out --keep {file}")
+      == CommandResult { exit_code: 2, stderr: "between-shows: {problem}\n" }
+    expect read_file("out/playout.csv") is none
+  })
+}

@@ -2,7 +2,7 @@
 import csv
 import ./clock
 import ./library { Library }
-import ./planner { Link, Unfilled }
+import ./planner { Earlier, Link, Unfilled }
 import ./recordings { Needed, Recording, is_needed_for, played_in }
 import ./timing { Gap, Voice }
 
@@ -96,8 +96,8 @@ fn script_for(voice: Voice, needed: Needed, links: ProofOnly<List<Link>>) -> Doc
   }
 }
 
-// Returns the lines to show the producer: the totals, and then each unfilled gap.
-pub fn summary(links: [Link], library: Library) -> List<Text> {
+// Returns the lines to show the producer: the totals, each changed gap and each unfilled one.
+pub fn summary(links: [Link], library: Library, earlier: Earlier) -> List<Text> {
   needed = recordings.needed_for(links)
   filled = links.count(link => link.outcome is :filled(_))
   gap_count = links.size.with_noun("gap", "gaps")
@@ -111,6 +111,14 @@ pub fn summary(links: [Link], library: Library) -> List<Text> {
   }
 
   for link in links {
+    before = earlier.get((link.gap.feed, link.gap.at)) else continue
+    now = played_in(link)
+    if now != before {
+      lines.push("Changed: {when_and_where(link.gap)}, from {label(before)} to {label(now)}")
+    }
+  }
+
+  for link in links {
     if link.outcome is :unfilled(why) {
       lines.push("Unfilled: {when_and_where(link.gap)}, {link.gap.seconds} s: {explain(why)}")
     }
@@ -118,6 +126,8 @@ pub fn summary(links: [Link], library: Library) -> List<Text> {
 
   lines
 }
+
+fn label(recording: Recording?) -> Text { recording?.name() else "UNFILLED" }
 
 // Returns text such as "Monday 2027-01-11 07:00 on main".
 fn when_and_where(gap: Gap) -> Text {
