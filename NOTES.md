@@ -5,9 +5,9 @@
   drops "only if it must". If the take of "Last one: Pip." overruns, "Hello! Last one: Pip." is
   scripted where its estimate fits. It may well run long too, and the next plan then drops it.
 - **What if voices.csv respells a voice that has recordings?** A name depends on the spelling, so we
-  keep the spelling that the library or the earlier list was named under, and nothing is recorded
-  again. If they have several, the one in voices.csv wins, or else the first. Recordings under the
-  others stay in the library, but aren't played.
+  go on with the spelling that its recordings have, and nothing is recorded again. If they have
+  several, the earlier list's wins, or else the library's last. Recordings under the others stay in
+  the library, but aren't played.
 
 ## Rules that must always hold
 1. Children are never told anything that isn't true on their feed, on that date.

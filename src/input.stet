@@ -23,13 +23,23 @@ pub fn read_week(files: Files) -> Week {
   shows = read_schedule(files.schedule)
   voices = read_voices(files.voices)
   gaps = read_gaps(files.gaps, shows, voices)
-  Week {
-    schedule: shows,
-    gaps,
-    phrases: read_phrases(files.phrases),
-    library: read_library(files.recorded, voices),
-    earlier: read_earlier(files.earlier, gaps, voices),
-  }
+  book = read_phrases(files.phrases)
+  library = read_library(files.recorded, voices)
+  earlier = read_earlier(files.earlier, gaps, voices)
+  named = library.lengths.keys() + earlier.values().filter_map(recording => recording)
+  Week { schedule: shows, gaps: spelled_as_in(named, gaps), phrases: book, library, earlier }
+}
+
+// Spells each gap's voice as the last of its recordings does. Their names depend on the spelling,
+// so otherwise they'd all be recorded again if voices.csv changed Maya to MAYA.
+fn spelled_as_in(named: [Recording], gaps: [Gap]) -> List<Gap> {
+  var spellings = Map<Text, Text>()
+  for recording in named { spellings[timing.slug(recording.voice)] = recording.voice }
+
+  gaps.map(gap => {
+    name = spellings.get(timing.slug(gap.voice.name)) else gap.voice.name
+    Gap { ..gap, voice: Voice { ..gap.voice, name } }
+  })
 }
 
 // Returns when the row is on air, on each of its feeds. A row for one feed gives the time on that

@@ -164,3 +164,14 @@ test "mistakes in an earlier list" {
     message,
   }
 }
+
+test "a voice keeps the spelling that its recordings are named under, and the earlier list's first" {
+  recorded = library_sheet(["{name_of("MAYA", "Hi!")},MAYA,Hi!,1"])
+  earlier = earlier_sheet(["main,2027-01-11,23:00,maya!,{name_of("maya!", "Hi!")},Hi!"])
+  (files, name) = each(
+    (Files { ..files_with(), recorded }, "MAYA"),
+    (Files { ..files_with(), earlier }, "maya!"),
+    (Files { ..files_with(), recorded, earlier }, "maya!"),
+  )
+  expect read_week(files).gaps.map(gap => gap.voice) == List.filled(2, Voice { name, pace: 150 })
+}
