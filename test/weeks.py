@@ -2,8 +2,9 @@
 """Runs the built program, $PROGRAM, on many made-up weeks, and checks all that it writes.
 
 The rules here come from README.md and NOTES.md. Which line a gap gets is the program's choice, but
-it has to be one that they allow, and everything else has to match exactly. Pass a number of weeks
-to try more of them.
+it has to be one that they allow, and everything else has to match exactly. Each week is then edited
+and planned again, with a library, its first playout list or both. Pass a number of weeks to try
+more of them.
 """
 import csv
 import hashlib
@@ -31,7 +32,10 @@ NUMBERS += [f"twenty-{number}" for number in NUMBERS[1:10]]
 Show = namedtuple("Show", "start end title")
 Gap = namedtuple("Gap", "feed at hundredths voice")
 Phrase = namedtuple("Phrase", "part words when priority")
-Week = namedtuple("Week", "shows gaps paces phrases")
+Recording = namedtuple("Recording", "voice words")
+# `library` has each made recording's hundredths, and `earlier` a recording or None by feed and
+# time. Either is None if it isn't given.
+Week = namedtuple("Week", "shows gaps paces phrases library earlier", defaults=[None, None])
 
 
 def say_time(at):
@@ -185,9 +189,68 @@ def make_week():
     paces = {voice: random.choice([60, 120, 137, 165]) for voice in VOICES}
     phrases = [make_phrase() for _ in range(random.randint(0, 14))]
     write("voices", "voice pace", list(paces.items()))
+    write_phrases(phrases)
+    return Week(shows, make_gaps(shows), paces, phrases)
+
+
+def write_phrases(phrases):
     rows = [(p.part, p.words, "; ".join(p.when), p.priority or "") for p in phrases]
     write("phrases", "part words when priority", rows)
-    return Week(shows, make_gaps(shows), paces, phrases)
+
+
+def sometimes(change, items):
+    return [change(item) if random.random() < 0.1 else item for item in items]
+
+
+def edit_week(week):
+    """Changes some titles, gaps and phrases, and writes the files again."""
+    shows = {
+        feed: sometimes(lambda show: show._replace(title=random.choice(TITLES)), listed)
+        for feed, listed in week.shows.items()
+    }
+    rows = [
+        (*date_and_time(show.start), (show.end - show.start) // MINUTE, show.title, feed)
+        for feed in shows
+        for show in shows[feed]
+    ]
+    write("schedule", "date time minutes programme feed", rows)
+
+    gaps = [gap for gap in week.gaps if random.random() < 0.95]
+    gaps = sometimes(lambda gap: gap._replace(hundredths=random.randint(0, 12) * 100), gaps)
+    gaps = sometimes(lambda gap: gap._replace(voice=random.choice(list(VOICES))), gaps)
+    rows = [(*date_and_time(gap.at), gap.hundredths / 100, gap.voice, gap.feed) for gap in gaps]
+    write("gaps", "date time seconds voice feed", rows)
+
+    phrases = sometimes(lambda _: make_phrase(), week.phrases)
+    if len(phrases) >= 2 and random.random() < 0.5:  # Two phrases become one.
+        first, second = sorted(phrases[:2], key=lambda phrase: PARTS.index(phrase.part))
+        words, when = f"{first.words} {second.words}", first.when + second.when
+        phrases[:2] = [Phrase(first.part, words, when, max(first.priority, second.priority))]
+    write_phrases(phrases)
+    return week._replace(shows=shows, gaps=gaps, phrases=phrases)
+
+
+def make_library(week, played):
+    """Measures most of what was played, and some other lines, often on the edge of a rule."""
+    takes = [(recording, gap) for gap, recording in played.items() if recording]
+    for gap in random.sample(week.gaps, len(week.gaps) // 3):
+        lines = sorted({words for words, _ in all_lines(list(true_sayings(week, gap)))})
+        lines = random.sample(lines, min(len(lines), 4))
+        takes += [(Recording(gap.voice, words), gap) for words in lines]
+    takes += [(Recording("Ade", "Hooray!"), gap) for gap in week.gaps[:1]]  # Ade is away.
+    random.shuffle(takes)
+
+    library, rows = {}, []
+    for recording, gap in dict(takes).items():
+        edge = random.choice([gap.hundredths, gap.hundredths // 2, random.randint(0, 600)])
+        lasts = max(edge + random.choice([-1, 0, 1]), 1)
+        is_made = random.random() < 0.8
+        rows.append((name_of(*recording), *recording, lasts / 100 if is_made else ""))
+        if is_made:
+            library[recording] = lasts
+    with open("week/recorded.csv", "w", newline="", encoding="utf-8-sig") as file:
+        csv.writer(file).writerows(["recording voice words seconds".split(), *rows])
+    return library
 
 
 def true_sayings(week, gap):
@@ -198,16 +261,17 @@ def true_sayings(week, gap):
             yield phrase, re.sub(r"\{(.*?)\}", lambda found: blanks[found[1]], phrase.words)
 
 
-def readings(words, sayings, parts=PARTS):
-    """Yields each way to make the words from sayings, with at most one of each part, in order."""
-    if not words:
-        yield []
-    for phrase, text in sayings:
-        if phrase.part in parts and f"{words} ".startswith(f"{text} "):
-            others = [saying for saying in sayings if saying[1] != text]
-            later_parts = parts[parts.index(phrase.part) + 1:]
-            for rest in readings(words[len(text) + 1:], others, later_parts):
-                yield [phrase, *rest]
+def all_lines(sayings):
+    """Returns the words and phrases of each line: at most one saying of each part, in order."""
+    lines = [[]]
+    for part in PARTS:
+        lines += [
+            [*line, (phrase, text)]
+            for line in lines
+            for phrase, text in sayings
+            if phrase.part == part and all(text != said for _, said in line)
+        ]
+    return [(" ".join(text for _, text in line), [p for p, _ in line]) for line in lines[1:]]
 
 
 def length(words, pace):
@@ -228,39 +292,99 @@ def place(gap):
 
 def name_of(voice, words):
     digest = hashlib.sha256(f"{voice}\n{words}".encode()).hexdigest()
-    return f"{VOICES[voice]}-{digest[:12]}"
+    return f"{VOICES.get(voice, voice.lower())}-{digest[:12]}"
+
+
+def label(recording):
+    return name_of(*recording) if recording else "UNFILLED"
 
 
 def top_rank(phrases):
     return max(((phrase.priority, phrase.part == "main") for phrase in phrases), default=None)
 
 
-def check_row(week, gap, row):
-    """Returns the words that are played, or else why there are none."""
-    pace, words = week.paces[gap.voice], row[7]
-    sayings = list(true_sayings(week, gap))
-    fitting = [phrase for phrase, text in sayings if length(text, pace) <= gap.hundredths]
+def measured(week, gap, words):
+    return (week.library or {}).get((gap.voice, words))
+
+
+def needs(week, gap, words):
+    return max(length(words, week.paces[gap.voice]), measured(week, gap, words) or 0)
+
+
+def suitable(week, gap):
+    """Returns the words that suit the gap, each with the ways to make them from phrases."""
+    lines = all_lines(list(true_sayings(week, gap)))
+    fitting = [line for line in lines if needs(week, gap, line[0]) <= gap.hundredths]
+    rank, found = top_rank(phrase for _, phrases in fitting for phrase in phrases), {}
+    for words, phrases in fitting:
+        if top_rank(phrases) == rank:
+            found.setdefault(words, []).append(phrases)
+
+    alone = top_rank(phrases[0] for _, phrases in fitting if len(phrases) == 1)
+    seen["a lead that can't be said alone"] += alone != rank
+    return found
+
+
+def check_row(week, gap, row, suits):
+    """Returns the recording that's played, or else why there's none."""
+    words = row[7]
     cells = [gap.feed, f"{gap.at:%Y-%m-%d}", f"{gap.at:%H:%M}", seconds(gap.hundredths), gap.voice]
-    if not fitting:
-        problem = "no phrase is true here"
+    if not suits:
+        problem, sayings = "no phrase is true here", list(true_sayings(week, gap))
         if sayings:
-            shortest = min(length(text, pace) for _, text in sayings)
+            shortest = min(needs(week, gap, text) for _, text in sayings)
             problem = f"the shortest true phrase needs {seconds(shortest)} s"
         assert row == cells + ["UNFILLED", "", "", problem], (row, problem)
         seen["too short" if sayings else "nothing true"] += 1
         return None, problem
 
-    needs = length(words, pace)
-    assert row == cells + [name_of(gap.voice, words), seconds(needs), words, ""], row
-    assert needs <= gap.hundredths, row
-    allowed = [line for line in readings(words, sayings) if top_rank(line) == top_rank(fitting)]
-    assert allowed, (row, sayings)
+    lasts = measured(week, gap, words) or length(words, week.paces[gap.voice])
+    assert row == cells + [name_of(gap.voice, words), seconds(lasts), words, ""], row
+    assert lasts <= gap.hundredths, row
+    assert words in suits, (row, suits)
+    allowed = suits[words]
     if len(allowed) == 1:  # Otherwise there's no telling which phrases were used.
         for phrase in allowed[0]:
             seen.update([*phrase.when, *re.findall(r"\{.*?\}", phrase.words)])
-    seen["an exact fit"] += needs == gap.hundredths
+    seen["an exact fit"] += lasts == gap.hundredths
     seen["four parts"] += len(allowed[0]) == 4
-    return words, None
+    return Recording(gap.voice, words), None
+
+
+def check_choices(week, played, suits, rest):
+    """Checks that the kept gaps haven't changed, and then each other gap, from the longest down."""
+    kept, airings = set(), {}
+    for gap in week.gaps:
+        old = (week.earlier or {}).get((gap.feed, gap.at))
+        if old and old.voice == gap.voice and old.words in suits[gap]:
+            assert played[gap] == old, gap
+            kept.add(gap)
+            airings.setdefault(old, []).append(gap)
+            seen["kept"] += 1
+
+    # Reuse of what isn't made goes phrase by phrase, so it can miss two phrases that became one.
+    finds_all_reuse = all(phrase.words.count("!") == 1 for phrase in week.phrases)
+    for gap in sorted(week.gaps, key=lambda gap: (-gap.hundredths, gap.at, gap.feed)):
+        if gap in kept or not played[gap]:
+            continue
+
+        def is_rested(words):
+            others = airings.get((gap.voice, words), [])
+            return all(other.feed != gap.feed or abs(other.at - gap.at) >= rest for other in others)
+
+        rested = [words for words in suits[gap] if is_rested(words)]
+        made = {words: lasts for words in rested if (lasts := measured(week, gap, words))}
+        preferences = {
+            "fills half": [words for words in made if 2 * made[words] >= gap.hundredths],
+            "the longest": [words for words in made if made[words] == max(made.values())],
+            "reused": [w for w in rested if finds_all_reuse and (gap.voice, w) in airings],
+            "rested": rested,
+            "an early repeat": suits[gap],
+        }
+        reason = next(reason for reason in preferences if preferences[reason])
+        assert played[gap].words in preferences[reason], (gap, reason)
+        airings.setdefault(played[gap], []).append(gap)
+        seen[reason] += 1
 
 
 def check_script(voice, pace, plays):
@@ -279,10 +403,23 @@ def check_script(voice, pace, plays):
         lines += ["", f"       {words}"]
     script = Path(f"out/script-{VOICES[voice]}.txt").read_text(encoding="utf-8")
     assert script == "\n".join(lines) + "\n", (script, lines)
+    return [Recording(voice, words) for words in in_order]
+
+
+def check_library(made, scripted):
+    text = Path("out/recorded.csv").read_text(encoding="utf-8")
+    assert text.startswith("\ufeff"), text
+    rows = [[name_of(*recording), *recording, seconds(made[recording])] for recording in made]
+    rows += [[name_of(*recording), *recording, ""] for recording in scripted]
+    header = "recording voice words seconds".split()
+    assert list(csv.reader(text[1:].splitlines())) == [header, *rows], (text, rows)
 
 
 def check_week(week):
-    command = [os.environ["PROGRAM"], "week", "out", "--rest", random.choice(["0", "3", "168"])]
+    """Returns the recording in each gap, or None."""
+    hours = random.choice([0, 3, 168])
+    command = [os.environ["PROGRAM"], "week", "out", "--rest", str(hours)]
+    command += [] if week.earlier is None else ["--keep", "old.csv"]
     run = subprocess.run(command, capture_output=True, encoding="utf-8")
     assert all(": warning: " in line for line in run.stderr.splitlines()), run
     with open("out/playout.csv", newline="", encoding="utf-8") as file:
@@ -290,38 +427,66 @@ def check_week(week):
     assert header == "feed date time gap voice recording length words problem".split()
     assert len(rows) == len(week.gaps)
 
-    plays, unfilled = {}, []
+    made, suits = week.library or {}, {gap: suitable(week, gap) for gap in week.gaps}
+    played, plays, changed, unfilled = {}, {}, [], []
     for gap, row in zip(week.gaps, rows):
-        words, problem = check_row(week, gap, row)
-        if words:
-            plays.setdefault(gap.voice, {}).setdefault(words, []).append(gap)
-        else:
+        recording, problem = check_row(week, gap, row, suits[gap])
+        played[gap] = recording
+        if not recording:
             unfilled.append(f"Unfilled: {place(gap)}, {seconds(gap.hundredths)} s: {problem}")
+        elif recording not in made:
+            plays.setdefault(gap.voice, {}).setdefault(recording.words, []).append(gap)
+        old = (week.earlier or {}).get((gap.feed, gap.at), recording)
+        if old != recording:
+            changed.append(f"Changed: {place(gap)}, from {label(old)} to {label(recording)}")
+    check_choices(week, played, suits, hours * HOUR)
 
+    scripted = []
     for voice in plays:
-        check_script(voice, week.paces[voice], plays[voice])
-    assert len(os.listdir("out")) == 2 + len(plays), "a voice that isn't played has a script"
+        scripted += check_script(voice, week.paces[voice], plays[voice])
+    assert len(os.listdir("out")) == 2 + len(plays), "a voice with nothing to record has a script"
+    check_library(made, scripted)
 
-    recordings = counted(sum(map(len, plays.values())), "recording")
-    filled = len(rows) - len(unfilled)
-    totals = f"Filled {filled:,} of {counted(len(rows), 'gap')} with {recordings}."
-    assert run.stdout.splitlines() == [totals, *unfilled], run
+    recordings = set(played.values()) - {None}
+    filled = f"Filled {len(rows) - len(unfilled):,} of {counted(len(rows), 'gap')}"
+    totals = [f"{filled} with {counted(len(recordings), 'recording')}."]
+    if week.library is not None:
+        totals += [f"Already made: {len(recordings & set(made)):,}. To record: {len(scripted):,}."]
+    assert run.stdout.splitlines() == [*totals, *changed, *unfilled], run
     assert run.returncode == (1 if unfilled else 0), run
     seen["a full week"] += not unfilled
+    seen["changed"] += len(changed)
+    return played
+
+
+def check_planning_again(week, played):
+    os.replace("out/playout.csv", "old.csv")
+    shutil.rmtree("out")
+    week = edit_week(week)
+    has_library, has_earlier = random.choice([(True, True), (True, False), (False, True)])
+    if has_library:
+        week = week._replace(library=make_library(week, played))
+    if has_earlier:
+        week = week._replace(earlier={(gap.feed, gap.at): played[gap] for gap in played})
+    check_week(week)
 
 
 seen = Counter()
-os.mkdir("week")
 for seed in range(WEEKS):
     random.seed(seed)
+    os.mkdir("week")
     try:
-        check_week(make_week())
+        first = make_week()
+        check_planning_again(first, check_week(first))
     except AssertionError:
         print(f"Week {seed} is wrong.", file=sys.stderr)
         raise
+    shutil.rmtree("week")
     shutil.rmtree("out")
 
 cases = CONDITIONS + [f"{{{blank}}}" for blank in BLANKS]
 cases += ["nothing true", "too short", "an exact fit", "four parts", "a full week"]
+cases += ["kept", "changed", "fills half", "the longest", "reused", "rested", "an early repeat"]
+cases += ["a lead that can't be said alone"]
 assert all(seen[case] for case in cases), f"never met: {[case for case in cases if not seen[case]]}"
 print(f"Checked {WEEKS} weeks. The rarest case came up {min(seen[case] for case in cases)} times.")
