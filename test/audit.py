@@ -2,9 +2,10 @@
 """Runs the built program, $PROGRAM, on a very busy week, and audits what it writes.
 
 The audit knows only the words in the playout list. It reads them as a viewer would hear them, and
-checks each sentence against the schedule.
+checks each sentence against the schedule. Then it plans the week again, with a large library.
 """
 import csv
+import hashlib
 import os
 import random
 import re
@@ -186,3 +187,24 @@ assert len(heard) == len(PHRASES), "a phrase is never used"
 assert len(played) < len(rows) / 2, "few recordings are reused"
 assert run.stdout.count("Unfilled:") == unfilled
 print(run.stdout.splitlines()[0])
+
+# Everything is recorded, and a tenth of the takes run very long. Years of others start as they do.
+takes = {name: 60 if random.random() < 0.1 else 0.01 for name in scripted}
+library = [(name, *scripted[name], takes[name]) for name in scripted]
+for number, (voice, start) in enumerate(random.choices(list(scripted.values()), k=50_000)):
+    words = f"{start} Episode {number}."
+    digest = hashlib.sha256(f"{voice}\n{words}".encode()).hexdigest()
+    library.append((f"{voice.lower()}-{digest[:12]}", voice, words, 5))
+write("recorded", "recording voice words seconds", library)
+
+command = [os.environ["PROGRAM"], "week", "again", "--keep", "out/playout.csv"]
+run = subprocess.run(command, capture_output=True, text=True)
+assert (run.returncode, run.stderr) == (1, ""), run
+with open("again/playout.csv", encoding="utf-8") as file:
+    for old, new in zip(rows, csv.DictReader(file), strict=True):
+        assert takes.get(new["recording"]) != 60, new
+        assert (new["recording"] != old["recording"]) == (takes.get(old["recording"]) == 60), new
+with open("again/recorded.csv", encoding="utf-8-sig") as file:
+    made = [row["recording"] for row in csv.DictReader(file) if row["seconds"]]
+assert made == [row[0] for row in library], "a made recording is lost"
+print(run.stdout.splitlines()[1])

@@ -22,3 +22,11 @@ test "$(grep -c 'before bedtime' links/playout.csv)" = 14
 mkdir again
 "$PROGRAM" "$project/example" again > /dev/null || test $? = 1
 diff -r links again
+
+# Changing one programme alters just the four links that it makes untrue.
+cp -R "$project/example" changed
+chmod -R u+w changed
+sed 's/^\(2027-01-11,17:10,20\),Professor Newt/\1,Moon Bear/' "$project/example/schedule.csv" \
+  > changed/schedule.csv
+"$PROGRAM" changed --keep links/playout.csv > printed || test $? = 1
+test "$(grep -c '^Changed' printed)" = 4
