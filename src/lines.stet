@@ -70,7 +70,9 @@ fn extend(
   is_wanted: fn(Line) -> Bool,
 ) -> Line? {
   proved require line.suits(gap, offers) and line.has_lead(offers)
-  claim if result is some(found) { found.suits(gap, offers) and found.has_lead(offers) }
+  claim if result is some(found) {
+    found.suits(gap, offers) and found.has_lead(offers) and is_wanted(found)
+  }
 
   for index in first..offers.size {
     longer = line.joined_by(offers[index]) else continue
@@ -105,7 +107,9 @@ fn without_copies(offers: [Saying]) -> List<Saying> {
 // offers have to be in order of preference, with the leads first.
 pub fn compose(gap: Gap, offers: [Saying], is_wanted: fn(Line) -> Bool) -> Line? {
   proved require every offer in offers { gap.has_room_for(Line.of(offer).text()) }
-  claim if result is some(line) { line.suits(gap, offers) and line.has_lead(offers) }
+  claim if result is some(line) {
+    line.suits(gap, offers) and line.has_lead(offers) and is_wanted(line)
+  }
 
   distinct = without_copies(offers)
   for index, lead in distinct {

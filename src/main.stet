@@ -28,7 +28,7 @@ claim before save(_, documents) {
     and last paperwork.documents(listed, library) returned written
     and planned == week
     and listed == links
-    and library == week.library
+    and identical(library, week.library)
     and documents == written
 }
 

@@ -237,7 +237,15 @@ fn scripted(links: [Link], needed: Needed) -> List<Recording> {
   claim are_played_in(result, links)
 
   var found = List<Recording>()
-  for voice in voices_in(links) {
+  voices = voices_in(links)
+  for done, voice in voices {
+    invariant every recording in found { links.any(link => played_in(link) == recording) }
+    invariant every link in links {
+      if played_in(link) is some(recording) and voices[..done].has(link.gap.voice) {
+        found.has(recording)
+      }
+    }
+
     found.append(takes(voice, needed, proof_only(links)).map(each => each.recording))
   }
 

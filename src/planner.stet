@@ -107,7 +107,14 @@ fn choices_at(week: Week, gap: Gap, history: History) -> Choices? {
   var offers = week.true_sayings(gap).filter(saying => gap.has_room_for(Line.of(saying).text()))
   offers.sort_by(saying => (saying.rank(), -history.phrase_distance(gap, saying).seconds()))
   for first in 0..offers.size {
+    invariant every offer in offers[..first] { not week.library.fits(gap, Line.of(offer).text()) }
+
     fallback = fitting_line(gap, offers[first..], week.library) else continue
+    prove every other in week.true_sayings(gap) {
+      if week.library.fits(gap, Line.of(other).text()) { offers[first..].has(other) }
+    }
+
+    prove every other in offers[first..] { not outranks(other, offers[first]) }
     return Choices { offers: offers.split_off(first), fallback }
   }
 
@@ -212,7 +219,12 @@ fn fill(week: Week, gap: Gap, history: History, rest: Duration) -> Link {
 
 // Returns the gap's earlier recording as a line of this week's phrases, if it still suits the gap.
 fn kept_line(week: Week, gap: Gap) -> Line? {
-  claim if result is some(line) { Link { gap, outcome: :filled(line) }.is_right(week) }
+  claim if result is some(line) {
+    Link { gap, outcome: :filled(line) }.is_right(week)
+      and week.earlier.get((gap.feed, gap.at)) is some(some(before))
+      and before.voice == gap.voice.name
+      and before.text == line.text()
+  }
 
   recording = try try week.earlier.get((gap.feed, gap.at))
   if recording.voice != gap.voice.name or not week.library.fits(gap, recording.text) { return none }
@@ -230,6 +242,18 @@ pub fn plan(week: Week, rest: Duration) -> List<Link> {
   }
 
   claim every link in result { link.is_right(week) }
+
+  // No take runs into the next programme.
+  claim every link in result {
+    every recording, seconds in week.library.lengths {
+      if recordings.played_in(link) == recording { seconds <= link.gap.seconds }
+    }
+  }
+
+  // Whatever happens in the other gaps, one that's found to suit its earlier recording keeps it.
+  claim every link in result {
+    if kept_line(week, link.gap) is some(line) { link.outcome == :filled(line) }
+  }
 
   // The longest gaps go first, or they'd reuse the few words that were written for short ones.
   gaps = week.gaps.sorted_by(gap => (-gap.seconds.units, gap.at, Int(gap.feed)))
