@@ -57,7 +57,8 @@
   air at midnight exactly does have one.
 - If a feed spills past midnight after the last day that's listed, `closing` and `last before`
   don't hold there, since the rest of that day is unknown.
-- An input file can't be a link to a file outside the week's folder.
+- An input file can't be a link to a file outside the week's folder. A recorded.csv that links to
+  a missing file counts as no library.
 - Overlapping programmes, two gaps at one time on a feed, and a gap where no programme starts or
   ends are mistakes. The first mistake stops the run, and nothing is written.
 - Every gap that's listed is planned, even if they span more than seven days.

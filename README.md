@@ -14,6 +14,8 @@ Unfilled: Wednesday 2027-01-13 08:35 on plus1, 0.30 s: the shortest true phrase 
 That reads the week in [example/](example), which has one impossible gap, and creates a folder with:
 - `playout.csv`: a row for every gap, with its recording, or `UNFILLED` and the reason.
 - `script-maya.txt` and so on: what each voice has to record, in the order that it's needed.
+  A voice with nothing to record has no script.
+- `recorded.csv`: the library of what's made, and then each scripted recording with blank seconds.
 
 The folder has to be new or empty. Leave it out to try a week without writing anything. An empty
 folder is replaced, so it can't be `.` or a link, and it loses any group that it was shared with.
@@ -22,8 +24,8 @@ A feed doesn't play a recording again within 3 hours if the gap could take anoth
 priority, and `--rest 48` makes that 48. The exit code is 0 if every gap is filled, 1 if some
 aren't, 2 for a mistake in the input, and 3 if the folder can't be written.
 
-A recording's name, such as `tom-2bb1b6694a91`, comes from its voice and words. If you plan a week
-again, a name that you've already recorded is still good, though other lines may change.
+A recording's name, such as `tom-2bb1b6694a91`, comes from its voice and words. So a name that
+you've already recorded is still good in any later plan.
 
 ## What you supply
 Four CSV files in one folder, in UTF-8. They need all of these columns. Others are ignored, but no
@@ -74,6 +76,55 @@ Put conditions in `when`, with `;` between them.
 words such as "tomorrow", "bedtime" or a title have no condition, but it can't understand English.
 So it doesn't notice the wrong condition of the right kind, as in "Good morning!" with `evening`.
 
+### Two limits
+- **The day changes at midnight,** even on a feed that's still on air. If it closes at 00:30 and
+  opens at 07:00, that's `back later` and `morning`, and not `closing`. This sign-off reads well
+  then, and its priority puts it ahead of a goodbye such as "Have a lovely day!":
+
+  ```
+  goodbye,"Night night, sleep tight.",back later; before 04:00,1
+  ```
+- **A clock change while a feed is on air isn't allowed for.** Times are taken as they're written.
+  An hour's programme from 00:30 that spring night seems to end at 01:30, with an hour off air
+  before the next at 02:30, so `back later` would be said.
+
+## Carrying on from what's recorded
+Fill in each take's measured seconds in the `recorded.csv` that was written, and put it in the next
+week's folder. It's read like the other files, and it starts with a byte-order mark for your
+spreadsheet. Columns that you add aren't carried over.
+
+| File | Columns | A row |
+|-|-|-|
+| recorded.csv | recording, voice, words, seconds | `maya-e8bc9187edfe,Maya,Here's Pip!,1.6` |
+
+A row with blank seconds isn't made yet, and is ignored. Seconds that aren't above 0, a recording
+that's listed twice, and a name that isn't the one for its voice and words are mistakes. A voice
+that's away this week is fine.
+
+A recording *suits* a gap if it's in the gap's voice, it fits, and its words make a line of this
+week's phrases that are true there, by the rules of parts and priority. A made one fits only if both
+its estimate and its measured length do. Where it's too long, the gap takes another line, of lower
+priority only if it must.
+
+A gap prefers a made recording that suits it and has had its rest: one that fills at least half the
+gap, or else the longest. Only the others are scripted, the playout list has measured lengths where
+they're known, and the summary gets a second line, such as `Already made: 60. To record: 3.`
+
+### Planning again
+`--keep` reads an earlier playout list, with or without a library. A gap with the same feed, date
+and time keeps its recording if that still suits it, made or not, and rested or not. The other gaps
+are planned around those. With the example's Monday 17:10 changed to Moon Bear, four links change:
+
+```
+$ tmp/main changed tmp/again --keep tmp/links/playout.csv
+...
+Changed: Monday 2027-01-11 17:10 on main, from tom-2bb1b6694a91 to tom-0785d4e074dc
+...
+```
+
+Either name can be `UNFILLED`. A new gap gets no such line, and rows for gaps that have gone are
+ignored. A list that can't be read, two rows for one gap and a wrong name are mistakes.
+
 ## What's proved, and what's tested
 The proofs start at a week that has been read, and stop at the text that's handed over to be saved.
 They cover every run that gets that far, and don't say that a run can't crash.
@@ -83,9 +134,13 @@ Proved of the plan:
   that feed and date, and each blank has the title, time or day that the schedule gives it. Putting
   a time or a day into English is only tested, for all 720 times and all seven days.
 - A line has at most one phrase of each part, in order, whether it's new or reused. It includes one
-  with the highest priority of those that are true and fit, and a `main` one if there's a tie.
-- A line's words, at its voice's pace, take no longer than its gap. Counting them is only tested.
-- Each gap appears exactly once, and is unfilled only if no true phrase fits.
+  whose priority is as high as any that's true and would fit alone, and a `main` one if there's a
+  tie. That goes for made and kept recordings too.
+- A line's words, at its voice's pace, take no longer than its gap, and nor does its measured length
+  if it's made. Counting the words is only tested.
+- Each gap appears exactly once, and is unfilled only if no true phrase would fit alone.
+- A gap whose earlier recording is found to suit it keeps that recording, whatever happens in the
+  other gaps. Finding every one that suits is only tested.
 - `last before` a given time holds at no more than one gap a day on a feed, and nothing is on for
   the rest of the day after `closing`.
 - `opening` holds just where a feed comes on air, having shown nothing since midnight.
@@ -95,26 +150,32 @@ Proved of the plan:
 
 Proved of the files' text:
 - The playout list has one row for each gap, with its feed, date, time, seconds and voice, and
-  either its recording's name, length and words or `UNFILLED`. Writing a time as 07:05 and making a
-  name are only tested.
-- Every voice that's played has a script, and no other does. It has one entry for each recording
-  that's played in that voice, and none for any other. An entry has the recording's name, its words,
-  and the seconds of the shortest gap that it's played in.
+  either its recording's name, length and words or `UNFILLED`. The length is the measured one if
+  there is one. Writing a time as 07:05 and making a name are only tested.
+- A voice's script has one entry for each recording that's played in that voice and isn't made, and
+  none for any other. Just the voices with such a recording have a script. An entry has the
+  recording's name, its words, and the seconds of the shortest gap that it's played in.
+- The library that's written has every made recording that was read, in order and with its seconds.
+  Its other rows have blank seconds, and are for all the scripted recordings and no others.
 - What's handed over to be saved is those files, for the whole week that was read. Nothing else
   changes the disk, and the save never asks to replace a folder that has files in it.
 
 Only tested:
 - Reading the files. That includes the later feed's hour, which blank or condition each name stands
-  for, and refusing two gaps at one time or two voices with one name.
-- Reuse and rest, against a brute-force model, and the other rules for variety, by examples. The
-  plan is greedy, so it may not have the fewest recordings possible.
-- The playout list's header and order, why a gap is unfilled, the rest of a script's wording, the
-  warnings, the summary and the exit code.
+  for, and refusing two gaps at one time or two voices with one name. It also includes the library
+  and the earlier list, with their mistakes.
+- Reuse, rest and the choice of a made recording, against brute-force models, and the other rules
+  for variety, by examples. The plan is greedy, so it may not have the fewest recordings possible.
+- That a phrase whose take ran long is still said as part of another line, if one fits.
+- The headers and the other orders of rows, that a scripted recording has just one row, why a gap is
+  unfilled, the rest of a script's wording, the warnings, the summary and the exit code.
 - That the folder is written whole or not at all, and never over earlier scripts, even if the power
   fails or two runs race for it.
 - The whole program. test/weeks.py checks the files and summary of 300 made-up weeks against the
-  rules on this page, and fails unless it hears every kind of blank and condition. test/audit.py
-  listens to every sentence in a week of 2,900 gaps. Planning that week takes under a second.
+  rules on this page, and fails unless it hears every kind of blank and condition. It then edits
+  each week and plans it again, with a library, `--keep` or both. test/audit.py listens to every
+  sentence in a week of 2,900 gaps, and plans it again with 50,000 made recordings. Each plan takes
+  about a second or less.
 
-Checked at run time: before it writes, each run checks that no two of its recordings have the same
-name. Between runs, that rests on a 48-bit hash.
+Checked at run time: before it writes, each run checks that no two recordings, made or scripted,
+have the same name. Beyond those, that rests on a 48-bit hash.

@@ -387,3 +387,20 @@ test "an earlier list that can't be read is a mistake, and nothing is written" w
     expect read_file("out/playout.csv") is none
   })
 }
+
+test "the sign-off in README.md says good night just after midnight" with scenarios {
+  with_week(() => {
+    write_week(
+      ["2027-01-11,23:00,30,Pip,", "2027-01-12,07:00,10,Pip,"],
+      gaps: ["2027-01-12,00:30,9,Maya,plus1"],
+      phrases: [
+        "main,That's all for now.,back later,",
+        "goodbye,Have a lovely day!,back later; morning,",
+        `goodbye,"Night night, sleep tight.",back later; before 04:00,1`,
+      ],
+    )
+    expect run_command("week out").exit_code == 0
+    expect read_file("out/playout.csv") is some(playout)
+      and csv.rows(playout, ',')[1][7] == "That's all for now. Night night, sleep tight."
+  })
+}
