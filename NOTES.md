@@ -1,13 +1,10 @@
 # Notes
 
 ## Open questions about the spec
-- **Is a line worth recording if a part of it has already run long?** We say yes, since priority
-  drops "only if it must". If the take of "Last one: Pip." overruns, "Hello! Last one: Pip." is
-  scripted where its estimate fits. It may well run long too, and the next plan then drops it.
-- **What if voices.csv respells a voice that has recordings?** A name depends on the spelling, so we
-  go on with the spelling that its recordings have, and nothing is recorded again. If they have
-  several, the earlier list's wins, or else the library's last. Recordings under the others stay in
-  the library, but aren't played.
+- **What if a pinned phrase isn't true at its gap?** The ticket doesn't say, and rule 1 comes first.
+  If a condition doesn't hold or a blank can't be filled, the gap is planned as if it had no pin, and
+  gets a `Not pinned:` line that ends "it isn't true there", even if it's too long as well. That
+  isn't a mistake in the input, so a row for both feeds still pins the one where it's true.
 
 ## Rules that must always hold
 1. Children are never told anything that isn't true on their feed, on that date.
@@ -19,7 +16,9 @@
 7. A line has at most one phrase of each part, in order, whether it's new or reused.
 8. Every recording that's played is either made or scripted, never both.
 9. The library that's written loses no made recording.
-10. With `--keep`, a gap whose recording still suits it never changes.
+10. With `--keep`, a gap whose recording still suits it never changes. Where a pin holds, no other
+    words suit.
+11. A pinned gap says just its phrase, or else the summary says why not.
 
 ## Other rules
 - Bedtime is a time on the viewer's clock, so each feed has its own last programme before it.
@@ -34,6 +33,11 @@
   its measured length, comes first, or else the longest. Of equals, it takes the one whose phrases
   its feed has gone longest without.
 - A take that's too long for one gap is still made. It's played where it fits, and never scripted.
+- A line is worth recording even if a part of it has run long. If the take of "Last one: Pip."
+  overruns, "Hello! Last one: Pip." is scripted where its estimate fits.
+- If voices.csv respells a voice that has recordings, their spelling is kept, and nothing is recorded
+  again. If they have several, the earlier list's wins, or else the library's last. Recordings under
+  the others stay in the library, but aren't played.
 - Measured seconds have at most two decimals, as a gap's do. An empty library still has its header.
 - A library row with blank seconds isn't checked, and nor is an earlier row for a gap that has gone,
   beyond its feed, date and time.
@@ -42,8 +46,12 @@
   is rounded up to a hundredth of a second, and pauses are taken to be part of a voice's pace.
 - A line may be much shorter than its gap. Nothing pads it, and a recording that's true is reused
   even where a longer line could be written.
-- Kept gaps are settled first, and then the longest. So a gap reuses a line that was written for a
-  shorter one only if that line is made or kept.
+- Pinned and kept gaps are settled first, and then the longest. So a gap reuses a line that was
+  written for a shorter one only if that line is made, pinned or kept.
+- A pin matches a phrase's words exactly, capitals included, apart from extra spaces. If several
+  phrases have those words, it's enough that one is true.
+- A gap that loses its pin is planned like any other, so it can keep its earlier recording, or say
+  the pinned phrase as part of a line that fits. It gets its `Not pinned:` line either way.
 - If no other line is possible, a recording is repeated before its rest is over. A longer gap
   doesn't give up a line because a shorter one nearby will need it.
 - A new line prefers the phrases that its feed has gone longest without. It leaves out an optional
