@@ -4,7 +4,7 @@ import time
 import ./clock { Minute }
 import ./library { Library }
 import ./phrases { Part, Phrase }
-import ./planner { Earlier, Week }
+import ./planner { Earlier, Pins, Week }
 import ./recordings { Recording }
 import ./schedule { Feed, Schedule, Show }
 import ./sheets { Row, Sheet }
@@ -22,12 +22,14 @@ pub data Files {
 pub fn read_week(files: Files) -> Week {
   shows = read_schedule(files.schedule)
   voices = read_voices(files.voices)
-  gaps = read_gaps(files.gaps, shows, voices)
+  gap_rows = files.gaps.rows(["date", "time", "seconds", "voice", "feed"], optional: ["say"])
+  gaps = read_gaps(gap_rows, shows, voices)
   book = read_phrases(files.phrases)
+  pins = read_pins(gap_rows, book)
   library = read_library(files.recorded, voices)
   earlier = read_earlier(files.earlier, gaps, voices)
   named = library.lengths.keys() + earlier.values().filter_map(recording => recording)
-  Week { schedule: shows, gaps: spelled_as_in(named, gaps), phrases: book, library, earlier }
+  Week { schedule: shows, gaps: spelled_as_in(named, gaps), phrases: book, library, earlier, pins }
 }
 
 // Spells each gap's voice as the last of its recordings does. Their names depend on the spelling,
@@ -106,9 +108,9 @@ fn bad_pace(row: Row) -> sheets.Mistake {
   row.expected("pace", "a whole number of words a minute, such as 150")
 }
 
-fn read_gaps(sheet: Sheet, shows: Schedule, voices: Map<Text, Voice>) -> List<Gap> {
+fn read_gaps(rows: [Row], shows: Schedule, voices: Map<Text, Voice>) -> List<Gap> {
   var gaps = List<Gap>(), taken = Set<(Feed, Minute)>()
-  for row in sheet.rows(["date", "time", "seconds", "voice", "feed"]) {
+  for row in rows {
     seconds =
       timing.parse_seconds(row.cell("seconds")) else fail row.expected("seconds", "like 8 or 7.25")
     voice = voices.get(timing.slug(row.cell("voice")))
@@ -155,6 +157,21 @@ fn read_phrase(row: Row) -> Phrase {
 
 fn parse_priority(text: Str) -> Size? {
   if text.is_empty() { 0 } else { Size.of(try text.to_int()) }
+}
+
+fn read_pins(gap_rows: [Row], book: [Phrase]) -> Pins {
+  var pins: Pins = Map()
+  for row in gap_rows {
+    pattern = row.cell("say")
+    if pattern.is_empty() { continue }
+    if not book.any(phrase => phrase.pattern == pattern) {
+      fail row.expected("say", "the words of one of the phrases, or blank")
+    }
+
+    for place in air_times(row) { pins[place] = pattern }
+  }
+
+  pins
 }
 
 fn read_library(file: Sheet?, voices: Map<Text, Voice>) -> Library {

@@ -83,6 +83,41 @@ test "mistakes in the phrases" {
     == `priority should be a whole number from 0 up, or blank, not "-1"`
 }
 
+fn pins_in(rows: [Str]) -> Pins {
+  gaps = Sheet { name: "g", text: "date,time,seconds,voice,feed,say\n{rows.join("\n")}" }
+  read_week(Files { ..files_with(words: `recap,"Well, that was {previous}.",,`), gaps }).pins
+}
+
+test "a pin is for each feed that its row is for, and a blank cell or no column pins nothing" {
+  expect pins_in([
+    "2027-01-11,23:00,5,Maya,,Hello!",
+    `2027-01-11,23:30,5,Maya,main," Well,  that was {previous}."`,
+    "2027-01-12,00:30,5,Maya,plus1, ",
+  ]).map((place, pattern) => (place, pattern))
+    == [
+      ((:main, on(0, "23:00")), "Hello!"),
+      ((:plus1, on(1, "00:00")), "Hello!"),
+      ((:main, on(0, "23:30")), `Well, that was {previous}.`),
+    ]
+  expect week_with().pins.is_empty()
+}
+
+test "a pin has to be the words of one phrase, blanks and all" {
+  words = each("Hello", "hello!", "Well, that was Pip.", `Hello! Well, that was {previous}.`)
+  expect pins_in([
+    "2027-01-11,23:00,5,Maya,,",
+    "2027-01-11,23:30,5,Maya,,\"{words}\"",
+  ]) fails sheets.Mistake {
+    file: "g",
+    line: 3,
+    message: "say should be the words of one of the phrases, or blank, not \"{words}\"",
+  }
+}
+
+test "a pin in a row with no gap is a mistake, and isn't skipped" {
+  expect pins_in([",,,,,Hello!"]) fails sheets.Mistake { file: "g", line: 2, .. }
+}
+
 fn name_of(voice: Str, text: Str) -> Text { Recording { voice, text }.name() }
 
 fn library_sheet(rows: [Text]) -> Sheet {

@@ -15,10 +15,14 @@ pub data Week {
   phrases: List<Phrase>,
   library: Library = Library.absent(),
   earlier: Earlier = Map(),
+  pins: Pins = Map(),
 }
 
 // What an earlier playout list had in each gap, which is none if it was unfilled.
 pub type Earlier = Map<(Feed, Minute), Recording?>
+
+// The pattern of the phrase that the producer wants in a gap.
+pub type Pins = Map<(Feed, Minute), Text>
 
 pub type Unfilled = nothing_true | too_short(needed: Seconds)
 

@@ -23,25 +23,27 @@ pub fn Row.expected(self, column: Str, what: Str) -> Mistake {
   @mistake("{column} should be {what}, not \"{@cell(column)}\"")
 }
 
-// Returns the rows that aren't blank, with single spaces between each cell's words. Every column
-// is required, even if its cells may be blank: a misspelled "when" would make every phrase true.
-pub fn Sheet.rows(self, columns: [Str]) -> List<Row> {
-  @parse(columns) catch csv.ParseError(e) {
+// Returns the rows that aren't blank, with single spaces between each cell's words. Each of
+// `columns` is required, even if its cells may be blank: a misspelled "when" would make every
+// phrase true. If one of `optional` is missing, its cells are blank.
+pub fn Sheet.rows(self, columns: [Str], optional: [Str] = []) -> List<Row> {
+  @parse(columns, optional) catch csv.ParseError(e) {
     fail Mistake { file: @name, line: e.line, message: "{e.kind.message()}" }
   }
 }
 
-fn Sheet.parse(self, columns: [Str]) -> List<Row> {
+fn Sheet.parse(self, columns: [Str], optional: [Str]) -> List<Row> {
   var reader = csv.named_reader(@text, csv.guess_separator(@text)), rows = List<Row>()
   reader.rename_columns(name => name.trim().lower_ascii())
   if columns.first_where(column => not reader.names.has(column)) is some(missing) {
     fail Mistake { file: @name, line: reader.line, message: "there's no column called {missing}" }
   }
 
+  wanted = columns + optional
   while reader.next() {
     var row = Row { file: @name, line: reader.line, cells: Map() }
-    for column in columns {
-      cell = unicode.words(reader.get(column) else panic("the column is there")).join(" ")
+    for column in wanted {
+      cell = unicode.words(reader.get(column) else "").join(" ")
       if cell.char_list().any(char => char.is_unsafe_to_print()) {
         fail row.mistake("{column} has a control character in it")
       }

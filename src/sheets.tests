@@ -11,6 +11,16 @@ test "a file is read as a spreadsheet saves it" {
   expect rows_of("voice;pace\nTom;140\n")[0].cell("pace") == "140"
 }
 
+test "an optional column is read like the others, and is blank if it's missing" {
+  (text, notes) = each(
+    ("voice\nTom\n", ""),
+    (" Notes,voice\n a  b ,Tom\n", "a b"),
+    ("voice,notes\n,alone\n", "alone"),
+  )
+  rows = Sheet { name: "a.csv", text }.rows(["voice"], optional: ["notes"])
+  expect rows.map(row => "{row.cell("notes")}") == [notes]
+}
+
 test "a mistake gives its file and line" {
   expect mistake_in("") == "a.csv, line 1: there's no column called voice"
   expect mistake_in("voice,speed\n") == "a.csv, line 1: there's no column called pace"
