@@ -52,6 +52,18 @@ pub fn Week.true_sayings(self, gap: Gap) -> List<Saying> {
   @phrases.filter_map(phrase => phrase.say(situation))
 }
 
+// What comes of a gap's pin. If it's untrue or too long, the gap is planned as if it had none.
+pub type Pin = absent | held(Line) | untrue | too_long(needed: Seconds)
+
+// Several phrases can have the pinned words, with different conditions. Any that's true will do.
+pub fn Week.pin_at(self, gap: Gap) -> Pin {
+  pattern = @pins.get((gap.feed, gap.at)) else return :absent
+  sayings = @true_sayings(gap).filter(saying => saying.pattern == pattern)
+  saying = sayings.min_by(each => @library.room_needed(gap.voice, each.text)) else return :untrue
+  if @library.fits(gap, saying.text) { return :held(Line.of(saying)) }
+  :too_long(@library.room_needed(gap.voice, saying.text))
+}
+
 // This doesn't use `rank`, so that a slip there can't change the rule too.
 spec fn outranks(saying: Saying, other: Saying) -> Bool {
   saying.priority > other.priority
@@ -238,6 +250,11 @@ fn kept_line(week: Week, gap: Gap) -> Line? {
     .first_where(line => line.text() == recording.text)
 }
 
+// Returns the line for a gap that's pinned or kept, which doesn't depend on the other gaps.
+fn settled_line(week: Week, gap: Gap) -> Line? {
+  if week.pin_at(gap) is :held(line) { line } else { kept_line(week, gap) }
+}
+
 // Returns the links in the order that they're played, one feed after the other. `rest` is how
 // long a feed should go before it plays a recording again.
 pub fn plan(week: Week, rest: Duration) -> List<Link> {
@@ -261,10 +278,10 @@ pub fn plan(week: Week, rest: Duration) -> List<Link> {
 
   // The longest gaps go first, or they'd reuse the few words that were written for short ones.
   gaps = week.gaps.sorted_by(gap => (-gap.seconds.units, gap.at, Int(gap.feed)))
-  kept = gaps.map(gap => kept_line(week, gap))
+  settled = gaps.map(gap => settled_line(week, gap))
   var links = List<Link>(), history = History.new()
   for index, gap in gaps {
-    if kept[index] is some(line) { history.add(gap, line) }
+    if settled[index] is some(line) { history.add(gap, line) }
   }
 
   for done, gap in gaps {
@@ -272,7 +289,7 @@ pub fn plan(week: Week, rest: Duration) -> List<Link> {
       links.count(link => link.gap == each) == gaps[..done].count(other => other == each)
     }
 
-    if kept[done] is some(line) {
+    if settled[done] is some(line) {
       links.push(Link { gap, outcome: :filled(line) })
       continue
     }

@@ -343,6 +343,77 @@ test "a kept recording counts for rest and reuse, even at a longer and earlier g
     == ["Here's Pip.", "Here's Pip."]
 }
 
+// Each of `pinned` is a time on Monday's main feed, and the words of a phrase.
+fn pinned_week(pinned: [(Str, Str)], gaps: [Gap], phrases: [Phrase]) -> Week {
+  var week = Week { schedule: evenings(), gaps, phrases }
+  for (time, pattern) in pinned { week.pins[(:main, samples.on(0, time))] = pattern }
+
+  week
+}
+
+fn said_in(week: Week, rest: Duration = 3h) -> List<Text> {
+  plan(week, rest).map(link => words_of(link))
+}
+
+test "a pinned gap says its phrase alone, whatever its part, priority or rest" {
+  gaps = [gap_at(0, "17:00", 9), gap_at(0, "18:00", 9)]
+  phrases = three_parts() + [phrase(:main, "Stay with us!", priority: 2)]
+  (pattern, words) = each(("Hello!", "Hello!"), (`Here's {next}.`, "Here's Pip."))
+  week = pinned_week([("17:00", pattern), ("18:00", pattern)], gaps, phrases)
+  expect said_in(week) == [words, words]
+  expect said_in(Week { ..week, library: made([("Stay with us!", 5)]) }) == [words, words]
+}
+
+test "a pinned link counts for rest and reuse, even at a longer and earlier gap" {
+  gaps = [gap_at(0, "17:00", 9), gap_at(0, "18:00", 3)]
+  expect said_in(pinned_week([("18:00", `Up next, {next}.`)], gaps, two_ways()))
+    == ["Here's Pip.", "Up next, Pip."]
+  expect said_in(pinned_week([("18:00", `Here's {next}.`)], gaps, two_ways()), rest: 1h)
+    == ["Here's Pip.", "Here's Pip."]
+}
+
+test "another gap doesn't reuse a pinned link that's outranked there" {
+  gaps = [gap_at(0, "17:00", 9), gap_at(0, "18:00", 9, :plus1)]
+  expect said_in(pinned_week([("17:00", "Hello!")], gaps, three_parts()))
+    == ["Hello!", "Hello! Here's Pip. Enjoy!"]
+}
+
+test "a pin holds only if its estimate and its measured length both fit" {
+  (seconds, measured, needed): (Seconds, Seconds, Seconds?) =
+    each((3, 3, none), (2.99, 1, 3), (3.5, 3.5, none), (3.49, 3.5, 3.5), (2, 3.5, 3.5))
+  gap = gap_at(0, "17:00", seconds)
+  var week = pinned_week([("17:00", `Up next, {next}.`)], [gap], two_ways())
+  week.library = made([("Up next, Pip.", measured)])
+  if needed is some(length) {
+    expect week.pin_at(gap) == :too_long(length) and said_in(week) == ["Here's Pip."]
+  } else {
+    expect week.pin_at(gap) is :held(_) and said_in(week) == ["Up next, Pip."]
+  }
+}
+
+test "a pin isn't said where a condition doesn't hold or a blank can't be filled" {
+  untrue =
+    each(phrase(:main, "Last one before bed!", "last before 19:00"), phrase(:recap, `{previous}!`))
+  gap = gap_at(0, "17:00", each(2, 9))
+  week = pinned_week([("17:00", untrue.pattern)], [gap], [untrue, phrase(:main, `Here's {next}.`)])
+  expect week.pin_at(gap) == :untrue and said_in(week) == ["Here's Pip."]
+}
+
+test "if several phrases have the pinned words, it's enough that one is true" {
+  phrases = two_ways() + [phrase(:hello, "Hi!", "morning"), phrase(:goodbye, "Hi!", "afternoon")]
+  expect said_in(pinned_week([("17:00", "Hi!")], [gap_at(0, "17:00", 9)], phrases)) == ["Hi!"]
+}
+
+test "a pin comes before an earlier recording, which is kept if the pin is dropped" {
+  phrases = two_ways() + [phrase(:hello, "Hi!"), phrase(:hello, "Morning!", "morning")]
+  (pattern, words) =
+    each(("Hi!", "Hi!"), ("Morning!", "Here's Pip."), (`Up next, {next}.`, "Here's Pip."))
+  var week = pinned_week([("17:00", pattern)], [gap_at(0, "17:00", 9)], phrases)
+  week.library = made([("Up next, Pip.", 9.01)])
+  week.earlier[(:main, samples.on(0, "17:00"))] = Recording { voice: "Maya", text: "Here's Pip." }
+  expect said_in(week) == [words]
+}
+
 // Lists every line that could fill the gap, by trying each choice of phrases.
 fn possible_lines(week: Week, gap: Gap) -> List<Text> {
   fits = week.true_sayings(gap).filter(saying => takes_no_longer(saying.text, gap))
