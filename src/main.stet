@@ -105,6 +105,6 @@ fn main() -> u8 {
     }
   }
 
-  for line in paperwork.summary(links, week.library, week.earlier) { Console.print(line) }
+  for line in paperwork.summary(links, week) { Console.print(line) }
   if links.all(link => link.outcome is :filled(_)) { 0 } else { 1 }
 }

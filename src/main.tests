@@ -404,3 +404,163 @@ test "the sign-off in README.md says good night just after midnight" with scenar
       and csv.rows(playout, ',')[1][7] == "That's all for now. Night night, sleep tight."
   })
 }
+
+// Each of these rows has a `say` cell.
+fn write_pinned_week(gaps: [Str], phrases: [Str], takes: [Str] = []) {
+  write_week(two_shows, [], phrases, takes)
+  write_file("week/gaps.csv", "date,time,seconds,voice,feed,say\n{gaps.join("\n")}\n")
+}
+
+test "a pinned link is taken from the library, though another phrase has priority" with scenarios {
+  with_week(() => {
+    write_pinned_week(
+      gaps: [`2027-01-11,07:10,9,Maya,,Here's {next}!`],
+      phrases: [
+        "hello,Hello there!,,",
+        `main,Here's {next}!,,`,
+        `main,Now it's time for {next}.,,2`,
+      ],
+      takes: ["maya-30b66ac3cde5,Maya,Here's Moon Bear!,1.6"],
+    )
+    expect run_command("week out") == CommandResult {
+      stdout: "Filled 2 of 2 gaps with 1 recording.\nAlready made: 1. To record: 0.\n",
+    }
+
+    expect read_file("out/script-maya.txt") is none
+    expect read_file("out/playout.csv") is some(playout)
+      and playout.count(",maya-30b66ac3cde5,1.60,Here's Moon Bear!,") == 2
+  })
+}
+
+const old_moon_bear: [Str; 2] = [
+  "main,2027-01-11,07:10,6.00,Maya,maya-30b66ac3cde5,1.50,Here's Moon Bear!,",
+  "plus1,2027-01-11,08:10,6.00,Maya,maya-30b66ac3cde5,1.50,Here's Moon Bear!,",
+]
+
+test "a pin for both feeds is filled in for each, and replaces their old recording" with scenarios {
+  with_week(() => {
+    write_pinned_week(gaps: [`2027-01-11,07:10,6,Maya,,It's {time}.`], phrases: [
+      `hello,It's {time}.,,`,
+      `main,Here's {next}!,,`,
+    ])
+    write_old_list(old_moon_bear)
+    stdout = """
+      Filled 2 of 2 gaps with 2 recordings.
+      Changed: Monday 2027-01-11 07:10 on main, from maya-30b66ac3cde5 to maya-470be86091fa
+      Changed: Monday 2027-01-11 08:10 on plus1, from maya-30b66ac3cde5 to maya-e2076aeec664
+
+      """
+    expect run_command("week --keep old.csv") == CommandResult { stdout }
+  })
+}
+
+test "a pin needs no rest, and isn't a change if the gap had those words" with scenarios {
+  with_week(() => {
+    write_pinned_week(
+      gaps: ["2027-01-11,07:00,6,Maya,main,Enjoy!", "2027-01-11,07:10,6,Maya,main,Enjoy!"],
+      phrases: [`main,Here's {next}!,,`, "goodbye,Enjoy!,next,"],
+    )
+    write_old_list(["main,2027-01-11,07:00,6.00,Maya,maya-67922f978a07,0.50,Enjoy!,"])
+    expect run_command("week --keep old.csv")
+      == CommandResult { stdout: "Filled 2 of 2 gaps with 1 recording.\n" }
+  })
+}
+
+test "a longer gap lets a pinned recording rest, though it's made" with scenarios {
+  with_week(() => {
+    write_pinned_week(
+      gaps: ["2027-01-11,07:00,6,Maya,main,", "2027-01-11,07:10,2,Maya,main,Stay with us!"],
+      phrases: ["main,Stay with us!,,", "main,Here we go!,,"],
+      takes: ["maya-b6f2f12e6976,Maya,Stay with us!,1.5"],
+    )
+    write_old_list([
+      "main,2027-01-11,07:00,0.10,Maya,UNFILLED,,,no phrase is true here",
+      "main,2027-01-11,07:10,0.10,Maya,UNFILLED,,,no phrase is true here",
+    ])
+    stdout = """
+      Filled 2 of 2 gaps with 2 recordings.
+      Already made: 1. To record: 1.
+      Changed: Monday 2027-01-11 07:00 on main, from UNFILLED to maya-6b8d673f0f6e
+      Changed: Monday 2027-01-11 07:10 on main, from UNFILLED to maya-b6f2f12e6976
+
+      """
+    expect run_command("week --keep old.csv") == CommandResult { stdout }
+  })
+}
+
+test "a pin that's too long is reported after the changes, and its gap keeps its recording"
+    with scenarios {
+  with_week(() => {
+    write_pinned_week(
+      gaps: [
+        `2027-01-11,07:10,2.99,Maya,main,Now it's time for {next}.`,
+        `2027-01-11,08:10,3,Maya,plus1,Now it's time for {next}.`,
+      ],
+      phrases: [`main,Here's {next}!,,`, `main,Now it's time for {next}.,,`],
+    )
+    write_old_list(old_moon_bear)
+    stdout = """
+      Filled 2 of 2 gaps with 2 recordings.
+      Changed: Monday 2027-01-11 08:10 on plus1, from maya-30b66ac3cde5 to maya-5d839a20300b
+      Not pinned: Monday 2027-01-11 07:10 on main: it needs 3.00 s
+
+      """
+    expect run_command("week --keep old.csv") == CommandResult { stdout }
+  })
+}
+
+test "dropped pins come before unfilled gaps, each with the longer of its lengths" with scenarios {
+  with_week(() => {
+    write_pinned_week(
+      gaps: [
+        `2027-01-11,07:00,0.5,Maya,main,Now it's time for {next}.`,
+        `2027-01-11,07:10,3.2,Maya,,Now it's time for {next}.`,
+      ],
+      phrases: [`main,Here's {next}!,,`, `main,Now it's time for {next}.,,`],
+      takes: ["maya-5d839a20300b,Maya,Now it's time for Moon Bear.,3.5"],
+    )
+    stdout = """
+      Filled 2 of 3 gaps with 1 recording.
+      Already made: 0. To record: 1.
+      Not pinned: Monday 2027-01-11 07:00 on main: it needs 2.50 s
+      Not pinned: Monday 2027-01-11 07:10 on main: it needs 3.50 s
+      Not pinned: Monday 2027-01-11 08:10 on plus1: it needs 3.50 s
+      Unfilled: Monday 2027-01-11 07:00 on main, 0.50 s: the shortest true phrase needs 1.00 s
+
+      """
+    expect run_command("week") == CommandResult { exit_code: 1, stdout }
+  })
+}
+
+test "a pin with its blanks filled in is a mistake" with scenarios {
+  with_week(() => {
+    write_pinned_week(
+      gaps: ["2027-01-11,07:00,6,Maya,,", "2027-01-11,07:10,6,Maya,,Here's Moon Bear!"],
+      phrases: [`main,Here's {next}!,,`],
+    )
+    expect run_command("week") == CommandResult {
+      exit_code: 2,
+      stderr: "between-shows: gaps.csv, line 3: say should be the words of one of the phrases, "
+        + "or blank, not \"Here's Moon Bear!\"\n",
+    }
+  })
+}
+
+test "a pin is scripted for the feed where it's true, and reported on the other" with scenarios {
+  with_week(() => {
+    write_pinned_week(gaps: ["2027-01-11,07:10,6,Maya,,Time for breakfast!"], phrases: [
+      `main,Here's {next}!,,`,
+      "hello,Time for breakfast!,before 08:00,",
+    ])
+    stdout = """
+      Filled 2 of 2 gaps with 2 recordings.
+      Not pinned: Monday 2027-01-11 08:10 on plus1: it isn't true there
+
+      """
+    expect run_command("week out") == CommandResult { stdout }
+    expect read_file("out/playout.csv") is some(playout)
+      and csv.rows(playout, ',')[1..].map(row => row[7])
+        == ["Time for breakfast!", "Here's Moon Bear!"]
+    expect read_file("out/script-maya.txt") is some(script) and script.count("breakfast") == 1
+  })
+}

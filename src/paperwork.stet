@@ -2,7 +2,7 @@
 import csv
 import ./clock
 import ./library { Library }
-import ./planner { Earlier, Link, Unfilled }
+import ./planner { Link, Unfilled, Week }
 import ./recordings { Needed, Recording, is_needed_for, played_in }
 import ./timing { Gap, Voice }
 
@@ -96,25 +96,34 @@ fn script_for(voice: Voice, needed: Needed, links: ProofOnly<List<Link>>) -> Doc
   }
 }
 
-// Returns the lines to show the producer: the totals, each changed gap and each unfilled one.
-pub fn summary(links: [Link], library: Library, earlier: Earlier) -> List<Text> {
+// Returns the lines to show the producer: the totals, and then each changed gap, each dropped pin
+// and each unfilled gap.
+pub fn summary(links: [Link], week: Week) -> List<Text> {
   needed = recordings.needed_for(links)
   filled = links.count(link => link.outcome is :filled(_))
   gap_count = links.size.with_noun("gap", "gaps")
   recording_count = needed.size.with_noun("recording", "recordings")
   var lines: List<Text> = ["Filled {filled.with_commas()} of {gap_count} with {recording_count}."]
-  if library.is_supplied {
-    made = needed.count((recording, _) => library.lengths.has(recording))
+  if week.library.is_supplied {
+    made = needed.count((recording, _) => week.library.lengths.has(recording))
     lines.push(
       "Already made: {made.with_commas()}. To record: {(needed.size - made).with_commas()}."
     )
   }
 
   for link in links {
-    before = earlier.get((link.gap.feed, link.gap.at)) else continue
+    before = week.earlier.get((link.gap.feed, link.gap.at)) else continue
     now = played_in(link)
     if now != before {
       lines.push("Changed: {when_and_where(link.gap)}, from {label(before)} to {label(now)}")
+    }
+  }
+
+  for link in links {
+    match week.pin_at(link.gap) {
+      :absent | :held(_) => {}
+      :untrue => lines.push(not_pinned(link.gap, "it isn't true there"))
+      :too_long(length) => lines.push(not_pinned(link.gap, "it needs {length} s"))
     }
   }
 
@@ -126,6 +135,8 @@ pub fn summary(links: [Link], library: Library, earlier: Earlier) -> List<Text> 
 
   lines
 }
+
+fn not_pinned(gap: Gap, why: Str) -> Text { "Not pinned: {when_and_where(gap)}: {why}" }
 
 fn label(recording: Recording?) -> Text { recording?.name() else "UNFILLED" }
 
