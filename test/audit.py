@@ -2,7 +2,8 @@
 """Runs the built program, $PROGRAM, on a very busy week, and audits what it writes.
 
 The audit knows only the words in the playout list. It reads them as a viewer would hear them, and
-checks each sentence against the schedule. Then it plans the week again, with a large library.
+checks each sentence against the schedule. Then it plans the week again, with a large library,
+and once more with a pin in every gap.
 """
 import csv
 import hashlib
@@ -208,3 +209,31 @@ with open("again/recorded.csv", encoding="utf-8-sig") as file:
     made = [row["recording"] for row in csv.DictReader(file) if row["seconds"]]
 assert made == [row[0] for row in library], "a made recording is lost"
 print(run.stdout.splitlines()[1])
+
+# Every gap is pinned to any phrase. It says just that, truly and in time, or the producer is told.
+pins, pinned_rows = {}, []
+for row in gap_rows:
+    at = datetime.fromisoformat(f"{row[0]} {row[1]}")
+    pins["main", at] = pins["plus1", at + HOUR] = random.randrange(len(PHRASES))
+    pinned_rows.append((*row, PHRASES[pins["main", at]][1]))
+write("gaps", "date time seconds voice feed say", pinned_rows)
+
+command = [os.environ["PROGRAM"], "week", "pinned", "--keep", "again/playout.csv"]
+run = subprocess.run(command, capture_output=True, text=True)
+assert (run.returncode, run.stderr) == (1, ""), run
+dropped = set(re.findall(r"^Not pinned: \w+ (\S+) (\S+) on (\w+): ", run.stdout, re.M))
+assert 0 < len(dropped) < len(pins), "no pin is dropped, or none holds"
+with open("again/playout.csv", encoding="utf-8") as before:
+    with open("pinned/playout.csv", encoding="utf-8") as after:
+        pairs = list(zip(csv.DictReader(before), csv.DictReader(after), strict=True))
+for old, new in pairs:
+    if (new["date"], new["time"], new["feed"]) in dropped:
+        assert new == old, (old, new)
+        continue
+
+    at = datetime.fromisoformat(f"{new['date']} {new['time']}")
+    index = pins[new["feed"], at]
+    match = re.fullmatch(patterns[index], new["words"][:-1])
+    assert match and PHRASES[index][4](Viewer(new["feed"], at), *match.groups()), new
+    assert Fraction(new["length"]) <= Fraction(new["gap"]), new
+print(f"Pinned {len(pins) - len(dropped):,} of {len(pins):,} gaps.")

@@ -3,8 +3,8 @@
 
 The rules here come from README.md and NOTES.md. Which line a gap gets is the program's choice, but
 it has to be one that they allow, and everything else has to match exactly. Each week is then edited
-and planned again, with a library, its first playout list or both. Pass a number of weeks to try
-more of them.
+and planned again, with a library, its first playout list or both, and then once more with pins.
+Pass a number of weeks to try more of them.
 """
 import csv
 import hashlib
@@ -34,8 +34,8 @@ Gap = namedtuple("Gap", "feed at hundredths voice")
 Phrase = namedtuple("Phrase", "part words when priority")
 Recording = namedtuple("Recording", "voice words")
 # `library` has each made recording's hundredths, and `earlier` a recording or None by feed and
-# time. Either is None if it isn't given.
-Week = namedtuple("Week", "shows gaps paces phrases library earlier", defaults=[None, None])
+# time. `pins` has a phrase's words by gap. Each is None if it isn't given.
+Week = namedtuple("Week", "shows gaps paces phrases library earlier pins", defaults=[None] * 3)
 
 
 def say_time(at):
@@ -227,7 +227,21 @@ def edit_week(week):
         words, when = f"{first.words} {second.words}", first.when + second.when
         phrases[:2] = [Phrase(first.part, words, when, max(first.priority, second.priority))]
     write_phrases(phrases)
-    return week._replace(shows=shows, gaps=gaps, phrases=phrases)
+    return Week(shows, gaps, week.paces, phrases)
+
+
+def pin_some_gaps(week):
+    """Pins a third of the gaps, most to a phrase that's true there, and writes them again."""
+    pins, rows = {}, []
+    for gap in week.gaps:
+        true = [phrase for phrase, _ in true_sayings(week, gap)]
+        if week.phrases and random.random() < 1 / 3:
+            choices = true if true and random.random() < 0.7 else week.phrases
+            pins[gap] = random.choice(choices).words
+        cells = gap.hundredths / 100, gap.voice, gap.feed, pins.get(gap, "")
+        rows.append((*date_and_time(gap.at), *cells))
+    write("gaps", "date time seconds voice feed say", rows)
+    return week._replace(pins=pins)
 
 
 def make_library(week, played):
@@ -237,6 +251,9 @@ def make_library(week, played):
         lines = sorted({words for words, _ in all_lines(list(true_sayings(week, gap)))})
         lines = random.sample(lines, min(len(lines), 4))
         takes += [(Recording(gap.voice, words), gap) for words in lines]
+    for gap in week.pins or {}:
+        if (words := pinned_words(week, gap)) and random.random() < 0.5:
+            takes.append((Recording(gap.voice, words), gap))
     takes += [(Recording("Ade", "Hooray!"), gap) for gap in week.gaps[:1]]  # Ade is away.
     random.shuffle(takes)
 
@@ -311,8 +328,32 @@ def needs(week, gap, words):
     return max(length(words, week.paces[gap.voice]), measured(week, gap, words) or 0)
 
 
+def pinned_words(week, gap):
+    """Returns the gap's pin with its blanks filled in, or None if it has none that's true."""
+    if gap in (week.pins or {}):
+        return {phrase.words: text for phrase, text in true_sayings(week, gap)}.get(week.pins[gap])
+
+
+def is_pinned(week, gap):
+    words = pinned_words(week, gap)
+    return words is not None and needs(week, gap, words) <= gap.hundredths
+
+
+def dropped_pins(week):
+    for gap in week.gaps:
+        if gap in (week.pins or {}) and not is_pinned(week, gap):
+            words = pinned_words(week, gap)
+            why = f"needs {seconds(needs(week, gap, words))} s" if words else "isn't true there"
+            seen["a pin that's too long" if words else "a pin that's untrue"] += 1
+            yield f"Not pinned: {place(gap)}: it {why}"
+
+
 def suitable(week, gap):
     """Returns the words that suit the gap, each with the ways to make them from phrases."""
+    if is_pinned(week, gap):
+        ways = [[phrase] for phrase, _ in true_sayings(week, gap) if phrase.words == week.pins[gap]]
+        return {pinned_words(week, gap): ways}
+
     lines = all_lines(list(true_sayings(week, gap)))
     fitting = [line for line in lines if needs(week, gap, line[0]) <= gap.hundredths]
     rank, found = top_rank(phrase for _, phrases in fitting for phrase in phrases), {}
@@ -352,20 +393,25 @@ def check_row(week, gap, row, suits):
 
 
 def check_choices(week, played, suits, rest):
-    """Checks that the kept gaps haven't changed, and then each other gap, from the longest down."""
-    kept, airings = set(), {}
+    """Checks the pinned and kept gaps, and then each other gap, from the longest down."""
+    settled, airings = set(), {}
     for gap in week.gaps:
         old = (week.earlier or {}).get((gap.feed, gap.at))
-        if old and old.voice == gap.voice and old.words in suits[gap]:
+        if is_pinned(week, gap):
+            assert played[gap] == (gap.voice, pinned_words(week, gap)), gap
+            seen["pinned"] += 1
+        elif old and old.voice == gap.voice and old.words in suits[gap]:
             assert played[gap] == old, gap
-            kept.add(gap)
-            airings.setdefault(old, []).append(gap)
-            seen["kept"] += 1
+            seen["kept without its pin" if gap in (week.pins or {}) else "kept"] += 1
+        else:
+            continue
+        settled.add(gap)
+        airings.setdefault(played[gap], []).append(gap)
 
     # Reuse of what isn't made goes phrase by phrase, so it can miss two phrases that became one.
     finds_all_reuse = all(phrase.words.count("!") == 1 for phrase in week.phrases)
     for gap in sorted(week.gaps, key=lambda gap: (-gap.hundredths, gap.at, gap.feed)):
-        if gap in kept or not played[gap]:
+        if gap in settled or not played[gap]:
             continue
 
         def is_rested(words):
@@ -452,23 +498,27 @@ def check_week(week):
     totals = [f"{filled} with {counted(len(recordings), 'recording')}."]
     if week.library is not None:
         totals += [f"Already made: {len(recordings & set(made)):,}. To record: {len(scripted):,}."]
-    assert run.stdout.splitlines() == [*totals, *changed, *unfilled], run
+    assert run.stdout.splitlines() == [*totals, *changed, *dropped_pins(week), *unfilled], run
     assert run.returncode == (1 if unfilled else 0), run
     seen["a full week"] += not unfilled
     seen["changed"] += len(changed)
     return played
 
 
-def check_planning_again(week, played):
+def check_planning_again(week, played, has_pins=False):
+    """Returns the edited week, and the recording in each of its gaps."""
     os.replace("out/playout.csv", "old.csv")
     shutil.rmtree("out")
+    Path("week/recorded.csv").unlink(missing_ok=True)
     week = edit_week(week)
+    if has_pins:
+        week = pin_some_gaps(week)
     has_library, has_earlier = random.choice([(True, True), (True, False), (False, True)])
     if has_library:
         week = week._replace(library=make_library(week, played))
     if has_earlier:
         week = week._replace(earlier={(gap.feed, gap.at): played[gap] for gap in played})
-    check_week(week)
+    return week, check_week(week)
 
 
 seen = Counter()
@@ -477,7 +527,8 @@ for seed in range(WEEKS):
     os.mkdir("week")
     try:
         first = make_week()
-        check_planning_again(first, check_week(first))
+        second, played = check_planning_again(first, check_week(first))
+        check_planning_again(second, played, has_pins=True)
     except AssertionError:
         print(f"Week {seed} is wrong.", file=sys.stderr)
         raise
@@ -488,5 +539,6 @@ cases = CONDITIONS + [f"{{{blank}}}" for blank in BLANKS]
 cases += ["nothing true", "too short", "an exact fit", "four parts", "a full week"]
 cases += ["kept", "changed", "fills half", "the longest", "reused", "rested", "an early repeat"]
 cases += ["a lead that can't be said alone"]
+cases += ["pinned", "kept without its pin", "a pin that's too long", "a pin that's untrue"]
 assert all(seen[case] for case in cases), f"never met: {[case for case in cases if not seen[case]]}"
 print(f"Checked {WEEKS} weeks. The rarest case came up {min(seen[case] for case in cases)} times.")
