@@ -99,6 +99,11 @@ fn script_for(voice: Voice, needed: Needed, links: ProofOnly<List<Link>>) -> Doc
 // Returns the lines to show the producer: the totals, and then each changed gap, each dropped pin
 // and each unfilled gap.
 pub fn summary(links: [Link], week: Week) -> List<Text> {
+  // The producer is told of every pin that's dropped.
+  claim every link in links {
+    if not_pinned(week, link.gap) is some(line) { result.has(line) }
+  }
+
   needed = recordings.needed_for(links)
   filled = links.count(link => link.outcome is :filled(_))
   gap_count = links.size.with_noun("gap", "gaps")
@@ -119,13 +124,7 @@ pub fn summary(links: [Link], week: Week) -> List<Text> {
     }
   }
 
-  for link in links {
-    match week.pin_at(link.gap) {
-      :absent | :held(_) => {}
-      :untrue => lines.push(not_pinned(link.gap, "it isn't true there"))
-      :too_long(length) => lines.push(not_pinned(link.gap, "it needs {length} s"))
-    }
-  }
+  lines.append(links.filter_map(link => not_pinned(week, link.gap)))
 
   for link in links {
     if link.outcome is :unfilled(why) {
@@ -136,7 +135,19 @@ pub fn summary(links: [Link], week: Week) -> List<Text> {
   lines
 }
 
-fn not_pinned(gap: Gap, why: Str) -> Text { "Not pinned: {when_and_where(gap)}: {why}" }
+// Returns the summary's line for this gap, if its pin is dropped.
+fn not_pinned(week: Week, gap: Gap) -> Text? {
+  claim (result is not none) == (week.pins.has((gap.feed, gap.at)) and not week.is_pinned(gap))
+  claim if result is some(line) { line.starts_with("Not pinned: {when_and_where(gap)}: ") }
+
+  why = match week.pin_at(gap) {
+    :absent | :held(_) => return none
+    :untrue => "it isn't true there"
+    :too_long(length) => "it needs {length} s"
+  }
+
+  "Not pinned: {when_and_where(gap)}: " + why
+}
 
 fn label(recording: Recording?) -> Text { recording?.name() else "UNFILLED" }
 

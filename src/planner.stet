@@ -55,12 +55,37 @@ pub fn Week.true_sayings(self, gap: Gap) -> List<Saying> {
 // What comes of a gap's pin. If it's untrue or too long, the gap is planned as if it had none.
 pub type Pin = absent | held(Line) | untrue | too_long(needed: Seconds)
 
+spec fn Week.is_pin_for(self, gap: Gap, saying: Saying) -> Bool {
+  @pins.get((gap.feed, gap.at)) is some(pattern) and saying.pattern == pattern
+}
+
+// Returns whether the gap is pinned to a phrase that's true there, and fits.
+pub spec fn Week.is_pinned(self, gap: Gap) -> Bool {
+  any saying in @true_sayings(gap) { @is_pin_for(gap, saying) and @library.fits(gap, saying.text) }
+}
+
+// Returns whether the line is the gap's pinned phrase, and nothing else.
+spec fn Week.is_just_pin(self, gap: Gap, line: Line) -> Bool {
+  line.sayings.size == 1 and @is_pin_for(gap, line.sayings[0])
+}
+
 // Several phrases can have the pinned words, with different conditions. Any that's true will do.
 pub fn Week.pin_at(self, gap: Gap) -> Pin {
+  claim (result is :absent) == not @pins.has((gap.feed, gap.at))
+  claim (result is :held(_)) == @is_pinned(gap)
+  claim match result {
+    :held(line) => @is_just_pin(gap, line) and Link { gap, outcome: :filled(line) }.is_right(self)
+    :too_long(needed) => needed > gap.seconds and any saying in @true_sayings(gap) {
+      @is_pin_for(gap, saying) and needed == @library.room_needed(gap.voice, saying.text)
+    }
+    :absent | :untrue => every saying in @true_sayings(gap) { not @is_pin_for(gap, saying) }
+  }
+
   pattern = @pins.get((gap.feed, gap.at)) else return :absent
   sayings = @true_sayings(gap).filter(saying => saying.pattern == pattern)
   saying = sayings.min_by(each => @library.room_needed(gap.voice, each.text)) else return :untrue
-  if @library.fits(gap, saying.text) { return :held(Line.of(saying)) }
+  alone = Line.of(saying)
+  if @library.fits(gap, alone.text()) { return :held(alone) }
   :too_long(@library.room_needed(gap.voice, saying.text))
 }
 
@@ -70,18 +95,19 @@ spec fn outranks(saying: Saying, other: Saying) -> Bool {
     or (saying.priority == other.priority and saying.part == :main and other.part != :main)
 }
 
-// A line is made of phrases that are true at its gap, and fits it. No true phrase that would fit
-// outranks all of them. A gap is unfilled only if no true phrase would fit.
+// A line is made of phrases that are true at its gap, and fits it. Unless the gap is pinned, no
+// true phrase that would fit outranks all of them. A gap is unfilled only if no true phrase would
+// fit.
 pub spec fn Link.is_right(self, week: Week) -> Bool {
   opaque
   match @outcome {
     :filled(line) => line.suits(@gap, week.true_sayings(@gap))
       and week.library.fits(@gap, line.text())
-      and any lead in line.sayings {
+      and (week.is_pinned(@gap) or any lead in line.sayings {
         every other in week.true_sayings(@gap) {
           if week.library.fits(@gap, Line.of(other).text()) { not outranks(other, lead) }
         }
-      }
+      })
     :unfilled(_) => every saying in week.true_sayings(@gap) {
       not week.library.fits(@gap, Line.of(saying).text())
     }
@@ -271,9 +297,18 @@ pub fn plan(week: Week, rest: Duration) -> List<Link> {
     }
   }
 
+  // A pin that's true and fits is said alone, whatever the earlier list and the other gaps have.
+  claim every link in result {
+    if week.is_pinned(link.gap) {
+      link.outcome is :filled(line) and week.is_just_pin(link.gap, line)
+    }
+  }
+
   // Whatever happens in the other gaps, one that's found to suit its earlier recording keeps it.
   claim every link in result {
-    if kept_line(week, link.gap) is some(line) { link.outcome == :filled(line) }
+    if not week.is_pinned(link.gap) and kept_line(week, link.gap) is some(line) {
+      link.outcome == :filled(line)
+    }
   }
 
   // The longest gaps go first, or they'd reuse the few words that were written for short ones.
