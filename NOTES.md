@@ -2,8 +2,8 @@
 
 ## Open questions about the spec
 - **What if a pinned phrase isn't true at its gap?** The ticket doesn't say, and rule 1 comes first.
-  If a condition doesn't hold or a blank can't be filled, the gap is planned as if it had no pin, and
-  gets a `Not pinned:` line that ends "it isn't true there", even if it's too long as well. That
+  If a condition doesn't hold or a blank can't be filled, the gap is planned as if it had no pin,
+  and gets a `Not pinned:` line that ends "it isn't true there", even if it's too long as well. That
   isn't a mistake in the input, so a row for both feeds still pins the one where it's true.
 
 ## Rules that must always hold
@@ -35,9 +35,9 @@
 - A take that's too long for one gap is still made. It's played where it fits, and never scripted.
 - A line is worth recording even if a part of it has run long. If the take of "Last one: Pip."
   overruns, "Hello! Last one: Pip." is scripted where its estimate fits.
-- If voices.csv respells a voice that has recordings, their spelling is kept, and nothing is recorded
-  again. If they have several, the earlier list's wins, or else the library's last. Recordings under
-  the others stay in the library, but aren't played.
+- If voices.csv respells a voice that has recordings, their spelling is kept, and nothing is
+  recorded again. If they have several, the earlier list's wins, or else the library's last.
+  Recordings under the others stay in the library, but aren't played.
 - Measured seconds have at most two decimals, as a gap's do. An empty library still has its header.
 - A library row with blank seconds isn't checked, and nor is an earlier row for a gap that has gone,
   beyond its feed, date and time.

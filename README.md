@@ -20,16 +20,17 @@ That reads the week in [example/](example), which has one impossible gap, and cr
 The folder has to be new or empty. Leave it out to try a week without writing anything. An empty
 folder is replaced, so it can't be `.` or a link, and it loses any group that it was shared with.
 
-A feed doesn't play a recording again within 3 hours if the gap could take another line of the same
-priority, and `--rest 48` makes that 48. The exit code is 0 if every gap is filled, 1 if some
-aren't, 2 for a mistake in the input, and 3 if the folder can't be written.
+Unless a gap is pinned or kept, a feed doesn't play a recording again within 3 hours if the gap
+could take another line of the same priority, and `--rest 48` makes that 48. The exit code is 0 if
+every gap is filled, 1 if some aren't, 2 for a mistake in the input, and 3 if the folder can't be
+written.
 
 A recording's name, such as `tom-2bb1b6694a91`, comes from its voice and words. So a name that
 you've already recorded is still good in any later plan.
 
 ## What you supply
-Four CSV files in one folder, in UTF-8. They need all of these columns. Others are ignored, but no
-two may have the same name.
+Four CSV files in one folder, in UTF-8. They need all of these columns, and gaps.csv may also have
+[`say`](#pinning-a-phrase-to-a-gap). Others are ignored, but no two may have the same name.
 
 | File | Columns | A row |
 |-|-|-|
@@ -75,6 +76,31 @@ Put conditions in `when`, with `;` between them.
 **The program knows what a phrase claims only from its blanks and conditions.** It warns if plain
 words such as "tomorrow", "bedtime" or a title have no condition, but it can't understand English.
 So it doesn't notice the wrong condition of the right kind, as in "Good morning!" with `evening`.
+
+### Pinning a phrase to a gap
+To choose what a link says, add a `say` column to gaps.csv. A cell has the words of one of your
+phrases, just as in phrases.csv, blanks and all. A blank cell pins nothing, and words that no phrase
+has are a mistake.
+
+```
+date,time,seconds,voice,feed,say
+2027-01-11,17:10,12,Tom,,"First it's {next}, and then {then}!"
+2027-01-11,17:30,8,Tom,,
+```
+
+That gap's link is the phrase alone, with its blanks filled in, whatever its part or priority and
+however recently it was heard. A row for both feeds pins both. The link is named, and scripted or
+taken from the library, like any other. Pinned gaps are settled first, and the others count them for
+reuse and rest.
+
+**A pinned phrase still has to be true, and to fit.** If it's too long, by its estimate or its
+measured length, or it isn't true on that feed, the gap is planned as if it had no pin. The summary
+says so, after any `Changed:` lines and before any `Unfilled:` lines. The exit code isn't affected.
+
+```
+Not pinned: Monday 2027-01-11 17:10 on main: it needs 3.50 s
+Not pinned: Monday 2027-01-11 19:45 on plus1: it isn't true there
+```
 
 ### Two limits
 - **The day changes at midnight,** even on a feed that's still on air. If it closes at 00:30 and
@@ -125,6 +151,8 @@ Changed: Monday 2027-01-11 17:10 on main, from tom-2bb1b6694a91 to tom-0785d4e07
 Either name can be `UNFILLED`. A new gap gets no such line, and rows for gaps that have gone are
 ignored. A list that can't be read, two rows for one gap and a wrong name are mistakes.
 
+A pin comes before `--keep`: where it holds, an old recording of other words no longer suits.
+
 ## What's proved, and what's tested
 The proofs start at a week that has been read, and stop at the text that's handed over to be saved.
 They cover every run that gets that far, and don't say that a run can't crash.
@@ -133,14 +161,17 @@ Proved of the plan:
 - Every line is your phrases word for word, with a space between them. Their conditions are true on
   that feed and date, and each blank has the title, time or day that the schedule gives it. Putting
   a time or a day into English is only tested, for all 720 times and all seven days.
-- A line has at most one phrase of each part, in order, whether it's new or reused. It includes one
-  whose priority is as high as any that's true and would fit alone, and a `main` one if there's a
-  tie. That goes for made and kept recordings too.
+- A line has at most one phrase of each part, in order, whether it's new or reused. Unless a pin
+  holds, it includes one whose priority is as high as any that's true and would fit alone, and a
+  `main` one if there's a tie. That goes for made and kept recordings too.
+- A pin holds wherever its phrase is true and fits, and that gap's line is then the phrase alone.
+  The summary has a `Not pinned:` line for every other gap with a pin. Printing the summary, and
+  the reason that such a line gives, are only tested.
 - A line's words, at its voice's pace, take no longer than its gap, and nor does its measured length
   if it's made. Counting the words is only tested.
 - Each gap appears exactly once, and is unfilled only if no true phrase would fit alone.
-- A gap whose earlier recording is found to suit it keeps that recording, whatever happens in the
-  other gaps. Finding every one that suits is only tested.
+- A gap whose earlier recording is found to suit it keeps that recording, unless a pin holds
+  there, whatever happens in the other gaps. Finding every one that suits is only tested.
 - `last before` a given time holds at no more than one gap a day on a feed, and nothing is on for
   the rest of the day after `closing`.
 - `opening` holds just where a feed comes on air, having shown nothing since midnight.
@@ -162,20 +193,23 @@ Proved of the files' text:
 
 Only tested:
 - Reading the files. That includes the later feed's hour, which blank or condition each name stands
-  for, and refusing two gaps at one time or two voices with one name. It also includes the library
-  and the earlier list, with their mistakes.
+  for, and refusing two gaps at one time or two voices with one name. It also includes the pins,
+  the library and the earlier list, with their mistakes.
 - Reuse, rest and the choice of a made recording, against brute-force models, and the other rules
   for variety, by examples. The plan is greedy, so it may not have the fewest recordings possible.
+- That the other gaps count a pinned one for reuse and rest, and that a gap whose pin is dropped
+  gets the line that it would have without one.
 - That a phrase whose take ran long is still said as part of another line, if one fits.
 - The headers and the other orders of rows, that a scripted recording has just one row, why a gap is
-  unfilled, the rest of a script's wording, the warnings, the summary and the exit code.
+  unfilled, the rest of a script's wording, the warnings, the rest of the summary and the exit
+  code.
 - That the folder is written whole or not at all, and never over earlier scripts, even if the power
   fails or two runs race for it.
 - The whole program. test/weeks.py checks the files and summary of 300 made-up weeks against the
   rules on this page, and fails unless it hears every kind of blank and condition. It then edits
-  each week and plans it again, with a library, `--keep` or both. test/audit.py listens to every
-  sentence in a week of 2,900 gaps, and plans it again with 50,000 made recordings. Each plan takes
-  about a second or less.
+  each week and plans it again, with a library, `--keep` or both, and once more with pins.
+  test/audit.py listens to every sentence in a week of 2,900 gaps, and plans it again with 50,000
+  made recordings, and then with a pin in every gap. Each plan takes about a second or less.
 
 Checked at run time: before it writes, each run checks that no two recordings, made or scripted,
 have the same name. Beyond those, that rests on a 48-bit hash.
