@@ -44,7 +44,8 @@ Four CSV files in one folder, in UTF-8. They need all of these columns, and gaps
 - Times are as in a listing: a programme's minutes include its gaps, and a gap is at a time when a
   programme starts or ends. Between programmes that don't touch, the feed is off air.
 - Give whole days, from midnight to midnight on the main feed. Add the day after the week, so that
-  its last day can talk about tomorrow.
+  its last day can talk about tomorrow. If either feed is on air at midnight as the week starts, add
+  the day before too, or `opening` may be said on a feed that has already been on that day.
 
 ### Phrases
 A line has at most one phrase of each `part`, in the order `hello`, `recap`, `main`, `goodbye`. Of
@@ -154,30 +155,31 @@ ignored. A list that can't be read, two rows for one gap and a wrong name are mi
 A pin comes before `--keep`: where it holds, an old recording of other words no longer suits.
 
 ## What's proved, and what's tested
-The proofs start at a week that has been read, and stop at the text that's handed over to be saved.
-They cover every run that gets that far, and don't say that a run can't crash.
+The proofs start once your files have been read, and stop at the text that's ready to be saved or
+printed. They don't say that a run can't crash. "True" means that a phrase's blanks and conditions
+agree with the schedule that you list. Its plain words aren't checked by any proof.
 
 Proved of the plan:
 - Every line is your phrases word for word, with a space between them. Their conditions are true on
   that feed and date, and each blank has the title, time or day that the schedule gives it. Putting
   a time or a day into English is only tested, for all 720 times and all seven days.
-- A line has at most one phrase of each part, in order, whether it's new or reused. Unless a pin
-  holds, it includes one whose priority is as high as any that's true and would fit alone, and a
-  `main` one if there's a tie. That goes for made and kept recordings too.
-- A pin holds wherever its phrase is true and fits, and that gap's line is then the phrase alone.
-  The summary has a `Not pinned:` line for every other gap with a pin. Printing the summary, and
-  the reason that such a line gives, are only tested.
+- A pinned phrase that's true and fits is said alone. Every other pin gets a `Not pinned:` line in
+  the summary. The day, time, feed and reason in that line are only tested.
+- A line has at most one phrase of each part, in order, whether it's new, reused, made or kept.
+- Unless it's pinned, a line includes a phrase whose priority is as high as any that's true and
+  would fit alone, and a `main` one if there's a tie.
 - A line's words, at its voice's pace, take no longer than its gap, and nor does its measured length
   if it's made. Counting the words is only tested.
 - Each gap appears exactly once, and is unfilled only if no true phrase would fit alone.
-- A gap whose earlier recording is found to suit it keeps that recording, unless a pin holds
-  there, whatever happens in the other gaps. Finding every one that suits is only tested.
+- With `--keep`, once a gap's earlier recording is found to suit it, only that gap's own pin can
+  replace it. That the program finds every recording that suits is only tested.
 - `last before` a given time holds at no more than one gap a day on a feed, and nothing is on for
   the rest of the day after `closing`.
-- `opening` holds just where a feed comes on air, having shown nothing since midnight.
+- `opening` holds just where a feed comes on air, with nothing listed for it since midnight.
   `{opening time}` and `{first tomorrow}` give that time and programme tomorrow, if there's one.
 - What's said stays true whatever the channel shows after the last day that you list, as long as
-  you list whole days.
+  you list whole days. That doesn't go for the time before the first day, when both feeds are taken
+  to be off air. So `opening` can be untrue on the first day.
 
 Proved of the files' text:
 - The playout list has one row for each gap, with its feed, date, time, seconds and voice, and
@@ -188,8 +190,8 @@ Proved of the files' text:
   recording's name, its words, and the seconds of the shortest gap that it's played in.
 - The library that's written has every made recording that was read, in order and with its seconds.
   Its other rows have blank seconds, and are for all the scripted recordings and no others.
-- What's handed over to be saved is those files, for the whole week that was read. Nothing else
-  changes the disk, and the save never asks to replace a folder that has files in it.
+- Those files, for the whole week that was read, are what's passed to the step that saves them. No
+  other step changes the disk, and that one never asks to replace a folder that has files in it.
 
 Only tested:
 - Reading the files. That includes the later feed's hour, which blank or condition each name stands
@@ -200,9 +202,9 @@ Only tested:
 - That the other gaps count a pinned one for reuse and rest, and that a gap whose pin is dropped
   gets the line that it would have without one.
 - That a phrase whose take ran long is still said as part of another line, if one fits.
-- The headers and the other orders of rows, that a scripted recording has just one row, why a gap is
-  unfilled, the rest of a script's wording, the warnings, the rest of the summary and the exit
-  code.
+- The rest of the files: their headers, the order of the playout list and scripts, a script's other
+  wording, the reason that a gap is unfilled, and that the library lists a scripted recording once.
+- The warnings, the rest of the summary, printing it, and the exit code.
 - That the folder is written whole or not at all, and never over earlier scripts, even if the power
   fails or two runs race for it.
 - The whole program. test/weeks.py checks the files and summary of 300 made-up weeks against the
@@ -212,4 +214,5 @@ Only tested:
   made recordings, and then with a pin in every gap. Each plan takes about a second or less.
 
 Checked at run time: before it writes, each run checks that no two recordings, made or scripted,
-have the same name. Beyond those, that rests on a 48-bit hash.
+have the same name. It can't check recordings that aren't in the library or this week's scripts,
+but a name has a 48-bit hash, so a clash is very unlikely.
