@@ -564,3 +564,48 @@ test "a pin is scripted for the feed where it's true, and reported on the other"
     expect read_file("out/script-maya.txt") is some(script) and script.count("breakfast") == 1
   })
 }
+
+const long_moon_bear = "main,2027-01-11,07:10,6.00,Maya,maya-30b66ac3cde5,5.00,Here's Moon Bear!,"
+
+test "a take that's too long by the earlier list isn't kept, unless the library says that it fits"
+    with scenarios {
+  with_week(() => {
+    write_week(two_shows, gaps: ["2027-01-11,07:10,3,Maya,main"], phrases: [
+      `main,Here's {next}!,,`,
+      `main,Now it's time for {next}.,,`,
+    ])
+    write_old_list([long_moon_bear])
+    totals = "Filled 1 of 1 gap with 1 recording.\n"
+    change = "Changed: Monday 2027-01-11 07:10 on main, from maya-30b66ac3cde5 to maya-5d839a20300b"
+    expect run_command("week --keep old.csv") == CommandResult { stdout: "{totals}{change}\n" }
+
+    write_file(
+      "week/recorded.csv",
+      "recording,voice,words,seconds\nmaya-30b66ac3cde5,Maya,Here's Moon Bear!,2.4\n",
+    )
+    expect run_command("week --keep old.csv")
+      == CommandResult { stdout: "{totals}Already made: 1. To record: 0.\n" }
+  })
+}
+
+test "an earlier length holds in every gap and in the new list, and its recording is still scripted"
+    with scenarios {
+  with_week(() => {
+    write_pinned_week(
+      gaps: ["2027-01-11,07:10,5,Maya,main,", `2027-01-11,08:10,4.99,Maya,plus1,Here's {next}!`],
+      phrases: [`main,Here's {next}!,,`],
+    )
+    write_old_list([long_moon_bear])
+    stdout = """
+      Filled 1 of 2 gaps with 1 recording.
+      Not pinned: Monday 2027-01-11 08:10 on plus1: it needs 5.00 s
+      Unfilled: Monday 2027-01-11 08:10 on plus1, 4.99 s: the shortest true phrase needs 5.00 s
+
+      """
+    expect run_command("week out --keep old.csv") == CommandResult { exit_code: 1, stdout }
+    expect run_command("week --keep out/playout.csv") == CommandResult { exit_code: 1, stdout }
+    expect read_file("out/script-maya.txt") is some(script) and script.contains("Here's Moon Bear!")
+    expect read_file("out/recorded.csv") is some(library)
+      and csv.rows(library, ',')[1..] == [["maya-30b66ac3cde5", "Maya", "Here's Moon Bear!", ""]]
+  })
+}
