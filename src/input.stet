@@ -26,8 +26,9 @@ pub fn read_week(files: Files) -> Week {
   gaps = read_gaps(gap_rows, shows, voices)
   book = read_phrases(files.phrases)
   pins = read_pins(gap_rows, book)
-  library = read_library(files.recorded, voices)
-  earlier = read_earlier(files.earlier, gaps, voices)
+  var library = read_library(files.recorded, voices)
+  (earlier, listed) = read_earlier(files.earlier, gaps, voices)
+  library.listed = listed
   named = library.lengths.keys() + earlier.values().filter_map(recording => recording)
   Week { schedule: shows, gaps: spelled_as_in(named, gaps), phrases: book, library, earlier, pins }
 }
@@ -194,12 +195,20 @@ fn bad_length(row: Row) -> sheets.Mistake {
   row.expected("seconds", "above 0, like 3 or 2.75, or blank")
 }
 
-// Reads an earlier playout list, without its rows for gaps that have gone.
-fn read_earlier(file: Sheet?, gaps: [Gap], voices: Map<Text, Voice>) -> Earlier {
-  sheet = file else return Map()
+// Reads an earlier playout list, without its rows for gaps that have gone. Returns what each gap
+// had, and the longest length that's given for each recording.
+fn read_earlier(
+  file: Sheet?,
+  gaps: [Gap],
+  voices: Map<Text, Voice>,
+) -> (Earlier, Map<Recording, Seconds>) {
+  sheet = file else return (Map(), Map())
   places = Set.of(gaps.map(gap => (gap.feed, gap.at)))
-  var earlier: Earlier = Map()
-  for row in sheet.rows(["feed", "date", "time", "voice", "recording", "words"]) {
+  columns: [Str] = ["feed", "date", "time", "voice", "recording", "words"]
+  var earlier: Earlier = Map(), listed = Map<Recording, Seconds>()
+  for row in sheet.rows(columns, optional: ["length"]) {
+    // A length alone, such as a spreadsheet's total, isn't for any gap.
+    if columns.all(column => row.cell(column).is_empty()) { continue }
     feed =
       Feed.from_name(row.cell("feed").lower_ascii()) else fail row.expected("feed", "main or plus1")
     at = on_calendar(listed_time(row), row)
@@ -209,10 +218,21 @@ fn read_earlier(file: Sheet?, gaps: [Gap], voices: Map<Text, Voice>) -> Earlier 
     }
 
     is_filled = row.cell("recording") != "UNFILLED"
-    earlier[(feed, at)] = if is_filled { read_recording(row, voices) } else { none }
+    played: Recording? = if is_filled { read_recording(row, voices) } else { none }
+    earlier[(feed, at)] = played
+    if read_listed_length(row) is some(length) and played is some(recording) {
+      edit longest = listed.get_or_insert(recording, length)
+      longest = max(longest, length)
+    }
   }
 
-  earlier
+  (earlier, listed)
+}
+
+fn read_listed_length(row: Row) -> Seconds? {
+  if row.cell("length").is_empty() { return none }
+  timing.parse_seconds(row.cell("length"))
+    else fail row.expected("length", "seconds, like 3 or 2.75, or blank")
 }
 
 // A name depends on how its voice is spelled, which can be as in voices.csv or as in the row.

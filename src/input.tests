@@ -200,6 +200,43 @@ test "mistakes in an earlier list" {
   }
 }
 
+// The rows are for the gap on each feed, then for one that has gone, and then for none.
+fn listed_in(lengths: [Str; 4], name: Str = name_of("Maya", "Hi!")) -> List<Text> {
+  text = """
+    feed,date,time,voice,recording,words,length
+    main,2027-01-11,23:00,MAYA,{name},Hi!,{lengths[0]}
+    plus1,2027-01-12,00:00,Maya,{name},Hi!,{lengths[1]}
+    main,2027-01-11,23:30,Maya,{name},Hi!,{lengths[2]}
+    ,,,,,,{lengths[3]}
+    """
+  week = read_week(Files { ..files_with(), earlier: Sheet { name: "e", text } })
+  week.library.listed.map((recording, seconds) => "{recording.voice}: {recording.text} {seconds}")
+}
+
+test "a recording's earlier length is the longest in its rows for this week's gaps" {
+  (on_main, on_later) = each(("5", "1.50"), ("1.50", "5.00"), ("", "5"), ("5", " "), ("0", "5"))
+  ignored = each("", "9", "long")
+  expect listed_in([on_main, on_later, ignored, ignored]) == ["Maya: Hi! 5.00"]
+}
+
+test "a blank cell, a missing column or an unfilled gap gives no earlier length" {
+  expect listed_in(["", "", "9", ""]).is_empty()
+  expect listed_in(["5", "", "", ""], "UNFILLED").is_empty()
+
+  earlier = earlier_sheet(["main,2027-01-11,23:00,Maya,{name_of("Maya", "Hi!")},Hi!"])
+  expect read_week(Files { ..files_with(), earlier }).library.listed.is_empty()
+}
+
+test "an earlier length has to be seconds" {
+  length = each("-1", "1.005", "5 s", "99999999999999999999")
+  name = each(name_of("Maya", "Hi!"), "UNFILLED")
+  expect listed_in(["1", length, "", ""], name) fails sheets.Mistake {
+    file: "e",
+    line: 3,
+    message: "length should be seconds, like 3 or 2.75, or blank, not \"{length}\"",
+  }
+}
+
 test "a voice keeps the spelling that its recordings are named under, and the earlier list's first" {
   recorded = library_sheet(["{name_of("MAYA", "Hi!")},MAYA,Hi!,1"])
   earlier = earlier_sheet(["main,2027-01-11,23:00,maya!,{name_of("maya!", "Hi!")},Hi!"])

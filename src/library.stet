@@ -1,4 +1,4 @@
-// The recordings that have been made already.
+// The recordings that have been made already, and what's known of how long recordings are.
 import ./recordings { Recording }
 import ./timing { Gap, Seconds, Voice }
 
@@ -9,6 +9,9 @@ pub type Library {
   pub readonly lengths: Map<Recording, Seconds> = Map(),
   // Their voices and words, sorted.
   index: List<(Text, Text)> = [],
+  // The longest length that the earlier playout list gives each recording. That doesn't make it a
+  // made one, and counts only if it isn't.
+  pub listed: Map<Recording, Seconds> = Map(),
 }
 
 pub fn Library.absent() -> Library { Library {} }

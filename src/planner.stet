@@ -297,6 +297,15 @@ pub fn plan(week: Week, rest: Duration) -> List<Link> {
     }
   }
 
+  // Nor does one whose length is known only from the earlier list, whichever gap it's in now.
+  claim every link in result {
+    every recording, seconds in week.library.listed {
+      if recordings.played_in(link) == recording and not week.library.lengths.has(recording) {
+        seconds <= link.gap.seconds
+      }
+    }
+  }
+
   // A pin that's true and fits is said alone, whatever the earlier list and the other gaps have.
   claim every link in result {
     if week.is_pinned(link.gap) {

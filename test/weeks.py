@@ -34,8 +34,11 @@ Gap = namedtuple("Gap", "feed at hundredths voice")
 Phrase = namedtuple("Phrase", "part words when priority")
 Recording = namedtuple("Recording", "voice words")
 # `library` has each made recording's hundredths, and `earlier` a recording or None by feed and
-# time. `pins` has a phrase's words by gap. Each is None if it isn't given.
-Week = namedtuple("Week", "shows gaps paces phrases library earlier pins", defaults=[None] * 3)
+# time. `listed` has the earlier list's longest hundredths by recording, and `pins` a phrase's words
+# by gap. Each is None if it isn't given.
+Week = namedtuple(
+    "Week", "shows gaps paces phrases library earlier listed pins", defaults=[None] * 4
+)
 
 
 def say_time(at):
@@ -270,6 +273,26 @@ def make_library(week, played):
     return library
 
 
+def edit_earlier_list(week, played):
+    """Changes some lengths in old.csv, often to the edge of a gap. Returns those that count."""
+    with open("old.csv", newline="", encoding="utf-8") as file:
+        header, *rows = csv.reader(file)
+    room = {(gap.feed, gap.at): gap.hundredths for gap in week.gaps}
+    listed = {}
+    for (gap, recording), row in zip(played.items(), rows, strict=True):
+        if random.random() < 0.2:
+            other = random.choice([0, *room.values()])
+            edge = random.choice([room.get((gap.feed, gap.at), 0), other])
+            row[6] = random.choice(["", seconds(edge), seconds(edge + 1)])
+        if recording and row[6] and (gap.feed, gap.at) in room:
+            listed[recording] = max(listed.get(recording, 0), int(row[6].replace(".", "")))
+    if random.random() < 0.1:
+        header[6], listed = "was", {}
+    with open("old.csv", "w", newline="", encoding="utf-8") as file:
+        csv.writer(file).writerows([header, *rows])
+    return listed
+
+
 def true_sayings(week, gap):
     blanks, conditions = truth_at(gap.at, week.shows[gap.feed], gap.feed)
     for phrase in week.phrases:
@@ -325,7 +348,8 @@ def measured(week, gap, words):
 
 
 def needs(week, gap, words):
-    return max(length(words, week.paces[gap.voice]), measured(week, gap, words) or 0)
+    heeded = measured(week, gap, words) or (week.listed or {}).get((gap.voice, words), 0)
+    return max(length(words, week.paces[gap.voice]), heeded)
 
 
 def pinned_words(week, gap):
@@ -379,7 +403,7 @@ def check_row(week, gap, row, suits):
         seen["too short" if sayings else "nothing true"] += 1
         return None, problem
 
-    lasts = measured(week, gap, words) or length(words, week.paces[gap.voice])
+    lasts = measured(week, gap, words) or needs(week, gap, words)
     assert row == cells + [name_of(gap.voice, words), seconds(lasts), words, ""], row
     assert lasts <= gap.hundredths, row
     assert words in suits, (row, suits)
@@ -388,6 +412,9 @@ def check_row(week, gap, row, suits):
         for phrase in allowed[0]:
             seen.update([*phrase.when, *re.findall(r"\{.*?\}", phrase.words)])
     seen["an exact fit"] += lasts == gap.hundredths
+    listed = (week.listed or {}).get((gap.voice, words), 0)
+    seen["an earlier length"] += lasts == listed > length(words, week.paces[gap.voice])
+    seen["an earlier length that the library overrules"] += listed > gap.hundredths
     seen["four parts"] += len(allowed[0]) == 4
     return Recording(gap.voice, words), None
 
@@ -517,7 +544,8 @@ def check_planning_again(week, played, has_pins=False):
     if has_library:
         week = week._replace(library=make_library(week, played))
     if has_earlier:
-        week = week._replace(earlier={(gap.feed, gap.at): played[gap] for gap in played})
+        earlier = {(gap.feed, gap.at): played[gap] for gap in played}
+        week = week._replace(earlier=earlier, listed=edit_earlier_list(week, played))
     return week, check_week(week)
 
 
@@ -539,6 +567,7 @@ cases = CONDITIONS + [f"{{{blank}}}" for blank in BLANKS]
 cases += ["nothing true", "too short", "an exact fit", "four parts", "a full week"]
 cases += ["kept", "changed", "fills half", "the longest", "reused", "rested", "an early repeat"]
 cases += ["a lead that can't be said alone"]
+cases += ["an earlier length", "an earlier length that the library overrules"]
 cases += ["pinned", "kept without its pin", "a pin that's too long", "a pin that's untrue"]
 assert all(seen[case] for case in cases), f"never met: {[case for case in cases if not seen[case]]}"
 print(f"Checked {WEEKS} weeks. The rarest case came up {min(seen[case] for case in cases)} times.")
