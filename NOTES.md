@@ -8,7 +8,8 @@
 
 ## Rules that must always hold
 1. Children are never told anything that isn't true on their feed, on that date.
-2. A link never runs over its gap, at the pace of the voice that reads it, or as it was measured.
+2. A link never runs over its gap, at the pace of the voice that reads it, or by any length that's
+   heeded for it: the library's, or else the earlier list's.
 3. Every gap gets exactly one recording, or is listed as unfilled.
 4. No gap is left unfilled if there's something true to say that fits.
 5. Nobody records a line that's never played, or records the same words twice.
@@ -41,6 +42,9 @@
 - Measured seconds have at most two decimals, as a gap's do. An empty library still has its header.
 - A library row with blank seconds isn't checked, and nor is an earlier row for a gap that has gone,
   beyond its feed, date and time.
+- An earlier `length` can be 0, and has to be seconds or blank even where it isn't heeded, as in an
+  `UNFILLED` row. A row with nothing but a length, such as a total, is skipped.
+- A script's "About 1.50 s" is always the estimate, even if the earlier list has a longer length.
 - The library that's written has just the four columns. Its scripted rows are in the scripts' order.
 - A word is a run of letters. "Twenty-five" is two, and each digit or sign such as & is one. Length
   is rounded up to a hundredth of a second, and pauses are taken to be part of a voice's pace.

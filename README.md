@@ -94,9 +94,10 @@ however recently it was heard. A row for both feeds pins both. The link is named
 taken from the library, like any other. Pinned gaps are settled first, and the others count them for
 reuse and rest.
 
-**A pinned phrase still has to be true, and to fit.** If it's too long, by its estimate or its
-measured length, or it isn't true on that feed, the gap is planned as if it had no pin. The summary
-says so, after any `Changed:` lines and before any `Unfilled:` lines. The exit code isn't affected.
+**A pinned phrase still has to be true, and to fit.** If it's too long, by its estimate or any
+length that's heeded for it, or it isn't true on that feed, the gap is planned as if it had no pin.
+The summary says so, after any `Changed:` lines and before any `Unfilled:` lines. The exit code
+isn't affected.
 
 ```
 Not pinned: Monday 2027-01-11 17:10 on main: it needs 3.50 s
@@ -150,9 +151,20 @@ Changed: Monday 2027-01-11 17:10 on main, from tom-2bb1b6694a91 to tom-0785d4e07
 ```
 
 Either name can be `UNFILLED`. A new gap gets no such line, and rows for gaps that have gone are
-ignored. A list that can't be read, two rows for one gap and a wrong name are mistakes.
+ignored. A list that can't be read, two rows for one gap, a wrong name and a `length` that isn't
+seconds are mistakes.
 
 A pin comes before `--keep`: where it holds, an old recording of other words no longer suits.
+
+Unless the library has a recording as made, its `length` in the earlier list is heeded, or the
+longest if its rows differ. It then fits a gap, any gap, only if both that and its estimate do, and
+the new list, `Not pinned:` and `Unfilled:` give the longer of the two. It's still unmade, so it's
+scripted if it's played. A blank cell or a missing column gives no length. This has two limits:
+- **The list can't tell a measurement from an estimate at an older pace,** so both count. If you
+  raise a voice's pace, its listed lines need as long as before, unless you blank their lengths.
+- **The list forgets a take that it no longer plays.** If you plan again from the new list, that
+  take is judged by its estimate alone, and may be put where it overruns. Only recorded.csv keeps a
+  length for good.
 
 ## What's proved, and what's tested
 The proofs start once your files have been read, and stop at the text that's ready to be saved or
@@ -169,7 +181,8 @@ Proved of the plan:
 - Unless it's pinned, a line includes a phrase whose priority is as high as any that's true and
   would fit alone, and a `main` one if there's a tie.
 - A line's words, at its voice's pace, take no longer than its gap, and nor does its measured length
-  if it's made. Counting the words is only tested.
+  if it's made, or else its length from the earlier list. Counting the words, and finding the
+  longest length in that list, are only tested.
 - Each gap appears exactly once, and is unfilled only if no true phrase would fit alone.
 - With `--keep`, once a gap's earlier recording is found to suit it, only that gap's own pin can
   replace it. That the program finds every recording that suits is only tested.
@@ -184,7 +197,8 @@ Proved of the plan:
 Proved of the files' text:
 - The playout list has one row for each gap, with its feed, date, time, seconds and voice, and
   either its recording's name, length and words or `UNFILLED`. The length is the measured one if
-  there is one. Writing a time as 07:05 and making a name are only tested.
+  it's made, or else the longer of its estimate and any earlier length. Writing a time as 07:05 and
+  making a name are only tested.
 - A voice's script has one entry for each recording that's played in that voice and isn't made, and
   none for any other. Just the voices with such a recording have a script. An entry has the
   recording's name, its words, and the seconds of the shortest gap that it's played in.
@@ -209,7 +223,8 @@ Only tested:
   fails or two runs race for it.
 - The whole program. test/weeks.py checks the files and summary of 300 made-up weeks against the
   rules on this page, and fails unless it hears every kind of blank and condition. It then edits
-  each week and plans it again, with a library, `--keep` or both, and once more with pins.
+  each week and plans it again, with a library, `--keep` or both, and once more with pins. The
+  earlier list's lengths are edited too.
   test/audit.py listens to every sentence in a week of 2,900 gaps, and plans it again with 50,000
   made recordings, and then with a pin in every gap. Each plan takes about a second or less.
 

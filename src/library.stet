@@ -35,15 +35,25 @@ pub fn Library.has_start(self, voice: Voice, start: Str) -> Bool {
 // Returns the shortest gap that these words could be played in.
 pub fn Library.room_needed(self, voice: Voice, text: Str) -> Seconds {
   estimate = voice.length(text)
-  max(estimate, @measured(voice, text) else return estimate)
+  recording = Recording { voice: voice.name, text }
+  heeded = @lengths.get(recording) else @listed.get(recording) else return estimate
+  max(estimate, heeded)
 }
 
 pub fn Library.fits(self, gap: Gap, text: Str) -> Bool {
-  // The estimate fits, and so does any take of those words in that voice.
-  claim result
-    == (gap.has_room_for(text) and every recording, seconds in @lengths {
-      if recording.voice == gap.voice.name and recording.text == text { seconds <= gap.seconds }
-    })
+  // The estimate fits, and so does any take of those words in that voice. If there's none, so does
+  // any length that the earlier list gives them.
+  spec takes_fit = every recording, seconds in @lengths {
+    if recording.voice == gap.voice.name and recording.text == text { seconds <= gap.seconds }
+  }
+
+  spec listed_fit = every recording, seconds in @listed {
+    if recording.voice == gap.voice.name and recording.text == text {
+      @lengths.has(recording) or seconds <= gap.seconds
+    }
+  }
+
+  claim result == (gap.has_room_for(text) and takes_fit and listed_fit)
 
   @room_needed(gap.voice, text) <= gap.seconds
 }

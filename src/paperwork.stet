@@ -4,7 +4,7 @@ import ./clock
 import ./library { Library }
 import ./planner { Link, Unfilled, Week }
 import ./recordings { Needed, Recording, is_needed_for, played_in }
-import ./timing { Gap, Voice }
+import ./timing { Gap, Seconds, Voice }
 
 pub data Document { name: Text, text: Text }
 
@@ -164,6 +164,13 @@ fn explain(why: Unfilled) -> Text {
   }
 }
 
+// A made recording's length is as it was measured. Any other's is its estimate, or what the earlier
+// list gives if that's longer.
+spec fn length_to_list(recording: Recording, voice: Voice, library: Library) -> Seconds {
+  estimate = voice.length(recording.text)
+  library.lengths.get(recording) else max(estimate, library.listed.get(recording) else estimate)
+}
+
 // A row gives its gap, and either the recording that's played there or the word UNFILLED.
 spec fn is_row_for(row: [Text], link: Link, library: Library) -> Bool {
   gap = link.gap
@@ -175,7 +182,7 @@ spec fn is_row_for(row: [Text], link: Link, library: Library) -> Bool {
     and row[4] == gap.voice.name
     and if played_in(link) is some(recording) {
       row[5] == recording.name()
-        and row[6] == "{library.lengths.get(recording) else gap.voice.length(recording.text)}"
+        and row[6] == "{length_to_list(recording, gap.voice, library)}"
         and row[7] == recording.text
         and row[8] == ""
     } else {
@@ -242,7 +249,7 @@ fn playout_row(link: Link, library: Library) -> List<Text> {
 fn outcome_cells(link: Link, library: Library) -> List<Text> {
   if link.outcome is :unfilled(why) { return ["UNFILLED", "", "", explain(why)] }
   recording = played_in(link) else panic("the gap is filled")
-  length = library.lengths.get(recording) else link.gap.voice.length(recording.text)
+  length = library.lengths.get(recording) else library.room_needed(link.gap.voice, recording.text)
   [recording.name(), "{length}", recording.text, ""]
 }
 

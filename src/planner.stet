@@ -203,7 +203,7 @@ fn write_line(
     else lines.compose(gap, offers, line => is_playable(gap, line, library, history, rest))
 }
 
-// Returns whether the line has had its rest, and fits even if it's made.
+// Returns whether the line has had its rest, and fits by every length that's heeded for it.
 fn is_playable(gap: Gap, line: Line, library: Library, history: History, rest: Duration) -> Bool {
   history.line_distance(gap, line) >= rest and library.fits(gap, line.text())
 }
