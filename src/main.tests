@@ -609,3 +609,35 @@ test "an earlier length holds in every gap and in the new list, and its recordin
       and csv.rows(library, ',')[1..] == [["maya-30b66ac3cde5", "Maya", "Here's Moon Bear!", ""]]
   })
 }
+
+const just_starting = "main,We're just starting for today!,opening,1"
+
+test "a channel that's on round the clock isn't said to be starting on its first day"
+    with scenarios {
+  with_week(() => {
+    write_week(
+      ["2027-01-11,00:00,1440,Pip,", "2027-01-12,00:00,1440,Pip,"],
+      gaps: ["2027-01-11,00:00,6,Maya,", "2027-01-12,00:00,6,Maya,"],
+      phrases: [just_starting, `main,Here's {next}!,,`],
+    )
+    expect run_command("week out").exit_code == 0
+    expect read_file("out/playout.csv") is some(playout)
+      and csv.rows(playout, ',')[1..].map(row => row[7]) == List.filled(4, "Here's Pip!")
+  })
+}
+
+test "a feed opens from 04:00 on the first date, and at any time on a later one" with scenarios {
+  with_week(() => {
+    write_week(
+      ["2027-01-11,03:00,10,Pip,", "2027-01-12,00:00,10,Pip,"],
+      gaps: ["2027-01-11,03:00,6,Maya,", "2027-01-12,00:00,6,Maya,"],
+      phrases: [just_starting],
+    )
+    stdout = """
+      Filled 3 of 4 gaps with 1 recording.
+      Unfilled: Monday 2027-01-11 03:00 on main, 6.00 s: no phrase is true here
+
+      """
+    expect run_command("week") == CommandResult { exit_code: 1, stdout }
+  })
+}
