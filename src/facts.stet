@@ -163,6 +163,23 @@ pub proof fn stays_true_whatever_follows(
   claim is_true(fact, shown, feed, at)
 }
 
+// The channel was on before the first day that's listed, too. Whatever it showed then, if that was
+// over before 04:00, a child is welcomed only to a feed that really is coming on air.
+pub proof fn opens_whatever_came_before(
+  listed: [Show],
+  first_day: Int,
+  shown: Schedule,
+  feed: Feed,
+  at: Minute,
+) {
+  require every show in listed { first_day <= day_number(show.start) }
+  require every show in shown.shows { listed.has(show) or show.end < first_day * 1440 + 4 * 60 }
+
+  require every show in listed { shown.shows.has(show) }
+  require is_true(:opening, listed, feed, at)
+  claim is_off_air(shown, feed, at - 1, at)
+}
+
 fn shows_tomorrow(schedule: Schedule, feed: Feed, at: Minute) -> List<Show> {
   schedule.shows.filter(show => show.feed == feed and day_number(show.start) == day_number(at) + 1)
 }

@@ -52,9 +52,11 @@ def say_time(at):
     return f"{amount} to {NUMBERS[(at.hour + 1) % 12]}"
 
 
-def truth_at(at, shows, feed):
+def truth_at(at, schedule, feed):
     """Returns what goes in each blank, or None, and whether each condition holds."""
-    midnight = at.replace(hour=0, minute=0)
+    shows, midnight = schedule[feed], at.replace(hour=0, minute=0)
+    first_start = min((show.start for show in schedule["main"] + schedule["plus1"]), default=at)
+    is_too_early = at.date() == first_start.date() and at.hour < 4
     is_listed = any(show.start >= midnight + HOUR * (feed == "plus1") for show in shows)
 
     def first(is_wanted):
@@ -99,7 +101,7 @@ def truth_at(at, shows, feed):
         "next back tomorrow": first_tomorrow(next_),
         "last before 19:00": is_last_before(midnight + 19 * HOUR),
         "last before 24:00": is_last_before(midnight + DAY),
-        "opening": not previous and not is_on_air(midnight, at),
+        "opening": not previous and not is_on_air(midnight, at) and not is_too_early,
         "closing": is_listed and not is_on_air(at, midnight + DAY),
         "back later": not next_ and is_on_air(at, midnight + DAY),
         "open tomorrow": first(is_tomorrow),
@@ -114,7 +116,7 @@ def truth_at(at, shows, feed):
     return blanks, conditions
 
 
-BLANKS, CONDITIONS = map(list, truth_at(datetime(2027, 1, 11), [], "main"))
+BLANKS, CONDITIONS = map(list, truth_at(datetime(2027, 1, 11), {"main": [], "plus1": []}, "main"))
 
 
 def write(name, header, rows):
@@ -133,7 +135,7 @@ def some_time_after(at):
     if random.random() < 0.4:
         return at + random.choice([1, 7, 15, 30, 60, random.randint(1, 600)]) * MINUTE
     midnight = at.replace(hour=0, minute=0)
-    hours = [0, 11, 12, 16.5, 17, 17.5, 18, 19, 23]
+    hours = [0, 3, 4, 11, 12, 16.5, 17, 17.5, 18, 19, 23]
     edges = [midnight + day * DAY + hour * HOUR for day in (0, 1) for hour in hours]
     edge = random.choice([edge for edge in edges if edge > at + MINUTE][:3])
     return edge + random.choice([-1, 0, 0, 0, 0, 1]) * MINUTE
@@ -294,7 +296,7 @@ def edit_earlier_list(week, played):
 
 
 def true_sayings(week, gap):
-    blanks, conditions = truth_at(gap.at, week.shows[gap.feed], gap.feed)
+    blanks, conditions = truth_at(gap.at, week.shows, gap.feed)
     for phrase in week.phrases:
         names = re.findall(r"\{(.*?)\}", phrase.words)
         if all(conditions[name] for name in phrase.when) and all(blanks[name] for name in names):
