@@ -45,7 +45,7 @@ Four CSV files in one folder, in UTF-8. They need all of these columns, and gaps
   programme starts or ends. Between programmes that don't touch, the feed is off air.
 - Give whole days, from midnight to midnight on the main feed. Add the day after the week, so that
   its last day can talk about tomorrow. If either feed is on air at midnight as the week starts, add
-  the day before too, or `opening` may be said on a feed that has already been on that day.
+  the day before too ([why](#three-limits)).
 
 ### Phrases
 A line has at most one phrase of each `part`, in the order `hello`, `recap`, `main`, `goodbye`. Of
@@ -104,7 +104,11 @@ Not pinned: Monday 2027-01-11 17:10 on main: it needs 3.50 s
 Not pinned: Monday 2027-01-11 19:45 on plus1: it isn't true there
 ```
 
-### Two limits
+### Three limits
+- **The schedule can't show what was on before it.** So on the first date on which any programme
+  starts, `opening` doesn't hold before 04:00 on either feed, even if the feed does open then. From
+  04:00 it's still said at a feed's first listed programme, though that feed may have been on since
+  midnight with programmes that you didn't list. Listing the day before avoids both.
 - **The day changes at midnight,** even on a feed that's still on air. If it closes at 00:30 and
   opens at 07:00, that's `back later` and `morning`, and not `closing`. This sign-off reads well
   then, and its priority puts it ahead of a goodbye such as "Have a lovely day!":
@@ -188,11 +192,13 @@ Proved of the plan:
   replace it. That the program finds every recording that suits is only tested.
 - `last before` a given time holds at no more than one gap a day on a feed, and nothing is on for
   the rest of the day after `closing`.
-- `opening` holds just where a feed comes on air, with nothing listed for it since midnight.
-  `{opening time}` and `{first tomorrow}` give that time and programme tomorrow, if there's one.
+- `opening` holds just where a feed comes on air, with nothing listed for it since midnight, except
+  before 04:00 on the first date. `{opening time}` and `{first tomorrow}` give that time and
+  programme tomorrow, if there's one.
 - What's said stays true whatever the channel shows after the last day that you list, as long as
-  you list whole days. That doesn't go for the time before the first day, when both feeds are taken
-  to be off air. So `opening` can be untrue on the first day.
+  you list whole days.
+- Where `opening` holds, the feed really is coming on air, as long as whatever you left out was over
+  before 04:00 on the first date. It may still have been on earlier that night.
 
 Proved of the files' text:
 - The playout list has one row for each gap, with its feed, date, time, seconds and voice, and

@@ -34,6 +34,13 @@ spec fn is_yet_to_open(shows: [Show], feed: Feed, at: Minute) -> Bool {
     and not any show in shows { show.feed == feed and day_number(at) * 1440 < show.end <= at }
 }
 
+// Returns whether it's before 04:00 on the first date on which any programme starts, on either
+// feed. The schedule can't show whether a feed is still on from the night before then.
+spec fn is_first_night(shows: [Show], at: Minute) -> Bool {
+  at < day_number(at) * 1440 + 4 * 60
+    and not any show in shows { day_number(show.start) < day_number(at) }
+}
+
 // Returns whether the schedule reaches this day, so that it can tell what isn't on. What spills
 // past midnight from the evening before doesn't count.
 spec fn is_day_listed(shows: [Show], feed: Feed, at: Minute) -> Bool {
@@ -90,6 +97,7 @@ pub spec fn is_true(fact: Fact, shows: [Show], feed: Feed, at: Minute) -> Bool {
       and not any show in shows { show.feed == feed and at < show.start < midnight + bedtime }
     :opening => (any show in shows { show.feed == feed and show.start == at })
       and is_yet_to_open(shows, feed, at)
+      and not is_first_night(shows, at)
     :closing => is_day_listed(shows, feed, at)
       and (any show in shows { show.feed == feed and show.end == at })
       and not any show in shows { show.feed == feed and at <= show.start < midnight + 1440 }
@@ -120,12 +128,14 @@ spec fn is_off_air(schedule: Schedule, feed: Feed, from: Int, until: Int) -> Boo
 }
 
 // A child is welcomed to the day only if there has been nothing to watch yet, and always is if the
-// feed comes on air then.
+// feed comes on air then, unless that's before 04:00 on the first date.
 pub proof fn opening_is_first(schedule: Schedule, show: Show) {
   require schedule.shows.has(show)
   claim is_true(:opening, schedule.shows, show.feed, show.start)
     == (is_off_air(schedule, show.feed, day_number(show.start) * 1440, show.start)
-      and is_off_air(schedule, show.feed, show.start - 1, show.start))
+      and is_off_air(schedule, show.feed, show.start - 1, show.start)
+      and (show.start.floor_mod(1440) >= 4 * 60
+        or any other in schedule.shows { other.start < day_number(show.start) * 1440 }))
 }
 
 // A child who is told when tomorrow opens, or with what, finds the feed coming on air then, and has
@@ -230,6 +240,7 @@ pub type Situation {
   later_today: List<Show>,
   tomorrow: List<Show>,
   is_day_listed: Bool,
+  is_first_night: Bool,
 }
 
 // Returns whether it gives the same answers as the whole schedule would.
@@ -268,6 +279,8 @@ pub fn Situation.new(schedule: Schedule, feed: Feed, at: Minute) -> Situation {
     is_day_listed: schedule.shows.any(show => {
       show.feed == feed and show.start >= today * clock.day + feed.delay
     }),
+    is_first_night: clock.time_of_day(at) < 4 * clock.hour
+      and schedule.shows.all(show => show.start >= today * clock.day),
   }
 }
 
@@ -295,7 +308,8 @@ pub fn Situation.holds(self, fact: Fact) -> Bool {
       and @next is some(show)
       and clock.time_of_day(@at) + (show.end - show.start) <= bedtime
       and @later_today.all(later => clock.time_of_day(later.start) >= bedtime)
-    :opening => @next is not none and @previous is none and @ended_today.is_empty()
+    :opening =>
+      @next is not none and @previous is none and @ended_today.is_empty() and not @is_first_night
     :closing =>
       @is_day_listed and @previous is not none and @next is none and @later_today.is_empty()
     :pausing => @previous is not none and @next is none and not @later_today.is_empty()

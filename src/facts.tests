@@ -84,3 +84,21 @@ test "a day isn't called over when the schedule has only its spill from the even
   expect Situation(schedule, :main, on(6, on_main)).holds(fact)
   expect not Situation(schedule, :plus1, on(7, on_later)).holds(fact)
 }
+
+test "on the first date, a feed opens only from 04:00 on its own clock" {
+  (time, on_main, on_later) = each(
+    ("00:00", false, false),
+    ("02:59", false, false),
+    ("03:59", false, true),
+    ("04:00", true, true),
+  )
+  schedule = on_both_feeds([(1, time, 30, "Pip"), (0, time, 30, "Pip")])
+  expect Situation(schedule, :main, on(0, time)).holds(:opening) == on_main
+  expect Situation(schedule, :plus1, on(0, time) + 60).holds(:opening) == on_later
+  expect Situation(schedule, :main, on(1, time)).holds(:opening)
+}
+
+test "the first date is the same for both feeds" {
+  schedule = on_both_feeds([(0, "23:30", 30, "Owls")])
+  expect Situation(schedule, :plus1, on(1, "00:30")).holds(:opening)
+}

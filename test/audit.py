@@ -34,6 +34,8 @@ def is_time(words, moment):
 
 
 def is_first(feed, at):
+    if at < MONDAY + 4 * HOUR:
+        return False  # The feed may still be on from Sunday.
     midnight = at.replace(hour=0, minute=0)
     return at not in ends[feed] and not any(midnight < end < at for end in ends[feed])
 
