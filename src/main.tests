@@ -641,3 +641,17 @@ test "a feed opens from 04:00 on the first date, and at any time on a later one"
     expect run_command("week") == CommandResult { exit_code: 1, stdout }
   })
 }
+
+test "pins under another heading, or none, get a warning and change nothing" with scenarios {
+  heading = each("says", "")
+  with_week(() => {
+    write_week(two_shows, gaps: [], phrases: [`main,Here's {next}!,,`])
+    row = `2027-01-11,07:10,6,Maya,,Here's {next}!`
+    write_file("week/gaps.csv", "date,time,seconds,voice,feed,{heading}\n{row}\n")
+    expect run_command("week") == CommandResult {
+      stdout: "Filled 2 of 2 gaps with 1 recording.\n",
+      stderr: `between-shows: warning: gaps.csv, line 2: "Here's {next}!" is a phrase, `
+        + "but its column isn't called say\n",
+    }
+  })
+}
