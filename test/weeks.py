@@ -121,7 +121,7 @@ BLANKS, CONDITIONS = map(list, truth_at(datetime(2027, 1, 11), {"main": [], "plu
 
 def write(name, header, rows):
     with open(f"week/{name}.csv", "w", newline="", encoding="utf-8") as file:
-        csv.writer(file).writerows([header.split(), *random.sample(rows, len(rows))])
+        csv.writer(file).writerows([header.split(" "), *random.sample(rows, len(rows))])
 
 
 def date_and_time(at):
@@ -236,17 +236,30 @@ def edit_week(week):
 
 
 def pin_some_gaps(week):
-    """Pins a third of the gaps, most to a phrase that's true there, and writes them again."""
+    """Pins a third of the gaps, most to a phrase that's true there, and writes them again.
+
+    Other columns have notes, some of which are a phrase's words, or nearly. Now and then the pins
+    are under a wrong heading too.
+    """
     pins, rows = {}, []
+    others = random.sample(["notes", "pin", "words", "", ""], random.randint(0, 3))
+
+    def notes():
+        words = random.choice(week.phrases).words if week.phrases else ""
+        alike = [words, f" {words} ".replace(" ", " \n"), words.upper(), words[:-1], "\a"]
+        return [random.choice(alike) if random.random() < 0.2 else "" for _ in others]
+
     for gap in week.gaps:
         true = [phrase for phrase, _ in true_sayings(week, gap)]
         if week.phrases and random.random() < 1 / 3:
             choices = true if true and random.random() < 0.7 else week.phrases
             pins[gap] = random.choice(choices).words
         cells = gap.hundredths / 100, gap.voice, gap.feed, pins.get(gap, "")
-        rows.append((*date_and_time(gap.at), *cells))
-    write("gaps", "date time seconds voice feed say", rows)
-    return week._replace(pins=pins)
+        rows.append((*date_and_time(gap.at), *cells, *notes()))
+    rows.append([""] * 6 + notes())
+    heading = random.choice(["says", ""]) if random.random() < 0.1 else "say"
+    write("gaps", " ".join(["date time seconds voice feed", heading, *others]), rows)
+    return week._replace(pins=pins if heading == "say" else {})
 
 
 def make_library(week, played):
@@ -490,13 +503,41 @@ def check_library(made, scripted):
     assert list(csv.reader(text[1:].splitlines())) == [header, *rows], (text, rows)
 
 
+def gap_warnings(week):
+    """Every column that has a phrase's words is either the pins, or is pointed out once."""
+    with open("week/gaps.csv", newline="", encoding="utf-8") as file:
+        reader = csv.reader(file)
+        header = next(reader)
+        ignored = [column for column in range(5, len(header)) if header[column] != "say"]
+        line = 2
+        for row in reader:
+            for column in list(ignored):
+                words = " ".join(row[column].split())
+                if any(phrase.words == words for phrase in week.phrases):
+                    ignored.remove(column)
+                    seen["a phrase beside say" if "say" in header else "a wrong heading"] += 1
+                    problem = "is a phrase, but its column isn't called say"
+                    yield f'gaps.csv, line {line}: "{words}" {problem}'
+            line = reader.line_num + 1
+
+
+def phrase_warnings(week):
+    titles = {show.title for shows in week.shows.values() for show in shows}
+    with open("week/phrases.csv", newline="", encoding="utf-8") as file:
+        for row in csv.DictReader(file):
+            for title in re.findall(r" is ([^;]+)", row["when"]):
+                if title not in titles:
+                    yield f'the phrase "{row["words"]}" needs {title}, which isn\'t in the schedule'
+
+
 def check_week(week):
     """Returns the recording in each gap, or None."""
     hours = random.choice([0, 3, 168])
     command = [os.environ["PROGRAM"], "week", "out", "--rest", str(hours)]
     command += [] if week.earlier is None else ["--keep", "old.csv"]
     run = subprocess.run(command, capture_output=True, encoding="utf-8")
-    assert all(": warning: " in line for line in run.stderr.splitlines()), run
+    warnings = [*gap_warnings(week), *phrase_warnings(week)]
+    assert run.stderr.splitlines() == [f"between-shows: warning: {w}" for w in warnings], warnings
     with open("out/playout.csv", newline="", encoding="utf-8") as file:
         header, *rows = csv.reader(file)
     assert header == "feed date time gap voice recording length words problem".split()
@@ -571,5 +612,6 @@ cases += ["kept", "changed", "fills half", "the longest", "reused", "rested", "a
 cases += ["a lead that can't be said alone"]
 cases += ["an earlier length", "an earlier length that the library overrules"]
 cases += ["pinned", "kept without its pin", "a pin that's too long", "a pin that's untrue"]
+cases += ["a wrong heading", "a phrase beside say"]
 assert all(seen[case] for case in cases), f"never met: {[case for case in cases if not seen[case]]}"
 print(f"Checked {WEEKS} weeks. The rarest case came up {min(seen[case] for case in cases)} times.")
