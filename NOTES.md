@@ -1,10 +1,7 @@
 # Notes
 
 ## Open questions about the spec
-- **What if a pinned phrase isn't true at its gap?** The ticket doesn't say, and rule 1 comes first.
-  If a condition doesn't hold or a blank can't be filled, the gap is planned as if it had no pin,
-  and gets a `Not pinned:` line that ends "it isn't true there", even if it's too long as well. That
-  isn't a mistake in the input, so a row for both feeds still pins the one where it's true.
+None.
 
 ## Rules that must always hold
 1. Children are never told anything that isn't true on their feed, on that date.
@@ -54,6 +51,10 @@
   written for a shorter one only if that line is made, pinned or kept.
 - A pin matches a phrase's words exactly, capitals included, apart from extra spaces. If several
   phrases have those words, it's enough that one is true.
+- A pin that's both untrue and too long is reported as untrue. A row for both feeds still pins the
+  one where it's true.
+- Warnings about gaps.csv's columns come before those about phrases, by line and then from left to
+  right. A phrase's words get one even in a row that has no gap.
 - A gap that loses its pin is planned like any other, so it can keep its earlier recording, or say
   the pinned phrase as part of a line that fits. It gets its `Not pinned:` line either way.
 - If no other line is possible, a recording is repeated before its rest is over. A longer gap

@@ -94,6 +94,14 @@ however recently it was heard. A row for both feeds pins both. The link is named
 taken from the library, like any other. Pinned gaps are settled first, and the others count them for
 reuse and rest.
 
+In case the heading is wrong, each ignored column of gaps.csv that has a phrase's words gets a
+warning, at its first such row. Warnings go to standard error, and change no file, summary or exit
+code.
+
+```
+between-shows: warning: gaps.csv, line 2: "Here's {next}!" is a phrase, but its column isn't called say
+```
+
 **A pinned phrase still has to be true, and to fit.** If it's too long, by its estimate or any
 length that's heeded for it, or it isn't true on that feed, the gap is planned as if it had no pin.
 The summary says so, after any `Changed:` lines and before any `Unfilled:` lines. The exit code

@@ -7,7 +7,7 @@ import ./phrases { Part, Phrase }
 import ./planner { Earlier, Pins, Week }
 import ./recordings { Recording }
 import ./schedule { Feed, Schedule, Show }
-import ./sheets { Row, Sheet }
+import ./sheets { Cell, Row, Sheet }
 import ./timing { Gap, Pace, Seconds, Voice }
 
 pub data Files {
@@ -22,15 +22,25 @@ pub data Files {
 pub fn read_week(files: Files) -> Week {
   shows = read_schedule(files.schedule)
   voices = read_voices(files.voices)
-  gap_rows = files.gaps.rows(["date", "time", "seconds", "voice", "feed"], optional: ["say"])
+  gap_columns: List<Str> = ["date", "time", "seconds", "voice", "feed"]
+  gap_rows = files.gaps.rows(gap_columns, optional: ["say"])
   gaps = read_gaps(gap_rows, shows, voices)
   book = read_phrases(files.phrases)
   pins = read_pins(gap_rows, book)
+  stray_pins = find_stray_pins(files.gaps.other_cells(gap_columns + ["say"]), book)
   var library = read_library(files.recorded, voices)
   (earlier, listed) = read_earlier(files.earlier, gaps, voices)
   library.listed = listed
   named = library.lengths.keys() + earlier.values().filter_map(recording => recording)
-  Week { schedule: shows, gaps: spelled_as_in(named, gaps), phrases: book, library, earlier, pins }
+  Week {
+    schedule: shows,
+    gaps: spelled_as_in(named, gaps),
+    phrases: book,
+    library,
+    earlier,
+    pins,
+    stray_pins,
+  }
 }
 
 // Spells each gap's voice as the last of its recordings does. Their names depend on the spelling,
@@ -160,12 +170,14 @@ fn parse_priority(text: Str) -> Size? {
   if text.is_empty() { 0 } else { Size.of(try text.to_int()) }
 }
 
+fn is_phrase(words: Str, book: [Phrase]) -> Bool { book.any(phrase => phrase.pattern == words) }
+
 fn read_pins(gap_rows: [Row], book: [Phrase]) -> Pins {
   var pins: Pins = Map()
   for row in gap_rows {
     pattern = row.cell("say")
     if pattern.is_empty() { continue }
-    if not book.any(phrase => phrase.pattern == pattern) {
+    if not is_phrase(pattern, book) {
       fail row.expected("say", "the words of one of the phrases, or blank")
     }
 
@@ -173,6 +185,16 @@ fn read_pins(gap_rows: [Row], book: [Phrase]) -> Pins {
   }
 
   pins
+}
+
+// Returns the first cell in each column that has a phrase's words.
+fn find_stray_pins(ignored: [Cell], book: [Phrase]) -> List<Cell> {
+  var found = List<Cell>(), columns = Set<Size>()
+  for cell in ignored {
+    if is_phrase(cell.text, book) and columns.add(cell.column) { found.push(cell) }
+  }
+
+  found
 }
 
 fn read_library(file: Sheet?, voices: Map<Text, Voice>) -> Library {

@@ -118,6 +118,21 @@ test "a pin in a row with no gap is a mistake, and isn't skipped" {
   expect pins_in([",,,,,Hello!"]) fails sheets.Mistake { file: "g", line: 2, .. }
 }
 
+test "each ignored column's first phrase is found, as a pin would be, even in a row with no gap" {
+  text = """
+    notes,date,time,seconds,voice,feed, Say ,,,pin
+    hello!,2027-01-11,23:00,5,Maya,,Hello!,, Hello! ,Hello
+    \u{1b},2027-01-11,23:30,5,Maya,,,,Hello!,Hello! Hello!
+    ,,,,,,,Hello!,,
+    """
+  week = read_week(Files { ..files_with(words: "main,Maya,,"), gaps: Sheet { name: "g", text } })
+  expect week.stray_pins == [
+    Cell { file: "g", line: 2, column: 8, text: "Hello!" },
+    Cell { file: "g", line: 4, column: 7, text: "Hello!" },
+  ]
+  expect week.pins.size == 2
+}
+
 fn name_of(voice: Str, text: Str) -> Text { Recording { voice, text }.name() }
 
 fn library_sheet(rows: [Text]) -> Sheet {

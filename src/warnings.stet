@@ -1,10 +1,11 @@
-// The program knows what a phrase claims only from its blanks and conditions. This looks for plain
-// words that seem to claim more. It can only guess, so it warns and doesn't refuse.
+// Looks for input that may not do what the producer meant. It can only guess, so it warns and
+// doesn't refuse.
 import unicode
 import ./clock
 import ./facts { Fact }
 import ./phrases { Phrase }
 import ./planner { Week }
+import ./sheets { Cell }
 
 type Topic = tomorrow | time_of_day | day_of_week
 
@@ -61,6 +62,8 @@ fn mentions(title: Str, plain: [Text]) -> List<Span> {
   found
 }
 
+// The program knows what a phrase claims only from its blanks and conditions. This looks for plain
+// words that seem to claim more.
 fn warnings_about(phrase: Phrase, titles: Set<Text>) -> List<Text> {
   var found = List<Text>(), plain = List<Text>(), checked = List<Span>()
   for piece in phrase.pieces {
@@ -91,7 +94,12 @@ fn warnings_about(phrase: Phrase, titles: Set<Text>) -> List<Text> {
   found.map(warning => "the phrase \"{phrase.pattern}\" {warning}")
 }
 
+fn stray_pin_warning(cell: Cell) -> Text {
+  "{cell.file}, line {cell.line}: \"{cell.text}\" is a phrase, but its column isn't called say"
+}
+
 pub fn find(week: Week) -> List<Text> {
   titles = Set.of(week.schedule.shows.map(show => show.title))
-  week.phrases.flat_map(phrase => warnings_about(phrase, titles))
+  week.stray_pins.map(cell => stray_pin_warning(cell))
+    + week.phrases.flat_map(phrase => warnings_about(phrase, titles))
 }
