@@ -655,3 +655,17 @@ test "pins under another heading, or none, get a warning and change nothing" wit
     }
   })
 }
+
+test "a phrase that's true at no gap gets a warning, and changes nothing" with scenarios {
+  when = each("saturday; sunday", "from 22:00; before 02:00", "last before 7:00")
+  with_week(() => {
+    write_week(two_shows, gaps: ["2027-01-11,07:10,6,Maya,"], phrases: [
+      `main,Here's {next}!,,`,
+      "hello,Hooray!,{when},",
+    ])
+    expect run_command("week") == CommandResult {
+      stdout: "Filled 2 of 2 gaps with 1 recording.\n",
+      stderr: "between-shows: warning: the phrase \"Hooray!\" is true at no gap\n",
+    }
+  })
+}
