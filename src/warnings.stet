@@ -98,7 +98,20 @@ fn stray_pin_warning(cell: Cell) -> Text {
   "{cell.file}, line {cell.line}: \"{cell.text}\" is a phrase, but its column isn't called say"
 }
 
+spec fn is_true_nowhere(phrase: Phrase, week: Week) -> Bool {
+  every gap in week.gaps { not phrase.is_true(week.schedule.shows, gap.feed, gap.at) }
+}
+
+fn never_true_warning(phrase: Phrase) -> Text {
+  "the phrase \"{phrase.pattern}\" is true at no gap"
+}
+
 pub fn find(week: Week) -> List<Text> {
+  // The producer is told of every phrase that can't be said this week, whatever the cause.
+  claim every phrase in week.phrases {
+    if is_true_nowhere(phrase, week) { result.has(never_true_warning(phrase)) }
+  }
+
   titles = Set.of(week.schedule.shows.map(show => show.title))
   week.stray_pins.map(cell => stray_pin_warning(cell))
     + week.phrases.flat_map(phrase => warnings_about(phrase, titles))

@@ -523,11 +523,15 @@ def gap_warnings(week):
 
 def phrase_warnings(week):
     titles = {show.title for shows in week.shows.values() for show in shows}
+    true = {(p.words, "; ".join(p.when)) for gap in week.gaps for p, _ in true_sayings(week, gap)}
     with open("week/phrases.csv", newline="", encoding="utf-8") as file:
         for row in csv.DictReader(file):
             for title in re.findall(r" is ([^;]+)", row["when"]):
                 if title not in titles:
                     yield f'the phrase "{row["words"]}" needs {title}, which isn\'t in the schedule'
+            if (row["words"], row["when"]) not in true:
+                seen["true at no gap"] += 1
+                yield f'the phrase "{row["words"]}" is true at no gap'
 
 
 def check_week(week):
@@ -612,6 +616,6 @@ cases += ["kept", "changed", "fills half", "the longest", "reused", "rested", "a
 cases += ["a lead that can't be said alone"]
 cases += ["an earlier length", "an earlier length that the library overrules"]
 cases += ["pinned", "kept without its pin", "a pin that's too long", "a pin that's untrue"]
-cases += ["a wrong heading", "a phrase beside say"]
+cases += ["a wrong heading", "a phrase beside say", "true at no gap"]
 assert all(seen[case] for case in cases), f"never met: {[case for case in cases if not seen[case]]}"
 print(f"Checked {WEEKS} weeks. The rarest case came up {min(seen[case] for case in cases)} times.")
