@@ -78,6 +78,13 @@ Put conditions in `when`, with `;` between them.
 words such as "tomorrow", "bedtime" or a title have no condition, but it can't understand English.
 So it doesn't notice the wrong condition of the right kind, as in "Good morning!" with `evening`.
 
+It also warns about each row that's true at none of the gaps, on either feed, as one with
+`saturday; sunday` is. Length and priority play no part in that.
+
+```
+between-shows: warning: the phrase "Hooray!" is true at no gap
+```
+
 ### Pinning a phrase to a gap
 To choose what a link says, add a `say` column to gaps.csv. A cell has the words of one of your
 phrases, just as in phrases.csv, blanks and all. A blank cell pins nothing, and words that no phrase
@@ -189,6 +196,7 @@ Proved of the plan:
   a time or a day into English is only tested, for all 720 times and all seven days.
 - A pinned phrase that's true and fits is said alone. Every other pin gets a `Not pinned:` line in
   the summary. The day, time, feed and reason in that line are only tested.
+- Every phrase that's true at no gap gets a warning. That no other phrase gets one is only tested.
 - A line has at most one phrase of each part, in order, whether it's new, reused, made or kept.
 - Unless it's pinned, a line includes a phrase whose priority is as high as any that's true and
   would fit alone, and a `main` one if there's a tie.
@@ -232,13 +240,13 @@ Only tested:
 - That a phrase whose take ran long is still said as part of another line, if one fits.
 - The rest of the files: their headers, the order of the playout list and scripts, a script's other
   wording, the reason that a gap is unfilled, and that the library lists a scripted recording once.
-- The warnings, the rest of the summary, printing it, and the exit code.
+- The other warnings, their order, the rest of the summary, printing them, and the exit code.
 - That the folder is written whole or not at all, and never over earlier scripts, even if the power
   fails or two runs race for it.
-- The whole program. test/weeks.py checks the files and summary of 300 made-up weeks against the
-  rules on this page, and fails unless it hears every kind of blank and condition. It then edits
-  each week and plans it again, with a library, `--keep` or both, and once more with pins. The
-  earlier list's lengths are edited too.
+- The whole program. test/weeks.py checks the files, summary and warnings of 300 made-up weeks
+  against the rules on this page, and fails unless it hears every kind of blank and condition. It
+  then edits each week and plans it again, with a library, `--keep` or both, and once more with
+  pins. The earlier list's lengths are edited too.
   test/audit.py listens to every sentence in a week of 2,900 gaps, and plans it again with 50,000
   made recordings, and then with a pin in every gap. Each plan takes about a second or less.
 

@@ -2,10 +2,11 @@
 // doesn't refuse.
 import unicode
 import ./clock
-import ./facts { Fact }
+import ./facts { Fact, Situation }
 import ./phrases { Phrase }
 import ./planner { Week }
 import ./sheets { Cell }
+import ./timing { Gap }
 
 type Topic = tomorrow | time_of_day | day_of_week
 
@@ -98,8 +99,35 @@ fn stray_pin_warning(cell: Cell) -> Text {
   "{cell.file}, line {cell.line}: \"{cell.text}\" is a phrase, but its column isn't called say"
 }
 
-spec fn is_true_nowhere(phrase: Phrase, week: Week) -> Bool {
-  every gap in week.gaps { not phrase.is_true(week.schedule.shows, gap.feed, gap.at) }
+spec fn is_true_at(phrase: Phrase, gap: Gap, week: Week) -> Bool {
+  opaque
+  phrase.is_true(week.schedule.shows, gap.feed, gap.at)
+}
+
+fn untrue_at(phrases: [Phrase], gap: Gap, week: Week) -> List<Phrase> {
+  claim every phrase: Phrase {
+    result.has(phrase) == (phrases.has(phrase) and not is_true_at(phrase, gap, week))
+  }
+
+  situation = Situation(week.schedule, gap.feed, gap.at)
+  phrases.filter(phrase => phrase.say(situation) is none)
+}
+
+fn never_true_phrases(week: Week) -> List<Phrase> {
+  claim every phrase in week.phrases {
+    result.has(phrase) == every gap in week.gaps { not is_true_at(phrase, gap, week) }
+  }
+
+  var left = copy week.phrases
+  for done, gap in week.gaps {
+    invariant every phrase in week.phrases {
+      left.has(phrase) == every other in week.gaps[..done] { not is_true_at(phrase, other, week) }
+    }
+
+    if not left.is_empty() { left = untrue_at(left, gap, week) }
+  }
+
+  left
 }
 
 fn never_true_warning(phrase: Phrase) -> Text {
@@ -109,10 +137,18 @@ fn never_true_warning(phrase: Phrase) -> Text {
 pub fn find(week: Week) -> List<Text> {
   // The producer is told of every phrase that can't be said this week, whatever the cause.
   claim every phrase in week.phrases {
-    if is_true_nowhere(phrase, week) { result.has(never_true_warning(phrase)) }
+    if not week.gaps.any(gap => is_true_at(phrase, gap, week)) {
+      result.has(never_true_warning(phrase))
+    }
   }
 
   titles = Set.of(week.schedule.shows.map(show => show.title))
-  week.stray_pins.map(cell => stray_pin_warning(cell))
-    + week.phrases.flat_map(phrase => warnings_about(phrase, titles))
+  never_true = never_true_phrases(week)
+  var found = week.stray_pins.map(cell => stray_pin_warning(cell))
+  for phrase in week.phrases {
+    found.append(warnings_about(phrase, titles))
+    if never_true.has(phrase) { found.push(never_true_warning(phrase)) }
+  }
+
+  found
 }

@@ -1,10 +1,8 @@
-import ./samples { on_both_feeds, phrase }
+import ./samples { evenings, gap_at, phrase }
 
 fn warned_among(titles: [Str], words: Str, when: Str) -> List<Text> {
-  var rows = List<(Int, Str, Int, Str)>()
-  for day, title in titles { rows.push((day, "17:00", 30, title)) }
-  week = Week { schedule: on_both_feeds(rows), gaps: [], phrases: [phrase(:main, words, when)] }
-  find(week).map(warning => warning.trim_prefix("the phrase \"{words}\" ") + "")
+  warnings_about(phrase(:main, words, when), Set.of(titles.map(title => copy title)))
+    .map(warning => warning.trim_prefix("the phrase \"{words}\" ") + "")
 }
 
 fn warned(words: Str, when: Str = "") -> List<Text> {
@@ -57,4 +55,31 @@ test "a title is checked by a condition on just that title, however the titles o
     expect warned_among([checked, other], words, when)
       == ["names {other}, but no condition checks that"]
   }
+}
+
+test "each row that's true at no gap is pointed out, after its other warnings" {
+  phrases = [
+    phrase(:main, "Pip!", "morning"),
+    phrase(:main, "Hooray!", "saturday; sunday"),
+    phrase(:main, "Hooray!", "monday"),
+    phrase(:main, "Hooray!", "saturday; sunday"),
+    phrase(:recap, `That was {previous}.`),
+  ]
+  expect find(Week { schedule: evenings(), gaps: [gap_at(0, "17:00", 9)], phrases }) == [
+    `the phrase "Pip!" names Pip, but no condition checks that`,
+    `the phrase "Pip!" is true at no gap`,
+    `the phrase "Hooray!" is true at no gap`,
+    `the phrase "Hooray!" is true at no gap`,
+    `the phrase "That was {previous}." is true at no gap`,
+  ]
+}
+
+test "a phrase that's true on just one feed gets no warning, though it's too long or outranked" {
+  gaps = [gap_at(0, "17:00", 1), gap_at(0, "18:00", 1, :plus1)]
+  phrases = [
+    phrase(:main, "Hi!", priority: 1),
+    phrase(:main, "Hooray!", each("afternoon", "evening")),
+    phrase(:main, "Far too many words!", priority: 2),
+  ]
+  expect find(Week { schedule: evenings(), gaps, phrases }).is_empty()
 }
