@@ -669,3 +669,23 @@ test "a phrase that's true at no gap gets a warning, and changes nothing" with s
     }
   })
 }
+
+test "a misplaced quote near the top is reported as it is lower down, and not blamed on the header"
+    with scenarios {
+  morning = `hello,"Good morning, everyone! Happy {day}!",opening; morning,1`
+  wakey = `hello,"Wakey wakey, sleepyheads! It's {time}.",opening; morning,1`
+
+  // A cell with no closing quote runs on to the next quote, which is a line further down.
+  (slipped, further, problem) = each(
+    (morning.replace(`,"`, `, "`), 0, "an unquoted cell contains a quote"),
+    (morning.replace(`",`, ","), 1, "there's text after a cell's closing quote"),
+  )
+  (rows, line): (List<Str>, Int) = each(([slipped, wakey], 2), ([wakey, slipped, wakey], 3))
+  with_week(() => {
+    write_week(two_shows, gaps: ["2027-01-11,07:10,6,Maya,"], phrases: rows + [wakey, wakey])
+    expect run_command("week") == CommandResult {
+      exit_code: 2,
+      stderr: "between-shows: phrases.csv, line {line + further}: {problem}\n",
+    }
+  })
+}
