@@ -17,6 +17,7 @@ None.
 10. With `--keep`, a gap whose recording still suits it never changes. Where a pin holds, no other
     words suit.
 11. A pinned gap says just its phrase, or else the summary says why not.
+12. The producer is told that a column is missing only if the header lacks it.
 
 ## Other rules
 - Bedtime is a time on the viewer's clock, so each feed has its own last programme before it.
@@ -74,6 +75,10 @@ None.
   a missing file counts as no library.
 - Overlapping programmes, two gaps at one time on a feed, and a gap where no programme starts or
   ends are mistakes. The first mistake stops the run, and nothing is written.
+- A file's separator is a comma, a semicolon, a tab or a bar: whichever finds the most of its
+  columns in the header.
+- A quoted cell can have line breaks. So if its closing quote is missing, that's reported at the
+  next quote in the file, which may be lines later, or at its own line if there's none.
 - Every gap that's listed is planned, even if they span more than seven days.
 - A cell of the playout list or the library that a spreadsheet would run as a formula gets a '
   before it, which is taken off when the file is read again.

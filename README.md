@@ -232,7 +232,8 @@ Proved of the files' text:
 Only tested:
 - Reading the files. That includes the later feed's hour, which blank or condition each name stands
   for, and refusing two gaps at one time or two voices with one name. It also includes the pins,
-  the library and the earlier list, with their mistakes.
+  the library and the earlier list, with their mistakes, and that a column is called missing only if
+  the header lacks it.
 - Reuse, rest and the choice of a made recording, against brute-force models, and the other rules
   for variety, by examples. The plan is greedy, so it may not have the fewest recordings possible.
 - That the other gaps count a pinned one for reuse and rest, and that a gap whose pin is dropped

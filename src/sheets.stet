@@ -45,14 +45,38 @@ fn Sheet.malformed(self, error: csv.ParseError) -> Mistake {
 
 fn single_spaced(cell: Str) -> Text { unicode.words(cell).join(" ") }
 
-fn Sheet.reader(self) -> csv.Reader {
-  var reader = csv.named_reader(@text, csv.guess_separator(@text))
-  reader.rename_columns(name => name.trim().lower_ascii())
+fn column_name(heading: Str) -> Text { heading.trim().lower_ascii() }
+
+const separators: [csv.Separator; 4] = [',', ';', '\t', '|']
+
+// Returns the separator that finds the most of these columns in the header. Other rows have no say,
+// or a mistake in one could make the header look wrong.
+fn Sheet.separator(self, columns: [Str]) -> csv.Separator {
+  separators.max_by(separator => {
+    header = first_row(@text, separator)
+
+    // A header with a misplaced quote needs its separator too, to be reported like any other row.
+    headings = header else first_row(@text.replace("\"", ""), separator) else []
+    found = columns.count(column => headings.any(heading => column_name(heading) == column))
+    (found, header is not none)
+  }) else panic("there are separators")
+}
+
+// Returns none if the row is malformed.
+fn first_row(text: Str, separator: csv.Separator) -> List<Text>? {
+  var reader = csv.reader(text, separator)
+  _ = reader.next() catch _ { return none }
+  reader.row
+}
+
+fn Sheet.reader(self, columns: [Str]) -> csv.Reader {
+  var reader = csv.named_reader(@text, @separator(columns))
+  reader.rename_columns(name => column_name(name))
   reader
 }
 
 fn Sheet.parse(self, columns: [Str], optional: [Str]) -> List<Row> {
-  var reader = @reader(), rows = List<Row>()
+  var reader = @reader(columns), rows = List<Row>()
   if columns.first_where(column => not reader.names.has(column)) is some(missing) {
     fail Mistake { file: @name, line: reader.line, message: "there's no column called {missing}" }
   }
@@ -76,7 +100,7 @@ fn Sheet.parse(self, columns: [Str], optional: [Str]) -> List<Row> {
 }
 
 fn Sheet.parse_others(self, columns: [Str]) -> List<Cell> {
-  var reader = @reader(), cells = List<Cell>()
+  var reader = @reader(columns), cells = List<Cell>()
   while reader.next() {
     for column, name in reader.names {
       if columns.has(name) { continue }
