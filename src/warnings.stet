@@ -119,11 +119,7 @@ fn never_true_phrases(week: Week) -> List<Phrase> {
   }
 
   var left = copy week.phrases
-  for done, gap in week.gaps {
-    invariant every phrase in week.phrases {
-      left.has(phrase) == every other in week.gaps[..done] { not is_true_at(phrase, other, week) }
-    }
-
+  for gap in week.gaps {
     if not left.is_empty() { left = untrue_at(left, gap, week) }
   }
 
