@@ -19,7 +19,13 @@ pub data Files {
   earlier: Sheet? = none,
 }
 
-pub fn read_week(files: Files) -> Week {
+pub data Input {
+  week: Week,
+  // Cells of gaps.csv that look like pins, but are in other columns. They only get a warning.
+  stray_pins: List<Cell>,
+}
+
+pub fn parse(files: Files) -> Input {
   shows = read_schedule(files.schedule)
   voices = read_voices(files.voices)
   gap_columns: List<Str> = ["date", "time", "seconds", "voice", "feed"]
@@ -27,20 +33,21 @@ pub fn read_week(files: Files) -> Week {
   gaps = read_gaps(gap_rows, shows, voices)
   book = read_phrases(files.phrases)
   pins = read_pins(gap_rows, book)
-  stray_pins = find_stray_pins(files.gaps.other_cells(gap_columns + ["say"]), book)
+  ignored = files.gaps.other_cells(gap_columns + ["say"])
   var library = read_library(files.recorded, voices)
   (earlier, listed) = read_earlier(files.earlier, gaps, voices)
   library.listed = listed
   named = library.lengths.keys() + earlier.values().filter_map(recording => recording)
-  Week {
+  week = Week {
     schedule: shows,
     gaps: spelled_as_in(named, gaps),
     phrases: book,
     library,
     earlier,
     pins,
-    stray_pins,
   }
+
+  Input { week, stray_pins: find_stray_pins(ignored, book) }
 }
 
 // Spells each gap's voice as the last of its recordings does. Their names depend on the spelling,

@@ -16,8 +16,10 @@ fn files_with(shows: Str = "", gaps: Str = "", voices: Str = "", words: Str = ""
   }
 }
 
+fn week_in(files: Files) -> Week { parse(files).week }
+
 fn week_with(shows: Str = "", gaps: Str = "", voices: Str = "", words: Str = "") -> Week {
-  read_week(files_with(shows, gaps, voices, words))
+  week_in(files_with(shows, gaps, voices, words))
 }
 
 fn mistake(shows: Str = "", gaps: Str = "", voices: Str = "", words: Str = "") -> Text {
@@ -85,7 +87,7 @@ test "mistakes in the phrases" {
 
 fn pins_in(rows: [Str]) -> Pins {
   gaps = Sheet { name: "g", text: "date,time,seconds,voice,feed,say\n{rows.join("\n")}" }
-  read_week(Files { ..files_with(words: `recap,"Well, that was {previous}.",,`), gaps }).pins
+  week_in(Files { ..files_with(words: `recap,"Well, that was {previous}.",,`), gaps }).pins
 }
 
 test "a pin is for each feed that its row is for, and a blank cell or no column pins nothing" {
@@ -125,12 +127,12 @@ test "each ignored column's first phrase is found, as a pin would be, even in a 
     \u{1b},2027-01-11,23:30,5,Maya,,,,Hello!,Hello! Hello!
     ,,,,,,,Hello!,,
     """
-  week = read_week(Files { ..files_with(words: "main,Maya,,"), gaps: Sheet { name: "g", text } })
-  expect week.stray_pins == [
+  given = parse(Files { ..files_with(words: "main,Maya,,"), gaps: Sheet { name: "g", text } })
+  expect given.stray_pins == [
     Cell { file: "g", line: 2, column: 8, text: "Hello!" },
     Cell { file: "g", line: 4, column: 7, text: "Hello!" },
   ]
-  expect week.pins.size == 2
+  expect given.week.pins.size == 2
 }
 
 fn name_of(voice: Str, text: Str) -> Text { Recording { voice, text }.name() }
@@ -140,7 +142,7 @@ fn library_sheet(rows: [Text]) -> Sheet {
 }
 
 fn made_in(rows: [Text]) -> List<Text> {
-  week = read_week(Files { ..files_with(), recorded: library_sheet(rows) })
+  week = week_in(Files { ..files_with(), recorded: library_sheet(rows) })
   week.library.lengths.map((recording, seconds) => "{recording.voice}: {recording.text} {seconds}")
 }
 
@@ -184,7 +186,7 @@ fn earlier_sheet(rows: [Text]) -> Sheet {
 }
 
 fn earlier_in(rows: [Text]) -> Earlier {
-  read_week(Files { ..files_with(), earlier: earlier_sheet(rows) }).earlier
+  week_in(Files { ..files_with(), earlier: earlier_sheet(rows) }).earlier
 }
 
 test "an earlier list gives each gap's recording, and rows for gaps that have gone are ignored" {
@@ -224,7 +226,7 @@ fn listed_in(lengths: [Str; 4], name: Str = name_of("Maya", "Hi!")) -> List<Text
     main,2027-01-11,23:30,Maya,{name},Hi!,{lengths[2]}
     ,,,,,,{lengths[3]}
     """
-  week = read_week(Files { ..files_with(), earlier: Sheet { name: "e", text } })
+  week = week_in(Files { ..files_with(), earlier: Sheet { name: "e", text } })
   week.library.listed.map((recording, seconds) => "{recording.voice}: {recording.text} {seconds}")
 }
 
@@ -239,7 +241,7 @@ test "a blank cell, a missing column or an unfilled gap gives no earlier length"
   expect listed_in(["5", "", "", ""], "UNFILLED").is_empty()
 
   earlier = earlier_sheet(["main,2027-01-11,23:00,Maya,{name_of("Maya", "Hi!")},Hi!"])
-  expect read_week(Files { ..files_with(), earlier }).library.listed.is_empty()
+  expect week_in(Files { ..files_with(), earlier }).library.listed.is_empty()
 }
 
 test "an earlier length has to be seconds" {
@@ -260,5 +262,5 @@ test "a voice keeps the spelling that its recordings are named under, and the ea
     (Files { ..files_with(), earlier }, "maya!"),
     (Files { ..files_with(), recorded, earlier }, "maya!"),
   )
-  expect read_week(files).gaps.map(gap => gap.voice) == List.filled(2, Voice { name, pace: 150 })
+  expect week_in(files).gaps.map(gap => gap.voice) == List.filled(2, Voice { name, pace: 150 })
 }

@@ -23,12 +23,12 @@ claim before file_trees.save_tree_with(_, options, _) { not options.replace_targ
 
 // What's saved is the paperwork for the whole plan of the week that was read.
 claim before save(_, documents) {
-  last input.read_week returned week
+  last input.parse returned given
     and last planner.plan(planned, _) returned links
     and last paperwork.documents(listed, library) returned written
-    and planned == week
+    and planned == given.week
     and listed == links
-    and identical(library, week.library)
+    and identical(library, given.week.library)
     and documents == written
 }
 
@@ -95,8 +95,11 @@ fn main() -> u8 {
     return report(2, e.unquoted())
   }
 
-  week = input.read_week(files) catch mistake { return report(2, "{mistake}") }
-  for warning in warnings.find(week) { io.print_error("between-shows: warning: {warning}") }
+  given = input.parse(files) catch mistake { return report(2, "{mistake}") }
+  week = given.week
+  for warning in warnings.find(week, given.stray_pins) {
+    io.print_error("between-shows: warning: {warning}")
+  }
 
   links = planner.plan(week, 1h * options.rest)
   if options.out is some(out) {

@@ -7,7 +7,6 @@ import ./lines { Line }
 import ./phrases { Phrase, Saying }
 import ./recordings { Recording }
 import ./schedule { Feed, Schedule }
-import ./sheets { Cell }
 import ./timing { Gap, Seconds }
 
 pub data Week {
@@ -17,8 +16,6 @@ pub data Week {
   library: Library = Library.absent(),
   earlier: Earlier = Map(),
   pins: Pins = Map(),
-  // Cells of gaps.csv that look like pins, but are in other columns. They only get a warning.
-  stray_pins: List<Cell> = [],
 }
 
 // What an earlier playout list had in each gap, which is none if it was unfilled.

@@ -130,7 +130,7 @@ fn never_true_warning(phrase: Phrase) -> Text {
   "the phrase \"{phrase.pattern}\" is true at no gap"
 }
 
-pub fn find(week: Week) -> List<Text> {
+pub fn find(week: Week, stray_pins: [Cell]) -> List<Text> {
   // The producer is told of every phrase that can't be said this week, whatever the cause.
   claim every phrase in week.phrases {
     if not week.gaps.any(gap => is_true_at(phrase, gap, week)) {
@@ -140,7 +140,7 @@ pub fn find(week: Week) -> List<Text> {
 
   titles = Set.of(week.schedule.shows.map(show => show.title))
   never_true = never_true_phrases(week)
-  var found = week.stray_pins.map(cell => stray_pin_warning(cell))
+  var found = stray_pins.map(cell => stray_pin_warning(cell))
   for phrase in week.phrases {
     found.append(warnings_about(phrase, titles))
     if never_true.has(phrase) { found.push(never_true_warning(phrase)) }

@@ -65,13 +65,14 @@ test "each row that's true at no gap is pointed out, after its other warnings" {
     phrase(:main, "Hooray!", "saturday; sunday"),
     phrase(:recap, `That was {previous}.`),
   ]
-  expect find(Week { schedule: evenings(), gaps: [gap_at(0, "17:00", 9)], phrases }) == [
-    `the phrase "Pip!" names Pip, but no condition checks that`,
-    `the phrase "Pip!" is true at no gap`,
-    `the phrase "Hooray!" is true at no gap`,
-    `the phrase "Hooray!" is true at no gap`,
-    `the phrase "That was {previous}." is true at no gap`,
-  ]
+  expect find(Week { schedule: evenings(), gaps: [gap_at(0, "17:00", 9)], phrases }, stray_pins: [])
+    == [
+      `the phrase "Pip!" names Pip, but no condition checks that`,
+      `the phrase "Pip!" is true at no gap`,
+      `the phrase "Hooray!" is true at no gap`,
+      `the phrase "Hooray!" is true at no gap`,
+      `the phrase "That was {previous}." is true at no gap`,
+    ]
 }
 
 test "a phrase that's true on just one feed gets no warning, though it's too long or outranked" {
@@ -81,5 +82,5 @@ test "a phrase that's true on just one feed gets no warning, though it's too lon
     phrase(:main, "Hooray!", each("afternoon", "evening")),
     phrase(:main, "Far too many words!", priority: 2),
   ]
-  expect find(Week { schedule: evenings(), gaps, phrases }).is_empty()
+  expect find(Week { schedule: evenings(), gaps, phrases }, stray_pins: []).is_empty()
 }
