@@ -4,11 +4,11 @@ import time
 import ./clock { Minute }
 import ./library { Library }
 import ./phrases { Part, Phrase }
-import ./planner { Earlier, Pins, Week }
 import ./recordings { Recording }
 import ./schedule { Feed, Schedule, Show }
 import ./sheets { Cell, Row, Sheet }
 import ./timing { Gap, Pace, Seconds, Voice }
+import ./week { Earlier, Pins, Week }
 
 pub data Files {
   schedule: Sheet,

@@ -2,9 +2,11 @@
 import csv
 import ./clock
 import ./library { Library }
-import ./planner { Link, Unfilled, Week }
-import ./recordings { Needed, Recording, is_needed_for, played_in }
+import ./links { Link, Needed, Unfilled, is_needed_for, needed_for, played_in }
+import ./planner
+import ./recordings { Recording }
 import ./timing { Gap, Seconds, Voice }
+import ./week { Week }
 
 pub data Document { name: Text, text: Text }
 
@@ -34,7 +36,7 @@ pub fn documents(links: [Link], library: Library) -> List<Document> {
 
   unmade =
     links.filter(link => played_in(link) is some(recording) and not library.lengths.has(recording))
-  needed = recordings.needed_for(unmade)
+  needed = needed_for(unmade)
   known = library.lengths.keys() + needed.keys()
   if Set.of(known.map(recording => recording.name())).size != known.size {
     panic("two recordings' names have the same hash")
@@ -104,7 +106,7 @@ pub fn summary(links: [Link], week: Week) -> List<Text> {
     if not_pinned(week, link.gap) is some(line) { result.has(line) }
   }
 
-  needed = recordings.needed_for(links)
+  needed = needed_for(links)
   filled = links.count(link => link.outcome is :filled(_))
   gap_count = links.size.with_noun("gap", "gaps")
   recording_count = needed.size.with_noun("recording", "recordings")
@@ -140,7 +142,7 @@ fn not_pinned(week: Week, gap: Gap) -> Text? {
   claim (result is not none) == (week.pins.has((gap.feed, gap.at)) and not week.is_pinned(gap))
   claim if result is some(line) { line.starts_with("Not pinned: {when_and_where(gap)}: ") }
 
-  why = match week.pin_at(gap) {
+  why = match planner.pin_at(week, gap) {
     :absent | :held(_) => return none
     :untrue => "it isn't true there"
     :too_long(length) => "it needs {length} s"

@@ -1,4 +1,3 @@
-import ./planner { Week }
 import ./samples { evenings, gap_at, made, phrase }
 
 fn documents_for(gaps: [Gap], library: Library = Library.absent()) -> List<Document> {

@@ -1,117 +1,35 @@
 // Decides what's said in every gap of the week.
-import ./clock { Minute }
-import ./facts { Situation }
 import ./history { History }
 import ./library { Library }
 import ./lines { Line }
-import ./phrases { Phrase, Saying }
-import ./recordings { Recording }
-import ./schedule { Feed, Schedule }
+import ./links { Link, Unfilled, outranks, played_in }
+import ./phrases { Saying }
 import ./timing { Gap, Seconds }
-
-pub data Week {
-  schedule: Schedule,
-  gaps: List<Gap>,
-  phrases: List<Phrase>,
-  library: Library = Library.absent(),
-  earlier: Earlier = Map(),
-  pins: Pins = Map(),
-}
-
-// What an earlier playout list had in each gap, which is none if it was unfilled.
-pub type Earlier = Map<(Feed, Minute), Recording?>
-
-// The pattern of the phrase that the producer wants in a gap.
-pub type Pins = Map<(Feed, Minute), Text>
-
-pub type Unfilled = nothing_true | too_short(needed: Seconds)
-
-pub type Outcome = filled(Line) | unfilled(Unfilled)
-
-pub data Link { gap: Gap, outcome: Outcome }
-
-pub fn Week.true_sayings(self, gap: Gap) -> List<Saying> {
-  // Each is one of the producer's phrases that's true there, with the truth in its blanks.
-  claim every saying in result {
-    any phrase in @phrases {
-      phrase.is_true(@schedule.shows, gap.feed, gap.at)
-        and saying.is_filled_from(phrase, @schedule.shows, gap.feed, gap.at)
-    }
-  }
-
-  // No phrase that's true is missed.
-  claim every phrase in @phrases {
-    if phrase.is_true(@schedule.shows, gap.feed, gap.at) {
-      any saying in result {
-        saying.is_filled_from(phrase, @schedule.shows, gap.feed, gap.at)
-      }
-    }
-  }
-
-  situation = Situation(@schedule, gap.feed, gap.at)
-  @phrases.filter_map(phrase => phrase.say(situation))
-}
+import ./week { Week }
 
 // What comes of a gap's pin. If it's untrue or too long, the gap is planned as if it had none.
 pub type Pin = absent | held(Line) | untrue | too_long(needed: Seconds)
 
-spec fn Week.is_pin_for(self, gap: Gap, saying: Saying) -> Bool {
-  @pins.get((gap.feed, gap.at)) is some(pattern) and saying.pattern == pattern
-}
-
-// Returns whether the gap is pinned to a phrase that's true there, and fits.
-pub spec fn Week.is_pinned(self, gap: Gap) -> Bool {
-  any saying in @true_sayings(gap) { @is_pin_for(gap, saying) and @library.fits(gap, saying.text) }
-}
-
-// Returns whether the line is the gap's pinned phrase, and nothing else.
-spec fn Week.is_just_pin(self, gap: Gap, line: Line) -> Bool {
-  line.sayings.size == 1 and @is_pin_for(gap, line.sayings[0])
-}
-
 // Several phrases can have the pinned words, with different conditions. Any that's true will do.
-pub fn Week.pin_at(self, gap: Gap) -> Pin {
-  claim (result is :absent) == not @pins.has((gap.feed, gap.at))
-  claim (result is :held(_)) == @is_pinned(gap)
+pub fn pin_at(week: Week, gap: Gap) -> Pin {
+  claim (result is :absent) == not week.pins.has((gap.feed, gap.at))
+  claim (result is :held(_)) == week.is_pinned(gap)
   claim match result {
-    :held(line) => @is_just_pin(gap, line) and Link { gap, outcome: :filled(line) }.is_right(self)
-    :too_long(needed) => needed > gap.seconds and any saying in @true_sayings(gap) {
-      @is_pin_for(gap, saying) and needed == @library.room_needed(gap.voice, saying.text)
+    :held(line) =>
+      week.is_just_pin(gap, line) and Link { gap, outcome: :filled(line) }.is_right(week)
+    :too_long(needed) => needed > gap.seconds and any saying in week.true_sayings(gap) {
+      week.is_pin_for(gap, saying) and needed == week.library.room_needed(gap.voice, saying.text)
     }
-    :absent | :untrue => every saying in @true_sayings(gap) { not @is_pin_for(gap, saying) }
+    :absent | :untrue => every saying in week.true_sayings(gap) { not week.is_pin_for(gap, saying) }
   }
 
-  pattern = @pins.get((gap.feed, gap.at)) else return :absent
-  sayings = @true_sayings(gap).filter(saying => saying.pattern == pattern)
-  saying = sayings.min_by(each => @library.room_needed(gap.voice, each.text)) else return :untrue
+  pattern = week.pins.get((gap.feed, gap.at)) else return :absent
+  sayings = week.true_sayings(gap).filter(saying => saying.pattern == pattern)
+  saying =
+    sayings.min_by(each => week.library.room_needed(gap.voice, each.text)) else return :untrue
   alone = Line.of(saying)
-  if @library.fits(gap, alone.text()) { return :held(alone) }
-  :too_long(@library.room_needed(gap.voice, saying.text))
-}
-
-// This doesn't use `rank`, so that a slip there can't change the rule too.
-spec fn outranks(saying: Saying, other: Saying) -> Bool {
-  saying.priority > other.priority
-    or (saying.priority == other.priority and saying.part == :main and other.part != :main)
-}
-
-// A line is made of phrases that are true at its gap, and fits it. Unless the gap is pinned, no
-// true phrase that would fit outranks all of them. A gap is unfilled only if no true phrase would
-// fit.
-pub spec fn Link.is_right(self, week: Week) -> Bool {
-  opaque
-  match @outcome {
-    :filled(line) => line.suits(@gap, week.true_sayings(@gap))
-      and week.library.fits(@gap, line.text())
-      and (week.is_pinned(@gap) or any lead in line.sayings {
-        every other in week.true_sayings(@gap) {
-          if week.library.fits(@gap, Line.of(other).text()) { not outranks(other, lead) }
-        }
-      })
-    :unfilled(_) => every saying in week.true_sayings(@gap) {
-      not week.library.fits(@gap, Line.of(saying).text())
-    }
-  }
+  if week.library.fits(gap, alone.text()) { return :held(alone) }
+  :too_long(week.library.room_needed(gap.voice, saying.text))
 }
 
 fn why_unfilled(week: Week, gap: Gap) -> Unfilled {
@@ -278,7 +196,7 @@ fn kept_line(week: Week, gap: Gap) -> Line? {
 
 // Returns the line for a gap that's pinned or kept, which doesn't depend on the other gaps.
 fn settled_line(week: Week, gap: Gap) -> Line? {
-  if week.pin_at(gap) is :held(line) { line } else { kept_line(week, gap) }
+  if pin_at(week, gap) is :held(line) { line } else { kept_line(week, gap) }
 }
 
 // Returns the links in the order that they're played, one feed after the other. `rest` is how
@@ -293,14 +211,14 @@ pub fn plan(week: Week, rest: Duration) -> List<Link> {
   // No take runs into the next programme.
   claim every link in result {
     every recording, seconds in week.library.lengths {
-      if recordings.played_in(link) == recording { seconds <= link.gap.seconds }
+      if played_in(link) == recording { seconds <= link.gap.seconds }
     }
   }
 
   // Nor does one whose length is known only from the earlier list, whichever gap it's in now.
   claim every link in result {
     every recording, seconds in week.library.listed {
-      if recordings.played_in(link) == recording and not week.library.lengths.has(recording) {
+      if played_in(link) == recording and not week.library.lengths.has(recording) {
         seconds <= link.gap.seconds
       }
     }

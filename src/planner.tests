@@ -1,4 +1,7 @@
+import ./phrases { Phrase }
+import ./recordings { Recording }
 import ./samples { evenings, gap_at, made, phrase }
+import ./schedule { Schedule }
 
 fn words_of(link: Link) -> Text {
   match link.outcome {
@@ -385,9 +388,9 @@ test "a pin holds only if its estimate and its measured length both fit" {
   var week = pinned_week([("17:00", `Up next, {next}.`)], [gap], two_ways())
   week.library = made([("Up next, Pip.", measured)])
   if needed is some(length) {
-    expect week.pin_at(gap) == :too_long(length) and said_in(week) == ["Here's Pip."]
+    expect pin_at(week, gap) == :too_long(length) and said_in(week) == ["Here's Pip."]
   } else {
-    expect week.pin_at(gap) is :held(_) and said_in(week) == ["Up next, Pip."]
+    expect pin_at(week, gap) is :held(_) and said_in(week) == ["Up next, Pip."]
   }
 }
 
@@ -396,7 +399,7 @@ test "a pin isn't said where a condition doesn't hold or a blank can't be filled
     each(phrase(:main, "Last one before bed!", "last before 19:00"), phrase(:recap, `{previous}!`))
   gap = gap_at(0, "17:00", each(2, 9))
   week = pinned_week([("17:00", untrue.pattern)], [gap], [untrue, phrase(:main, `Here's {next}.`)])
-  expect week.pin_at(gap) == :untrue and said_in(week) == ["Here's Pip."]
+  expect pin_at(week, gap) == :untrue and said_in(week) == ["Here's Pip."]
 }
 
 test "if several phrases have the pinned words, it's enough that one is true" {

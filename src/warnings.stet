@@ -4,9 +4,9 @@ import unicode
 import ./clock
 import ./facts { Fact, Situation }
 import ./phrases { Phrase }
-import ./planner { Week }
 import ./sheets { Cell }
 import ./timing { Gap }
+import ./week { Week }
 
 type Topic = tomorrow | time_of_day | day_of_week
 
