@@ -8,7 +8,7 @@ import ./recordings { Recording }
 import ./schedule { Feed, Schedule, Show }
 import ./sheets { Cell, Row, Sheet }
 import ./timing { Gap, Pace, Seconds, Voice }
-import ./week { Earlier, Pins, Week }
+import ./week { EarlierList, Pins, Week }
 
 pub data Files {
   schedule: Sheet,
@@ -34,10 +34,9 @@ pub fn parse(files: Files) -> Input {
   book = read_phrases(files.phrases)
   pins = read_pins(gap_rows, book)
   ignored = files.gaps.other_cells(gap_columns + ["say"])
-  var library = read_library(files.recorded, voices)
-  (earlier, listed) = read_earlier(files.earlier, gaps, voices)
-  library.listed = listed
-  named = library.lengths.keys() + earlier.values().filter_map(recording => recording)
+  library = read_library(files.recorded, voices)
+  earlier = read_earlier(files.earlier, gaps, voices)
+  named = library.measured.keys() + earlier.played.values().filter_map(recording => recording)
   week = Week {
     schedule: shows,
     gaps: spelled_as_in(named, gaps),
@@ -206,35 +205,29 @@ fn find_stray_pins(ignored: [Cell], book: [Phrase]) -> List<Cell> {
 
 fn read_library(file: Sheet?, voices: Map<Text, Voice>) -> Library {
   sheet = file else return Library.absent()
-  var lengths = Map<Recording, Seconds>()
+  var measured = Map<Recording, Seconds>()
   for row in sheet.rows(["recording", "voice", "words", "seconds"]) {
     if row.cell("seconds").is_empty() { continue }
     seconds = timing.parse_seconds(row.cell("seconds")) else fail bad_length(row)
     if seconds == 0 { fail bad_length(row) }
 
     recording = read_recording(row, voices)
-    if lengths.has(recording) { fail row.mistake("{recording.name()} is already listed") }
-    lengths[recording] = seconds
+    if measured.has(recording) { fail row.mistake("{recording.name()} is already listed") }
+    measured[recording] = seconds
   }
 
-  Library.of(lengths)
+  Library.of(measured)
 }
 
 fn bad_length(row: Row) -> sheets.Mistake {
   row.expected("seconds", "above 0, like 3 or 2.75, or blank")
 }
 
-// Reads an earlier playout list, without its rows for gaps that have gone. Returns what each gap
-// had, and the longest length that's given for each recording.
-fn read_earlier(
-  file: Sheet?,
-  gaps: [Gap],
-  voices: Map<Text, Voice>,
-) -> (Earlier, Map<Recording, Seconds>) {
-  sheet = file else return (Map(), Map())
+fn read_earlier(file: Sheet?, gaps: [Gap], voices: Map<Text, Voice>) -> EarlierList {
+  sheet = file else return EarlierList {}
   places = Set.of(gaps.map(gap => (gap.feed, gap.at)))
   columns: [Str] = ["feed", "date", "time", "voice", "recording", "words"]
-  var earlier: Earlier = Map(), listed = Map<Recording, Seconds>()
+  var earlier = EarlierList {}
   for row in sheet.rows(columns, optional: ["length"]) {
     // A length alone, such as a spreadsheet's total, isn't for any gap.
     if columns.all(column => row.cell(column).is_empty()) { continue }
@@ -242,23 +235,23 @@ fn read_earlier(
       Feed.from_name(row.cell("feed").lower_ascii()) else fail row.expected("feed", "main or plus1")
     at = on_calendar(listed_time(row), row)
     if not places.has((feed, at)) { continue }
-    if earlier.has((feed, at)) {
+    if earlier.played.has((feed, at)) {
       fail row.mistake("there's already a row for the gap at {clock.time_text(at)} on {feed.name}")
     }
 
     is_filled = row.cell("recording") != "UNFILLED"
     played: Recording? = if is_filled { read_recording(row, voices) } else { none }
-    earlier[(feed, at)] = played
-    if read_listed_length(row) is some(length) and played is some(recording) {
-      edit longest = listed.get_or_insert(recording, length)
+    earlier.played[(feed, at)] = played
+    if read_earlier_length(row) is some(length) and played is some(recording) {
+      edit longest = earlier.lengths.get_or_insert(recording, length)
       longest = max(longest, length)
     }
   }
 
-  (earlier, listed)
+  earlier
 }
 
-fn read_listed_length(row: Row) -> Seconds? {
+fn read_earlier_length(row: Row) -> Seconds? {
   if row.cell("length").is_empty() { return none }
   timing.parse_seconds(row.cell("length"))
     else fail row.expected("length", "seconds, like 3 or 2.75, or blank")

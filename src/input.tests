@@ -143,7 +143,7 @@ fn library_sheet(rows: [Text]) -> Sheet {
 
 fn made_in(rows: [Text]) -> List<Text> {
   week = week_in(Files { ..files_with(), recorded: library_sheet(rows) })
-  week.library.lengths.map((recording, seconds) => "{recording.voice}: {recording.text} {seconds}")
+  week.library.measured.map((recording, seconds) => "{recording.voice}: {recording.text} {seconds}")
 }
 
 test "the library has the rows with seconds, in order, even for a voice that's away" {
@@ -185,7 +185,7 @@ fn earlier_sheet(rows: [Text]) -> Sheet {
   Sheet { name: "e", text: "feed,date,time,voice,recording,words\n{rows.join("\n")}" }
 }
 
-fn earlier_in(rows: [Text]) -> Earlier {
+fn earlier_in(rows: [Text]) -> EarlierList {
   week_in(Files { ..files_with(), earlier: earlier_sheet(rows) }).earlier
 }
 
@@ -196,8 +196,8 @@ test "an earlier list gives each gap's recording, and rows for gaps that have go
     "plus1,2027-01-11,23:00,Maya,wrong,Hi!",
     "plus1,2027-01-11,23:00,Maya,UNFILLED,",
   ])
-  expect earlier.keys() == [(:main, on(0, "23:00")), (:plus1, on(1, "00:00"))]
-  expect earlier.values() == [Recording { voice: "Tom", text: "=Hi" }, none]
+  expect earlier.played.keys() == [(:main, on(0, "23:00")), (:plus1, on(1, "00:00"))]
+  expect earlier.played.values() == [Recording { voice: "Tom", text: "=Hi" }, none]
 }
 
 test "mistakes in an earlier list" {
@@ -218,7 +218,7 @@ test "mistakes in an earlier list" {
 }
 
 // The rows are for the gap on each feed, then for one that has gone, and then for none.
-fn listed_in(lengths: [Str; 4], name: Str = name_of("Maya", "Hi!")) -> List<Text> {
+fn earlier_lengths(lengths: [Str; 4], name: Str = name_of("Maya", "Hi!")) -> List<Text> {
   text = """
     feed,date,time,voice,recording,words,length
     main,2027-01-11,23:00,MAYA,{name},Hi!,{lengths[0]}
@@ -227,27 +227,27 @@ fn listed_in(lengths: [Str; 4], name: Str = name_of("Maya", "Hi!")) -> List<Text
     ,,,,,,{lengths[3]}
     """
   week = week_in(Files { ..files_with(), earlier: Sheet { name: "e", text } })
-  week.library.listed.map((recording, seconds) => "{recording.voice}: {recording.text} {seconds}")
+  week.earlier.lengths.map((recording, seconds) => "{recording.voice}: {recording.text} {seconds}")
 }
 
 test "a recording's earlier length is the longest in its rows for this week's gaps" {
   (on_main, on_later) = each(("5", "1.50"), ("1.50", "5.00"), ("", "5"), ("5", " "), ("0", "5"))
   ignored = each("", "9", "long")
-  expect listed_in([on_main, on_later, ignored, ignored]) == ["Maya: Hi! 5.00"]
+  expect earlier_lengths([on_main, on_later, ignored, ignored]) == ["Maya: Hi! 5.00"]
 }
 
 test "a blank cell, a missing column or an unfilled gap gives no earlier length" {
-  expect listed_in(["", "", "9", ""]).is_empty()
-  expect listed_in(["5", "", "", ""], "UNFILLED").is_empty()
+  expect earlier_lengths(["", "", "9", ""]).is_empty()
+  expect earlier_lengths(["5", "", "", ""], "UNFILLED").is_empty()
 
   earlier = earlier_sheet(["main,2027-01-11,23:00,Maya,{name_of("Maya", "Hi!")},Hi!"])
-  expect week_in(Files { ..files_with(), earlier }).library.listed.is_empty()
+  expect week_in(Files { ..files_with(), earlier }).earlier.lengths.is_empty()
 }
 
 test "an earlier length has to be seconds" {
   length = each("-1", "1.005", "5 s", "99999999999999999999")
   name = each(name_of("Maya", "Hi!"), "UNFILLED")
-  expect listed_in(["1", length, "", ""], name) fails sheets.Mistake {
+  expect earlier_lengths(["1", length, "", ""], name) fails sheets.Mistake {
     file: "e",
     line: 3,
     message: "length should be seconds, like 3 or 2.75, or blank, not \"{length}\"",

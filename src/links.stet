@@ -24,14 +24,14 @@ pub spec fn Link.is_right(self, week: Week) -> Bool {
   opaque
   match @outcome {
     :filled(line) => line.suits(@gap, week.true_sayings(@gap))
-      and week.library.fits(@gap, line.text())
+      and week.fits(@gap, line.text())
       and (week.is_pinned(@gap) or any lead in line.sayings {
         every other in week.true_sayings(@gap) {
-          if week.library.fits(@gap, Line.of(other).text()) { not outranks(other, lead) }
+          if week.fits(@gap, Line.of(other).text()) { not outranks(other, lead) }
         }
       })
     :unfilled(_) => every saying in week.true_sayings(@gap) {
-      not week.library.fits(@gap, Line.of(saying).text())
+      not week.fits(@gap, Line.of(saying).text())
     }
   }
 }

@@ -25,10 +25,10 @@ claim before file_trees.save_tree_with(_, options, _) { not options.replace_targ
 claim before save(_, documents) {
   last input.parse returned given
     and last planner.plan(planned, _) returned links
-    and last paperwork.documents(listed, library) returned written
+    and last paperwork.documents(listed, written_for) returned written
     and planned == given.week
     and listed == links
-    and identical(library, given.week.library)
+    and identical(written_for, given.week)
     and documents == written
 }
 
@@ -103,7 +103,7 @@ fn main() -> u8 {
 
   links = planner.plan(week, 1h * options.rest)
   if options.out is some(out) {
-    save(out.path(), paperwork.documents(links, week.library)) catch e {
+    save(out.path(), paperwork.documents(links, week)) catch e {
       return report(3, "can't create the folder {out.path()}: {e}")
     }
   }

@@ -19,32 +19,32 @@ spec fn Document.is_script_for(self, voice: Voice, links: [Link]) -> Bool {
 
 // The links whose recordings aren't made.
 spec fn still_to_record(links: [Link], library: Library) -> [Link] {
-  links.filter(link => played_in(link) is some(recording) and not library.lengths.has(recording))
+  links.filter(link => played_in(link) is some(recording) and not library.is_made(recording))
 }
 
-pub fn documents(links: [Link], library: Library) -> List<Document> {
+pub fn documents(links: [Link], week: Week) -> List<Document> {
   claim result.size >= 2
     and result[0].name == "playout.csv"
-    and is_playout_list(result[0].text, links, library)
+    and is_playout_list(result[0].text, links, week)
 
   claim result[1].name == "recorded.csv" and any blank: List<Recording> {
-    are_played_in(blank, still_to_record(links, library))
-      and is_library_of(result[1].text, library, blank)
+    are_played_in(blank, still_to_record(links, week.library))
+      and is_library_of(result[1].text, week.library, blank)
   }
 
-  claim are_scripts_for(result[2..], still_to_record(links, library))
+  claim are_scripts_for(result[2..], still_to_record(links, week.library))
 
   unmade =
-    links.filter(link => played_in(link) is some(recording) and not library.lengths.has(recording))
+    links.filter(link => played_in(link) is some(recording) and not week.library.is_made(recording))
   needed = needed_for(unmade)
-  known = library.lengths.keys() + needed.keys()
+  known = week.library.measured.keys() + needed.keys()
   if Set.of(known.map(recording => recording.name())).size != known.size {
     panic("two recordings' names have the same hash")
   }
 
   var written: List<Document> = [
-    Document { name: "playout.csv", text: playout_list(links, library) },
-    Document { name: "recorded.csv", text: next_library(library, scripted(unmade, needed)) },
+    Document { name: "playout.csv", text: playout_list(links, week) },
+    Document { name: "recorded.csv", text: next_library(week.library, scripted(unmade, needed)) },
   ]
   written.append(scripts(unmade, needed))
   written
@@ -112,14 +112,14 @@ pub fn summary(links: [Link], week: Week) -> List<Text> {
   recording_count = needed.size.with_noun("recording", "recordings")
   var lines: List<Text> = ["Filled {filled.with_commas()} of {gap_count} with {recording_count}."]
   if week.library.is_supplied {
-    made = needed.count((recording, _) => week.library.lengths.has(recording))
+    made = needed.count((recording, _) => week.library.is_made(recording))
     lines.push(
       "Already made: {made.with_commas()}. To record: {(needed.size - made).with_commas()}."
     )
   }
 
   for link in links {
-    before = week.earlier.get((link.gap.feed, link.gap.at)) else continue
+    before = week.earlier.played.get((link.gap.feed, link.gap.at)) else continue
     now = played_in(link)
     if now != before {
       lines.push("Changed: {when_and_where(link.gap)}, from {label(before)} to {label(now)}")
@@ -168,13 +168,14 @@ fn explain(why: Unfilled) -> Text {
 
 // A made recording's length is as it was measured. Any other's is its estimate, or what the earlier
 // list gives if that's longer.
-spec fn length_to_list(recording: Recording, voice: Voice, library: Library) -> Seconds {
+spec fn length_to_list(recording: Recording, voice: Voice, week: Week) -> Seconds {
   estimate = voice.length(recording.text)
-  library.lengths.get(recording) else max(estimate, library.listed.get(recording) else estimate)
+  week.library.measured.get(recording)
+    else max(estimate, week.earlier.lengths.get(recording) else estimate)
 }
 
 // A row gives its gap, and either the recording that's played there or the word UNFILLED.
-spec fn is_row_for(row: [Text], link: Link, library: Library) -> Bool {
+spec fn is_row_for(row: [Text], link: Link, week: Week) -> Bool {
   gap = link.gap
   row.size == 9
     and row[0] == gap.feed.name
@@ -184,7 +185,7 @@ spec fn is_row_for(row: [Text], link: Link, library: Library) -> Bool {
     and row[4] == gap.voice.name
     and if played_in(link) is some(recording) {
       row[5] == recording.name()
-        and row[6] == "{length_to_list(recording, gap.voice, library)}"
+        and row[6] == "{length_to_list(recording, gap.voice, week)}"
         and row[7] == recording.text
         and row[8] == ""
     } else {
@@ -193,25 +194,25 @@ spec fn is_row_for(row: [Text], link: Link, library: Library) -> Bool {
 }
 
 // Returns whether a CSV reader finds a header in this text, and then a row for each link, in order.
-spec fn is_playout_list(text: Str, links: [Link], library: Library) -> Bool {
+spec fn is_playout_list(text: Str, links: [Link], week: Week) -> Bool {
   any table: List<List<Text>> {
     csv.is_written_table(text, table, ',', true)
       and table.size == links.size + 1
-      and every index, link in links { is_row_for(table[index + 1], link, library) }
+      and every index, link in links { is_row_for(table[index + 1], link, week) }
   }
 }
 
-fn playout_list(links: [Link], library: Library) -> Text {
-  claim is_playout_list(result, links, library)
+fn playout_list(links: [Link], week: Week) -> Text {
+  claim is_playout_list(result, links, week)
 
   var table: List<List<Text>> = [
     ["feed", "date", "time", "gap", "voice", "recording", "length", "words", "problem"],
   ]
   for done, link in links {
     invariant table.size == done + 1 and every row in table { row.size == 9 }
-    invariant every index in 0..done { is_row_for(table[index + 1], links[index], library) }
+    invariant every index in 0..done { is_row_for(table[index + 1], links[index], week) }
 
-    table.push(playout_row(link, library))
+    table.push(playout_row(link, week))
   }
 
   as_csv(table)
@@ -234,8 +235,8 @@ fn as_csv(table: [List<Text>]) -> Text {
   sheet.take_text()
 }
 
-fn playout_row(link: Link, library: Library) -> List<Text> {
-  claim is_row_for(result, link, library)
+fn playout_row(link: Link, week: Week) -> List<Text> {
+  claim is_row_for(result, link, week)
 
   gap = link.gap
   gap_cells: List<Text> = [
@@ -245,13 +246,14 @@ fn playout_row(link: Link, library: Library) -> List<Text> {
     "{gap.seconds}",
     gap.voice.name,
   ]
-  gap_cells + outcome_cells(link, library)
+  gap_cells + outcome_cells(link, week)
 }
 
-fn outcome_cells(link: Link, library: Library) -> List<Text> {
+fn outcome_cells(link: Link, week: Week) -> List<Text> {
   if link.outcome is :unfilled(why) { return ["UNFILLED", "", "", explain(why)] }
   recording = played_in(link) else panic("the gap is filled")
-  length = library.lengths.get(recording) else library.room_needed(link.gap.voice, recording.text)
+  length =
+    week.library.measured.get(recording) else week.room_needed(link.gap.voice, recording.text)
   [recording.name(), "{length}", recording.text, ""]
 }
 
@@ -294,7 +296,7 @@ spec fn is_library_row(row: [Text], recording: Recording, seconds: Str) -> Bool 
 // After a byte-order mark and a header, a CSV reader finds each made recording with its seconds, in
 // order, and then each of `blank` with none.
 spec fn is_library_of(text: Str, library: Library, blank: [Recording]) -> Bool {
-  made = library.lengths.entry_list()
+  made = library.measured.entry_list()
   text.starts_with(byte_order_mark) and any table: List<List<Text>> {
     csv.is_written_table(text.bytes[byte_order_mark.size..], table, ',', true)
       and table.size == 1 + made.size + blank.size
@@ -314,7 +316,7 @@ fn next_library(library: Library, blank: [Recording]) -> Text {
   claim is_library_of(result, library, blank)
 
   header: List<List<Text>> = [["recording", "voice", "words", "seconds"]]
-  made = library.lengths.entry_list().map(entry => library_row(entry.key, "{entry.value}"))
+  made = library.measured.entry_list().map(entry => library_row(entry.key, "{entry.value}"))
   byte_order_mark + as_csv(header + made + blank.map(recording => library_row(recording, "")))
 }
 

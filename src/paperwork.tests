@@ -2,7 +2,8 @@ import ./samples { evenings, gap_at, made, phrase }
 
 fn documents_for(gaps: [Gap], library: Library = Library.absent()) -> List<Document> {
   phrases = [phrase(:main, `Up next, {next}.`)]
-  documents(planner.plan(Week { schedule: evenings(), gaps, phrases, library }, 3h), library)
+  week = Week { schedule: evenings(), gaps, phrases, library }
+  documents(planner.plan(week, 3h), week)
 }
 
 fn name_of(voice: Str, text: Str) -> Text { Recording { voice, text }.name() }
@@ -93,7 +94,7 @@ test "the next library has every made row in order, and then what's scripted, as
 test "words that a spreadsheet would run as a formula are marked in the list, but not in the script" {
   phrases = [phrase(:main, "=SUM(A1)")]
   week = Week { schedule: evenings(), gaps: [gap_at(0, "17:00", 10)], phrases }
-  written = documents(planner.plan(week, 3h), week.library)
+  written = documents(planner.plan(week, 3h), week)
   expect csv.rows(written[0].text, ',')[1][7] == "'=SUM(A1)"
   expect csv.rows(written[1].text, ',')[1][2] == "'=SUM(A1)"
   expect written[2].text.ends_with(" =SUM(A1)\n")

@@ -1,9 +1,9 @@
 // Decides what's said in every gap of the week.
 import ./history { History }
-import ./library { Library }
 import ./lines { Line }
 import ./links { Link, Unfilled, outranks, played_in }
 import ./phrases { Saying }
+import ./recordings { Recording }
 import ./timing { Gap, Seconds }
 import ./week { Week }
 
@@ -18,22 +18,21 @@ pub fn pin_at(week: Week, gap: Gap) -> Pin {
     :held(line) =>
       week.is_just_pin(gap, line) and Link { gap, outcome: :filled(line) }.is_right(week)
     :too_long(needed) => needed > gap.seconds and any saying in week.true_sayings(gap) {
-      week.is_pin_for(gap, saying) and needed == week.library.room_needed(gap.voice, saying.text)
+      week.is_pin_for(gap, saying) and needed == week.room_needed(gap.voice, saying.text)
     }
     :absent | :untrue => every saying in week.true_sayings(gap) { not week.is_pin_for(gap, saying) }
   }
 
   pattern = week.pins.get((gap.feed, gap.at)) else return :absent
   sayings = week.true_sayings(gap).filter(saying => saying.pattern == pattern)
-  saying =
-    sayings.min_by(each => week.library.room_needed(gap.voice, each.text)) else return :untrue
+  saying = sayings.min_by(each => week.room_needed(gap.voice, each.text)) else return :untrue
   alone = Line.of(saying)
-  if week.library.fits(gap, alone.text()) { return :held(alone) }
-  :too_long(week.library.room_needed(gap.voice, saying.text))
+  if week.fits(gap, alone.text()) { return :held(alone) }
+  :too_long(week.room_needed(gap.voice, saying.text))
 }
 
 fn why_unfilled(week: Week, gap: Gap) -> Unfilled {
-  needs = week.true_sayings(gap).map(saying => week.library.room_needed(gap.voice, saying.text))
+  needs = week.true_sayings(gap).map(saying => week.room_needed(gap.voice, saying.text))
   :too_short(needs.min() else return :nothing_true)
 }
 
@@ -41,12 +40,12 @@ fn why_unfilled(week: Week, gap: Gap) -> Unfilled {
 // make, which has a lead and fits.
 data Choices { offers: List<Saying>, fallback: Line }
 
-spec fn Choices.allow(self, line: Line, gap: Gap, library: Library) -> Bool {
-  line.suits(gap, @offers) and line.has_lead(@offers) and library.fits(gap, line.text())
+spec fn Choices.allow(self, line: Line, gap: Gap, week: Week) -> Bool {
+  line.suits(gap, @offers) and line.has_lead(@offers) and week.fits(gap, line.text())
 }
 
-spec fn Choices.are_usable(self, gap: Gap, library: Library) -> Bool {
-  @allow(@fallback, gap, library)
+spec fn Choices.are_usable(self, gap: Gap, week: Week) -> Bool {
+  @allow(@fallback, gap, week)
     and every offer in @offers { gap.has_room_for(Line.of(offer).text()) }
 }
 
@@ -54,24 +53,20 @@ spec fn Choices.are_usable(self, gap: Gap, library: Library) -> Bool {
 // line, so it gives way to a lower rank only if all of those are too long as well.
 fn choices_at(week: Week, gap: Gap, history: History) -> Choices? {
   claim match result {
-    some(choices) => choices.are_usable(gap, week.library) and every line: Line {
-      if choices.allow(line, gap, week.library) {
-        Link { gap, outcome: :filled(line) }.is_right(week)
-      }
+    some(choices) => choices.are_usable(gap, week) and every line: Line {
+      if choices.allow(line, gap, week) { Link { gap, outcome: :filled(line) }.is_right(week) }
     }
-    none => every saying in week.true_sayings(gap) {
-      not week.library.fits(gap, Line.of(saying).text())
-    }
+    none => every saying in week.true_sayings(gap) { not week.fits(gap, Line.of(saying).text()) }
   }
 
   var offers = week.true_sayings(gap).filter(saying => gap.has_room_for(Line.of(saying).text()))
   offers.sort_by(saying => (saying.rank(), -history.phrase_distance(gap, saying).seconds()))
   for first in 0..offers.size {
-    invariant every offer in offers[..first] { not week.library.fits(gap, Line.of(offer).text()) }
+    invariant every offer in offers[..first] { not week.fits(gap, Line.of(offer).text()) }
 
-    fallback = fitting_line(gap, offers[first..], week.library) else continue
+    fallback = fitting_line(gap, offers[first..], week) else continue
     prove every other in week.true_sayings(gap) {
-      if week.library.fits(gap, Line.of(other).text()) { offers[first..].has(other) }
+      if week.fits(gap, Line.of(other).text()) { offers[first..].has(other) }
     }
 
     prove every other in offers[first..] { not outranks(other, offers[first]) }
@@ -82,34 +77,27 @@ fn choices_at(week: Week, gap: Gap, history: History) -> Choices? {
 }
 
 // Returns the first offer alone if that fits, or else any line with a lead that does.
-fn fitting_line(gap: Gap, offers: [Saying], library: Library) -> Line? {
+fn fitting_line(gap: Gap, offers: [Saying], week: Week) -> Line? {
   proved require offers.size > 0
   proved require every offer in offers { gap.has_room_for(Line.of(offer).text()) }
   claim match result {
-    some(line) =>
-      line.suits(gap, offers) and line.has_lead(offers) and library.fits(gap, line.text())
-    none => not library.fits(gap, Line.of(offers[0]).text())
+    some(line) => line.suits(gap, offers) and line.has_lead(offers) and week.fits(gap, line.text())
+    none => not week.fits(gap, Line.of(offers[0]).text())
   }
 
   alone = Line.of(offers[0])
-  if library.fits(gap, alone.text()) { return alone }
-  lines.compose(gap, offers, line => library.fits(gap, line.text()))
+  if week.fits(gap, alone.text()) { return alone }
+  lines.compose(gap, offers, line => week.fits(gap, line.text()))
 }
 
 // A new line leaves out a greeting or another extra that its feed hears within this time.
 const extras_rest = 30m
 
 // Returns a line that this feed hasn't just heard, and if it can, one without extras that it has.
-fn write_line(
-  gap: Gap,
-  offers: [Saying],
-  library: Library,
-  history: History,
-  rest: Duration,
-) -> Line? {
+fn write_line(gap: Gap, offers: [Saying], week: Week, history: History, rest: Duration) -> Line? {
   proved require every offer in offers { gap.has_room_for(Line.of(offer).text()) }
   claim if result is some(line) {
-    line.suits(gap, offers) and line.has_lead(offers) and library.fits(gap, line.text())
+    line.suits(gap, offers) and line.has_lead(offers) and week.fits(gap, line.text())
   }
 
   fresh = offers.filter(saying => {
@@ -117,35 +105,33 @@ fn write_line(
     not is_extra or history.phrase_distance(gap, saying) >= extras_rest
   })
 
-  lines.compose(gap, fresh, line => is_playable(gap, line, library, history, rest))
-    else lines.compose(gap, offers, line => is_playable(gap, line, library, history, rest))
+  lines.compose(gap, fresh, line => is_playable(gap, line, week, history, rest))
+    else lines.compose(gap, offers, line => is_playable(gap, line, week, history, rest))
 }
 
 // Returns whether the line has had its rest, and fits by every length that's heeded for it.
-fn is_playable(gap: Gap, line: Line, library: Library, history: History, rest: Duration) -> Bool {
-  history.line_distance(gap, line) >= rest and library.fits(gap, line.text())
+fn is_playable(gap: Gap, line: Line, week: Week, history: History, rest: Duration) -> Bool {
+  history.line_distance(gap, line) >= rest and week.fits(gap, line.text())
 }
 
 // Returns a made recording that has had its rest: one that fills half the gap, or else the longest.
-fn made_line(
-  gap: Gap,
-  choices: Choices,
-  library: Library,
-  history: History,
-  rest: Duration,
-) -> Line? {
-  claim if result is some(line) { choices.allow(line, gap, library) }
+fn made_line(gap: Gap, choices: Choices, week: Week, history: History, rest: Duration) -> Line? {
+  claim if result is some(line) { choices.allow(line, gap, week) }
 
   lines
-    .search(gap, choices.offers, start => library.has_start(gap.voice, start))
-    .filter(line => library.measured(gap.voice, line.text()) is not none)
-    .filter(line => is_playable(gap, line, library, history, rest))
+    .search(gap, choices.offers, start => week.library.has_start(gap.voice, start))
+    .filter(line => week.library.is_made(recording_of(gap, line)))
+    .filter(line => is_playable(gap, line, week, history, rest))
     .max_by(line => {
-      length = library.measured(gap.voice, line.text()) else panic("it's made")
+      length = week.library.measured.get(recording_of(gap, line)) else panic("it's made")
 
       // All that fill half the gap are equally good.
       (min(length.units, gap.seconds.units.ceil_div(2)), freshness(gap, line, history))
     })
+}
+
+fn recording_of(gap: Gap, line: Line) -> Recording {
+  Recording { voice: gap.voice.name, text: line.text() }
 }
 
 // This is greater for a line whose phrases the feed has gone longer without.
@@ -155,16 +141,16 @@ fn freshness(gap: Gap, line: Line, history: History) -> List<Duration> {
 
 // Reuses a recording that has had its rest, a made one if it can, or else writes a new one. If
 // there's no new line to write, an early repeat is better than silence.
-fn choose(gap: Gap, choices: Choices, library: Library, history: History, rest: Duration) -> Line {
-  proved require choices.are_usable(gap, library)
-  claim choices.allow(result, gap, library)
+fn choose(gap: Gap, choices: Choices, week: Week, history: History, rest: Duration) -> Line {
+  proved require choices.are_usable(gap, week)
+  claim choices.allow(result, gap, week)
 
-  if made_line(gap, choices, library, history, rest) is some(line) { return line }
+  if made_line(gap, choices, week, history, rest) is some(line) { return line }
 
-  reusable = history.reusable(gap, choices.offers).filter(line => library.fits(gap, line.text()))
+  reusable = history.reusable(gap, choices.offers).filter(line => week.fits(gap, line.text()))
   rested = reusable.filter(line => history.line_distance(gap, line) >= rest)
   rested.max_by(line => freshness(gap, line, history))
-    else write_line(gap, choices.offers, library, history, rest)
+    else write_line(gap, choices.offers, week, history, rest)
     else reusable.max_by(line => history.line_distance(gap, line))
     else choices.fallback
 }
@@ -174,20 +160,20 @@ fn fill(week: Week, gap: Gap, history: History, rest: Duration) -> Link {
 
   choices = choices_at(week, gap, history)
     else return Link { gap, outcome: :unfilled(why_unfilled(week, gap)) }
-  Link { gap, outcome: :filled(choose(gap, choices, week.library, history, rest)) }
+  Link { gap, outcome: :filled(choose(gap, choices, week, history, rest)) }
 }
 
 // Returns the gap's earlier recording as a line of this week's phrases, if it still suits the gap.
 fn kept_line(week: Week, gap: Gap) -> Line? {
   claim if result is some(line) {
     Link { gap, outcome: :filled(line) }.is_right(week)
-      and week.earlier.get((gap.feed, gap.at)) is some(some(before))
+      and week.earlier.played.get((gap.feed, gap.at)) is some(some(before))
       and before.voice == gap.voice.name
       and before.text == line.text()
   }
 
-  recording = try try week.earlier.get((gap.feed, gap.at))
-  if recording.voice != gap.voice.name or not week.library.fits(gap, recording.text) { return none }
+  recording = try try week.earlier.played.get((gap.feed, gap.at))
+  if recording.voice != gap.voice.name or not week.fits(gap, recording.text) { return none }
   choices = try choices_at(week, gap, History.new())
   lines
     .search(gap, choices.offers, start => recording.text.starts_with(start))
@@ -210,15 +196,15 @@ pub fn plan(week: Week, rest: Duration) -> List<Link> {
 
   // No take runs into the next programme.
   claim every link in result {
-    every recording, seconds in week.library.lengths {
+    every recording, seconds in week.library.measured {
       if played_in(link) == recording { seconds <= link.gap.seconds }
     }
   }
 
   // Nor does one whose length is known only from the earlier list, whichever gap it's in now.
   claim every link in result {
-    every recording, seconds in week.library.listed {
-      if played_in(link) == recording and not week.library.lengths.has(recording) {
+    every recording, seconds in week.earlier.lengths {
+      if played_in(link) == recording and not week.library.is_made(recording) {
         seconds <= link.gap.seconds
       }
     }

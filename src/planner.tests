@@ -1,3 +1,4 @@
+import ./library { Library }
 import ./phrases { Phrase }
 import ./recordings { Recording }
 import ./samples { evenings, gap_at, made, phrase }
@@ -302,7 +303,7 @@ fn said_again(
 ) -> List<Text> {
   var week = Week { schedule: evenings(), gaps, phrases, library }
   for (time, text) in played {
-    week.earlier[(:main, samples.on(0, time))] = Recording { voice: "Maya", text }
+    week.earlier.played[(:main, samples.on(0, time))] = Recording { voice: "Maya", text }
   }
 
   plan(week, rest).map(link => words_of(link))
@@ -413,7 +414,11 @@ test "a pin comes before an earlier recording, which is kept if the pin is dropp
     each(("Hi!", "Hi!"), ("Morning!", "Here's Pip."), (`Up next, {next}.`, "Here's Pip."))
   var week = pinned_week([("17:00", pattern)], [gap_at(0, "17:00", 9)], phrases)
   week.library = made([("Up next, Pip.", 9.01)])
-  week.earlier[(:main, samples.on(0, "17:00"))] = Recording { voice: "Maya", text: "Here's Pip." }
+  week.earlier.played[(:main, samples.on(0, "17:00"))] = Recording {
+    voice: "Maya",
+    text: "Here's Pip.",
+  }
+
   expect said_in(week) == [words]
 }
 

@@ -1,4 +1,4 @@
-// All that a plan is made from, and what it makes true at each gap.
+// All that a plan is made from, and what's true and fits at each gap.
 import ./clock { Minute }
 import ./facts { Situation }
 import ./library { Library }
@@ -6,19 +6,24 @@ import ./lines { Line }
 import ./phrases { Phrase, Saying }
 import ./recordings { Recording }
 import ./schedule { Feed, Schedule }
-import ./timing { Gap }
+import ./timing { Gap, Seconds, Voice }
 
 pub data Week {
   schedule: Schedule,
   gaps: List<Gap>,
   phrases: List<Phrase>,
   library: Library = Library.absent(),
-  earlier: Earlier = Map(),
+  earlier: EarlierList = EarlierList {},
   pins: Pins = Map(),
 }
 
-// What an earlier playout list had in each gap, which is none if it was unfilled.
-pub type Earlier = Map<(Feed, Minute), Recording?>
+// The playout list that --keep names, without its rows for gaps that have gone.
+pub data EarlierList {
+  // What each gap had, which is none if it was unfilled.
+  played: Map<(Feed, Minute), Recording?> = Map(),
+  // The longest length that it gives each recording, which may or may not have been measured.
+  lengths: Map<Recording, Seconds> = Map(),
+}
 
 // The pattern of the phrase that the producer wants in a gap.
 pub type Pins = Map<(Feed, Minute), Text>
@@ -45,13 +50,41 @@ pub fn Week.true_sayings(self, gap: Gap) -> List<Saying> {
   @phrases.filter_map(phrase => phrase.say(situation))
 }
 
+// Returns the shortest gap that these words could be played in. The earlier list's length is heeded
+// only for a recording that isn't made.
+pub fn Week.room_needed(self, voice: Voice, text: Str) -> Seconds {
+  estimate = voice.length(text)
+  recording = Recording { voice: voice.name, text }
+  heeded =
+    @library.measured.get(recording) else @earlier.lengths.get(recording) else return estimate
+  max(estimate, heeded)
+}
+
+pub fn Week.fits(self, gap: Gap, text: Str) -> Bool {
+  // The estimate fits, and so does any take of those words in that voice. If there's none, so does
+  // any length that the earlier list gives them.
+  spec measured_fits = every recording, seconds in @library.measured {
+    if recording.voice == gap.voice.name and recording.text == text { seconds <= gap.seconds }
+  }
+
+  spec earlier_fits = every recording, seconds in @earlier.lengths {
+    if recording.voice == gap.voice.name and recording.text == text {
+      @library.is_made(recording) or seconds <= gap.seconds
+    }
+  }
+
+  claim result == (gap.has_room_for(text) and measured_fits and earlier_fits)
+
+  @room_needed(gap.voice, text) <= gap.seconds
+}
+
 pub spec fn Week.is_pin_for(self, gap: Gap, saying: Saying) -> Bool {
   @pins.get((gap.feed, gap.at)) is some(pattern) and saying.pattern == pattern
 }
 
 // Returns whether the gap is pinned to a phrase that's true there, and fits.
 pub spec fn Week.is_pinned(self, gap: Gap) -> Bool {
-  any saying in @true_sayings(gap) { @is_pin_for(gap, saying) and @library.fits(gap, saying.text) }
+  any saying in @true_sayings(gap) { @is_pin_for(gap, saying) and @fits(gap, saying.text) }
 }
 
 // Returns whether the line is the gap's pinned phrase, and nothing else.
