@@ -7,6 +7,13 @@ import ./week { Week }
 
 pub type Unfilled = nothing_true | too_short(needed: Seconds)
 
+pub fn Unfilled.reason(self) -> Text {
+  match self {
+    :nothing_true => "no phrase is true here"
+    :too_short(needed) => "the shortest true phrase needs {needed} s"
+  }
+}
+
 pub type Outcome = filled(Line) | unfilled(Unfilled)
 
 pub data Link { gap: Gap, outcome: Outcome }

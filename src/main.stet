@@ -5,10 +5,12 @@ import cli
 import file_trees
 import io
 import system
+import ./document { Document }
 import ./input
-import ./paperwork { Document }
+import ./paperwork
 import ./planner
 import ./sheets { Sheet }
+import ./summary
 import ./warnings
 
 // Only `save` changes anything on disk, and it never asks to replace a folder that has files in it.
@@ -108,6 +110,6 @@ fn main() -> u8 {
     }
   }
 
-  for line in paperwork.summary(links, week) { Console.print(line) }
+  for line in summary.lines(links, week) { Console.print(line) }
   if links.all(link => link.outcome is :filled(_)) { 0 } else { 1 }
 }

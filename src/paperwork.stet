@@ -1,19 +1,17 @@
 // Writes the playout list, the next library, and a recording script for each voice.
 import csv
-import ./clock
+import ./document { Document, as_csv }
 import ./library { Library }
-import ./links { Link, Needed, Unfilled, is_needed_for, needed_for, played_in }
-import ./planner
+import ./links { Link, Needed, is_needed_for, needed_for, played_in }
+import ./playout { is_playout_list, playout_list }
 import ./recordings { Recording }
-import ./timing { Gap, Seconds, Voice }
+import ./timing { Gap, Voice }
 import ./week { Week }
 
-pub data Document { name: Text, text: Text }
-
-spec fn Document.is_script_for(self, voice: Voice, links: [Link]) -> Bool {
+spec fn is_script_for(document: Document, voice: Voice, links: [Link]) -> Bool {
   opaque
-  @name == "script-{timing.slug(voice.name)}.txt" and any to_record: List<Take> {
-    are_takes_for(to_record, voice, links) and is_script_of(@text, voice, to_record)
+  document.name == "script-{timing.slug(voice.name)}.txt" and any to_record: List<Take> {
+    are_takes_for(to_record, voice, links) and is_script_of(document.text, voice, to_record)
   }
 }
 
@@ -54,13 +52,13 @@ pub fn documents(links: [Link], week: Week) -> List<Document> {
 spec fn are_scripts_for(written: [Document], links: [Link]) -> Bool {
   has_all = every link in links {
     if link.outcome is :filled(_) {
-      any document in written { document.is_script_for(link.gap.voice, links) }
+      any document in written { is_script_for(document, link.gap.voice, links) }
     }
   }
 
   has_all and every document in written {
     any link in links {
-      link.outcome is :filled(_) and document.is_script_for(link.gap.voice, links)
+      link.outcome is :filled(_) and is_script_for(document, link.gap.voice, links)
     }
   }
 }
@@ -90,171 +88,12 @@ fn voices_in(links: [Link]) -> List<Voice> {
 
 fn script_for(voice: Voice, needed: Needed, links: ProofOnly<List<Link>>) -> Document {
   proved require is_needed_for(needed, links)
-  claim result.is_script_for(voice, links)
+  claim is_script_for(result, voice, links)
 
   Document {
     name: "script-{timing.slug(voice.name)}.txt",
     text: script(voice, takes(voice, needed, links)),
   }
-}
-
-// Returns the lines to show the producer: the totals, and then each changed gap, each dropped pin
-// and each unfilled gap.
-pub fn summary(links: [Link], week: Week) -> List<Text> {
-  // The producer is told of every pin that's dropped.
-  claim every link in links {
-    if not_pinned(week, link.gap) is some(line) { result.has(line) }
-  }
-
-  needed = needed_for(links)
-  filled = links.count(link => link.outcome is :filled(_))
-  gap_count = links.size.with_noun("gap", "gaps")
-  recording_count = needed.size.with_noun("recording", "recordings")
-  var lines: List<Text> = ["Filled {filled.with_commas()} of {gap_count} with {recording_count}."]
-  if week.library.is_supplied {
-    made = needed.count((recording, _) => week.library.is_made(recording))
-    lines.push(
-      "Already made: {made.with_commas()}. To record: {(needed.size - made).with_commas()}."
-    )
-  }
-
-  for link in links {
-    before = week.earlier.played.get((link.gap.feed, link.gap.at)) else continue
-    now = played_in(link)
-    if now != before {
-      lines.push("Changed: {when_and_where(link.gap)}, from {label(before)} to {label(now)}")
-    }
-  }
-
-  lines.append(links.filter_map(link => not_pinned(week, link.gap)))
-
-  for link in links {
-    if link.outcome is :unfilled(why) {
-      lines.push("Unfilled: {when_and_where(link.gap)}, {link.gap.seconds} s: {explain(why)}")
-    }
-  }
-
-  lines
-}
-
-// Returns the summary's line for this gap, if its pin is dropped.
-fn not_pinned(week: Week, gap: Gap) -> Text? {
-  claim (result is not none) == (week.pins.has((gap.feed, gap.at)) and not week.is_pinned(gap))
-  claim if result is some(line) { line.starts_with("Not pinned: {when_and_where(gap)}: ") }
-
-  why = match planner.pin_at(week, gap) {
-    :absent | :held(_) => return none
-    :untrue => "it isn't true there"
-    :too_long(length) => "it needs {length} s"
-  }
-
-  "Not pinned: {when_and_where(gap)}: " + why
-}
-
-fn label(recording: Recording?) -> Text { recording?.name() else "UNFILLED" }
-
-// Returns text such as "Monday 2027-01-11 07:00 on main".
-fn when_and_where(gap: Gap) -> Text {
-  day = clock.day_name(clock.weekday(gap.at))
-  "{day} {clock.date(gap.at)} {clock.time_text(gap.at)} on {gap.feed.name}"
-}
-
-fn explain(why: Unfilled) -> Text {
-  match why {
-    :nothing_true => "no phrase is true here"
-    :too_short(needed) => "the shortest true phrase needs {needed} s"
-  }
-}
-
-// A made recording's length is as it was measured. Any other's is its estimate, or what the earlier
-// list gives if that's longer.
-spec fn length_to_list(recording: Recording, voice: Voice, week: Week) -> Seconds {
-  estimate = voice.length(recording.text)
-  week.library.measured.get(recording)
-    else max(estimate, week.earlier.lengths.get(recording) else estimate)
-}
-
-// A row gives its gap, and either the recording that's played there or the word UNFILLED.
-spec fn is_row_for(row: [Text], link: Link, week: Week) -> Bool {
-  gap = link.gap
-  row.size == 9
-    and row[0] == gap.feed.name
-    and row[1] == "{clock.date(gap.at)}"
-    and row[2] == clock.time_text(gap.at)
-    and row[3] == "{gap.seconds}"
-    and row[4] == gap.voice.name
-    and if played_in(link) is some(recording) {
-      row[5] == recording.name()
-        and row[6] == "{length_to_list(recording, gap.voice, week)}"
-        and row[7] == recording.text
-        and row[8] == ""
-    } else {
-      row[5] == "UNFILLED" and row[7] == "" and row[8] != ""
-    }
-}
-
-// Returns whether a CSV reader finds a header in this text, and then a row for each link, in order.
-spec fn is_playout_list(text: Str, links: [Link], week: Week) -> Bool {
-  any table: List<List<Text>> {
-    csv.is_written_table(text, table, ',', true)
-      and table.size == links.size + 1
-      and every index, link in links { is_row_for(table[index + 1], link, week) }
-  }
-}
-
-fn playout_list(links: [Link], week: Week) -> Text {
-  claim is_playout_list(result, links, week)
-
-  var table: List<List<Text>> = [
-    ["feed", "date", "time", "gap", "voice", "recording", "length", "words", "problem"],
-  ]
-  for done, link in links {
-    invariant table.size == done + 1 and every row in table { row.size == 9 }
-    invariant every index in 0..done { is_row_for(table[index + 1], links[index], week) }
-
-    table.push(playout_row(link, week))
-  }
-
-  as_csv(table)
-}
-
-fn as_csv(table: [List<Text>]) -> Text {
-  proved require every row in table { row.size > 0 }
-  claim csv.is_written_table(result, table, ',', true)
-
-  var sheet = csv.Writer.for_people(',', line_ending: :lf)
-  for done, row in table {
-    // The text so far reads back as the rows so far, and the library's lemma adds one more.
-    invariant csv.is_written_table(sheet.pending_text(), table[..done], ',', true)
-
-    spec before = sheet
-    sheet.write_row(row)
-    proof csv.written_table_grows(sheet.pending_text(), before.pending_text(), table, done, sheet)
-  }
-
-  sheet.take_text()
-}
-
-fn playout_row(link: Link, week: Week) -> List<Text> {
-  claim is_row_for(result, link, week)
-
-  gap = link.gap
-  gap_cells: List<Text> = [
-    gap.feed.name,
-    "{clock.date(gap.at)}",
-    clock.time_text(gap.at),
-    "{gap.seconds}",
-    gap.voice.name,
-  ]
-  gap_cells + outcome_cells(link, week)
-}
-
-fn outcome_cells(link: Link, week: Week) -> List<Text> {
-  if link.outcome is :unfilled(why) { return ["UNFILLED", "", "", explain(why)] }
-  recording = played_in(link) else panic("the gap is filled")
-  length =
-    week.library.measured.get(recording) else week.room_needed(link.gap.voice, recording.text)
-  [recording.name(), "{length}", recording.text, ""]
 }
 
 // Returns whether these are all the recordings that are played, and no others.
@@ -383,7 +222,7 @@ fn script_entry(number: Int, each: Take) -> Text {
   name = "\n{number}. {each.recording.name()}\n"
   length = "   About {each.first.voice.length(words)} s, and"
   limit = " no more than {each.tightest.seconds} s."
-  plays = " {each.plays.with_noun("play", "plays")}, from {when_and_where(each.first)}."
+  plays = " {each.plays.with_noun("play", "plays")}, from {each.first.when_and_where()}."
   name + length + limit + plays + "\n\n       {words}\n"
 }
 

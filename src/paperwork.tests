@@ -1,3 +1,4 @@
+import ./planner
 import ./samples { evenings, gap_at, made, phrase }
 
 fn documents_for(gaps: [Gap], library: Library = Library.absent()) -> List<Document> {

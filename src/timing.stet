@@ -26,6 +26,12 @@ fn is_part_of_name(char: Char) -> Bool {
 
 pub data Gap { feed: Feed, at: Minute, seconds: Seconds, voice: Voice }
 
+// Returns text such as "Monday 2027-01-11 07:00 on main".
+pub fn Gap.when_and_where(self) -> Text {
+  day = clock.day_name(clock.weekday(@at))
+  "{day} {clock.date(@at)} {clock.time_text(@at)} on {@feed.name}"
+}
+
 // "Twenty-five" is two words. Each digit is a word, and so is a sign that's read out.
 pub fn count_words(text: Str) -> Size {
   var count = 0, is_in_word = false
