@@ -1,19 +1,12 @@
-// Writes the playout list, the next library, and a recording script for each voice.
-import csv
-import ./document { Document, as_csv }
+// Gathers the files that a plan is saved as: the playout list, the next library and the scripts.
+import ./document { Document }
 import ./library { Library }
-import ./links { Link, Needed, is_needed_for, needed_for, played_in }
+import ./links { Link, needed_for, played_in }
+import ./next_library { is_library_of, library_text }
 import ./playout { is_playout_list, playout_list }
 import ./recordings { Recording }
-import ./timing { Gap, Voice }
+import ./scripts { are_played_in, are_scripts_for }
 import ./week { Week }
-
-spec fn is_script_for(document: Document, voice: Voice, links: [Link]) -> Bool {
-  opaque
-  document.name == "script-{timing.slug(voice.name)}.txt" and any to_record: List<Take> {
-    are_takes_for(to_record, voice, links) and is_script_of(document.text, voice, to_record)
-  }
-}
 
 // The links whose recordings aren't made.
 spec fn still_to_record(links: [Link], library: Library) -> [Link] {
@@ -40,216 +33,11 @@ pub fn documents(links: [Link], week: Week) -> List<Document> {
     panic("two recordings' names have the same hash")
   }
 
+  to_record = scripts.recordings_in_order(unmade, needed)
   var written: List<Document> = [
     Document { name: "playout.csv", text: playout_list(links, week) },
-    Document { name: "recorded.csv", text: next_library(week.library, scripted(unmade, needed)) },
+    Document { name: "recorded.csv", text: library_text(week.library, to_record) },
   ]
-  written.append(scripts(unmade, needed))
+  written.append(scripts.files_for_all_voices(unmade, needed))
   written
-}
-
-// Every voice that's played in these links has its script, and there's no other document.
-spec fn are_scripts_for(written: [Document], links: [Link]) -> Bool {
-  has_all = every link in links {
-    if link.outcome is :filled(_) {
-      any document in written { is_script_for(document, link.gap.voice, links) }
-    }
-  }
-
-  has_all and every document in written {
-    any link in links {
-      link.outcome is :filled(_) and is_script_for(document, link.gap.voice, links)
-    }
-  }
-}
-
-fn scripts(links: [Link], needed: Needed) -> List<Document> {
-  proved require is_needed_for(needed, links)
-  claim are_scripts_for(result, links)
-
-  var written = List<Document>()
-  for voice in voices_in(links) { written.push(script_for(voice, needed, proof_only(links))) }
-
-  written
-}
-
-fn voices_in(links: [Link]) -> List<Voice> {
-  claim every voice: Voice {
-    result.has(voice) == links.any(link => link.outcome is :filled(_) and link.gap.voice == voice)
-  }
-
-  var voices = List<Voice>()
-  for link in links {
-    if link.outcome is :filled(_) { voices.push_unique(link.gap.voice) }
-  }
-
-  voices
-}
-
-fn script_for(voice: Voice, needed: Needed, links: ProofOnly<List<Link>>) -> Document {
-  proved require is_needed_for(needed, links)
-  claim is_script_for(result, voice, links)
-
-  Document {
-    name: "script-{timing.slug(voice.name)}.txt",
-    text: script(voice, takes(voice, needed, links)),
-  }
-}
-
-// Returns whether these are all the recordings that are played, and no others.
-spec fn are_played_in(listed: [Recording], links: [Link]) -> Bool {
-  every recording: Recording {
-    listed.has(recording) == links.any(link => played_in(link) == recording)
-  }
-}
-
-// Returns the recordings in the order of the scripts, so that their lengths are easy to fill in.
-fn scripted(links: [Link], needed: Needed) -> List<Recording> {
-  proved require is_needed_for(needed, links)
-  claim are_played_in(result, links)
-
-  var found = List<Recording>()
-  voices = voices_in(links)
-  for done, voice in voices {
-    invariant every recording in found { links.any(link => played_in(link) == recording) }
-    invariant every link in links {
-      if played_in(link) is some(recording) and voices[..done].has(link.gap.voice) {
-        found.has(recording)
-      }
-    }
-
-    found.append(takes(voice, needed, proof_only(links)).map(each => each.recording))
-  }
-
-  found
-}
-
-spec fn is_library_row(row: [Text], recording: Recording, seconds: Str) -> Bool {
-  row.size == 4
-    and row[0] == recording.name()
-    and row[1] == recording.voice
-    and row[2] == recording.text
-    and row[3] == seconds
-}
-
-// After a byte-order mark and a header, a CSV reader finds each made recording with its seconds, in
-// order, and then each of `blank` with none.
-spec fn is_library_of(text: Str, library: Library, blank: [Recording]) -> Bool {
-  made = library.measured.entry_list()
-  text.starts_with(byte_order_mark) and any table: List<List<Text>> {
-    csv.is_written_table(text.bytes[byte_order_mark.size..], table, ',', true)
-      and table.size == 1 + made.size + blank.size
-      and (every index, entry in made {
-        is_library_row(table[1 + index], entry.key, "{entry.value}")
-      })
-      and every index, recording in blank {
-        is_library_row(table[1 + made.size + index], recording, "")
-      }
-  }
-}
-
-// Without this, Excel would garble a name such as Zoë.
-const byte_order_mark = "\u{feff}"
-
-fn next_library(library: Library, blank: [Recording]) -> Text {
-  claim is_library_of(result, library, blank)
-
-  header: List<List<Text>> = [["recording", "voice", "words", "seconds"]]
-  made = library.measured.entry_list().map(entry => library_row(entry.key, "{entry.value}"))
-  byte_order_mark + as_csv(header + made + blank.map(recording => library_row(recording, "")))
-}
-
-fn library_row(recording: Recording, seconds: Str) -> List<Text> {
-  claim is_library_row(result, recording, seconds)
-
-  [recording.name(), recording.voice, recording.text, seconds]
-}
-
-data Take { recording: Recording, first: Gap, tightest: Gap, plays: Size }
-
-// Its recording is played, and the announcer is allowed the time of the shortest gap that it's in.
-spec fn Take.is_right(self, links: [Link]) -> Bool {
-  @plays == links.count(link => played_in(link) == @recording)
-    and (any link in links { played_in(link) == @recording and link.gap == @tightest })
-    and every link in links {
-      if played_in(link) == @recording { @tightest.seconds <= link.gap.seconds }
-    }
-}
-
-// Returns whether these are just the recordings that are played in this voice, once each.
-spec fn are_takes_for(to_record: [Take], voice: Voice, links: [Link]) -> Bool {
-  (every each in to_record { each.recording.voice == voice.name and each.is_right(links) })
-    and every link in links {
-      if played_in(link) is some(recording) and recording.voice == voice.name {
-        to_record.count(each => each.recording == recording) == 1
-      }
-    }
-}
-
-// Returns this voice's recordings, in the order that they're needed.
-fn takes(voice: Voice, needed: Needed, links: ProofOnly<List<Link>>) -> List<Take> {
-  proved require is_needed_for(needed, links)
-  claim are_takes_for(result, voice, links)
-
-  var found = List<Take>()
-  for recording, gaps in needed {
-    invariant every each in found { each.recording.voice == voice.name and each.is_right(links) }
-    invariant every other: Recording {
-      is_done = needed.has(other) and not _rest.has(other) and other.voice == voice.name
-      found.count(each => each.recording == other) == if is_done { 1 } else { 0 }
-    }
-
-    if recording.voice != voice.name { continue }
-    first = gaps.min_by(gap => gap.at) else panic("every recording is played")
-    tightest = gaps.min_by(gap => gap.seconds) else panic("every recording is played")
-    found.push(Take { recording, first, tightest, plays: gaps.size })
-  }
-
-  found.sorted_by(each => each.first.at)
-}
-
-// An entry puts the recording's words under its name, with the time that they have to fit.
-spec fn is_entry_for(entry: Str, number: Int, each: Take) -> Bool {
-  entry.starts_with("\n{number}. {each.recording.name()}\n")
-    and entry.contains(" no more than {each.tightest.seconds} s.")
-    and entry.ends_with("\n\n       {each.recording.text}\n")
-}
-
-fn script_entry(number: Int, each: Take) -> Text {
-  claim is_entry_for(result, number, each)
-
-  words = each.recording.text
-  name = "\n{number}. {each.recording.name()}\n"
-  length = "   About {each.first.voice.length(words)} s, and"
-  limit = " no more than {each.tightest.seconds} s."
-  plays = " {each.plays.with_noun("play", "plays")}, from {each.first.when_and_where()}."
-  name + length + limit + plays + "\n\n       {words}\n"
-}
-
-fn script_heading(voice: Voice, to_record: [Take]) -> Text {
-  count = to_record.size.with_noun("recording", "recordings")
-  "Recording script for {voice.name}\n{count}, at {voice.pace} words a minute\n"
-}
-
-// A script has a heading, an entry for each take, and nothing else.
-spec fn is_script_of(text: Str, voice: Voice, to_record: [Take]) -> Bool {
-  any entries: List<Text> {
-    text.bytes == script_heading(voice, to_record).bytes + entries.join("").bytes
-      and entries.size == to_record.size
-      and every index, each in to_record { is_entry_for(entries[index], index + 1, each) }
-  }
-}
-
-fn script(voice: Voice, to_record: [Take]) -> Text {
-  claim is_script_of(result, voice, to_record)
-
-  var entries = List<Text>()
-  for done, each in to_record {
-    invariant entries.size == done
-    invariant every index in 0..done { is_entry_for(entries[index], index + 1, to_record[index]) }
-
-    entries.push(script_entry(done + 1, each))
-  }
-
-  script_heading(voice, to_record) + entries.join("")
 }

@@ -1,5 +1,7 @@
+import csv
 import ./planner
 import ./samples { evenings, gap_at, made, phrase }
+import ./timing { Gap }
 
 fn documents_for(gaps: [Gap], library: Library = Library.absent()) -> List<Document> {
   phrases = [phrase(:main, `Up next, {next}.`)]
