@@ -60,10 +60,10 @@ pub fn History.phrase_distance(self, gap: Gap, saying: Saying) -> Duration {
   airings.nearest(gap.at)
 }
 
-// Returns the recordings in this gap's voice that could be played in it, and that include a lead.
+// Returns the recordings in this gap's voice that are drafts for it, and that include a lead.
 // Each is put together again from the gap's own offers, so all of its words are true there.
 pub fn History.reusable(self, gap: Gap, offers: [Saying]) -> List<Line> {
-  claim every line in result { line.suits(gap, offers) and line.has_lead(offers) }
+  claim every line in result { line.is_draft_for(gap, offers) and line.has_lead(offers) }
 
   var found = List<Line>()
   for lead in offers {

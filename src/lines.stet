@@ -1,4 +1,5 @@
-// Puts together a line for one gap, from the phrases that are true there.
+// Puts together a line for one gap, from the phrases that are true there. It knows only whether the
+// gap has room for an estimate, and leaves it to the planner to ask whether a line fits.
 import ./phrases { Part, Saying }
 import ./timing { Gap }
 
@@ -30,8 +31,8 @@ fn Line.joined_by(self, saying: Saying) -> Line? {
   Line { sayings: (@sayings + [saying]).sorted_by(each => Int(each.part)) }
 }
 
-// Returns whether the line says something, says only what's on offer, and fits.
-pub spec fn Line.suits(self, gap: Gap, offers: [Saying]) -> Bool {
+// A draft says something, says only what's on offer, and has an estimate that the gap has room for.
+pub spec fn Line.is_draft_for(self, gap: Gap, offers: [Saying]) -> Bool {
   @sayings.size > 0 and @sayings.all(saying => offers.has(saying)) and gap.has_room_for(@text())
 }
 
@@ -40,10 +41,10 @@ pub spec fn Line.has_lead(self, offers: [Saying]) -> Bool {
   offers.size > 0 and any saying in @sayings { saying.rank() == offers[0].rank() }
 }
 
-// Returns a line that has these words and this lead, if the offers make one and it fits. Phrases of
+// Returns a line that has these words and this lead, if the offers make such a draft. Phrases of
 // different parts can have the same words, so each takes the first part that it can.
 pub fn with_wording(wording: [Text], lead: Saying, gap: Gap, offers: [Saying]) -> Line? {
-  claim if result is some(line) { line.suits(gap, offers) and line.sayings.has(lead) }
+  claim if result is some(line) { line.is_draft_for(gap, offers) and line.sayings.has(lead) }
 
   var sayings = List<Saying>()
   for part in Part.all {
@@ -60,8 +61,8 @@ pub fn with_wording(wording: [Text], lead: Saying, gap: Gap, offers: [Saying]) -
   if gap.has_room_for(line.text()) { line } else { none }
 }
 
-// Adds as many of the offers from `first` on as fit, and backs off until the line is wanted. A line
-// has at most four sayings, which is as deep as this goes.
+// Adds as many of the offers from `first` on as there's room for, and backs off until the line is
+// wanted. A line has at most four sayings, which is as deep as this goes.
 fn extend(
   line: Line,
   gap: Gap,
@@ -69,9 +70,9 @@ fn extend(
   first: Size,
   is_wanted: fn(Line) -> Bool,
 ) -> Line? {
-  proved require line.suits(gap, offers) and line.has_lead(offers)
+  proved require line.is_draft_for(gap, offers) and line.has_lead(offers)
   claim if result is some(found) {
-    found.suits(gap, offers) and found.has_lead(offers) and is_wanted(found)
+    found.is_draft_for(gap, offers) and found.has_lead(offers) and is_wanted(found)
   }
 
   for index in first..offers.size {
@@ -103,12 +104,12 @@ fn without_copies(offers: [Saying]) -> List<Saying> {
   kept
 }
 
-// Returns the best line that includes a lead and is wanted, or none if no such line fits. The
+// Returns the best draft that includes a lead and is wanted, or none if there's no such draft. The
 // offers have to be in order of preference, with the leads first.
 pub fn compose(gap: Gap, offers: [Saying], is_wanted: fn(Line) -> Bool) -> Line? {
   proved require every offer in offers { gap.has_room_for(Line.of(offer).text()) }
   claim if result is some(line) {
-    line.suits(gap, offers) and line.has_lead(offers) and is_wanted(line)
+    line.is_draft_for(gap, offers) and line.has_lead(offers) and is_wanted(line)
   }
 
   distinct = without_copies(offers)
@@ -138,11 +139,11 @@ fn continuations(line: Line, offers: [Saying], is_start: fn(Str) -> Bool) -> Lis
   found
 }
 
-// Returns the lines that have a lead and fit, of those whose words pass `is_start` after every
-// phrase. That finds some known words however they divide into phrases, without trying every line.
-// The offers have to be in order of preference.
+// Returns the drafts that have a lead, of those whose words pass `is_start` after every phrase.
+// That finds some known words however they divide into phrases, without trying every line. The
+// offers have to be in order of preference.
 pub fn search(gap: Gap, offers: [Saying], is_start: fn(Str) -> Bool) -> List<Line> {
-  claim every line in result { line.suits(gap, offers) and line.has_lead(offers) }
+  claim every line in result { line.is_draft_for(gap, offers) and line.has_lead(offers) }
 
   continuations(Line { sayings: [] }, without_copies(offers), is_start).filter(line => {
     line.sayings.any(saying => saying.rank() == offers[0].rank()) and gap.has_room_for(line.text())

@@ -30,7 +30,7 @@ pub spec fn outranks(saying: Saying, other: Saying) -> Bool {
 pub spec fn Link.is_right(self, week: Week) -> Bool {
   opaque
   match @outcome {
-    :filled(line) => line.suits(@gap, week.true_sayings(@gap))
+    :filled(line) => line.is_draft_for(@gap, week.true_sayings(@gap))
       and week.fits(@gap, line.text())
       and (week.is_pinned(@gap) or any lead in line.sayings {
         every other in week.true_sayings(@gap) {

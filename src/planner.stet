@@ -18,34 +18,35 @@ pub fn pin_at(week: Week, gap: Gap) -> Pin {
     :held(line) =>
       week.is_just_pin(gap, line) and Link { gap, outcome: :filled(line) }.is_right(week)
     :too_long(needed) => needed > gap.seconds and any saying in week.true_sayings(gap) {
-      week.is_pin_for(gap, saying) and needed == week.room_needed(gap.voice, saying.text)
+      week.is_pin_for(gap, saying) and needed == week.seconds_needed(gap.voice, saying.text)
     }
     :absent | :untrue => every saying in week.true_sayings(gap) { not week.is_pin_for(gap, saying) }
   }
 
   pattern = week.pins.get((gap.feed, gap.at)) else return :absent
   sayings = week.true_sayings(gap).filter(saying => saying.pattern == pattern)
-  saying = sayings.min_by(each => week.room_needed(gap.voice, each.text)) else return :untrue
+  saying = sayings.min_by(each => week.seconds_needed(gap.voice, each.text)) else return :untrue
   alone = Line.of(saying)
   if week.fits(gap, alone.text()) { return :held(alone) }
-  :too_long(week.room_needed(gap.voice, saying.text))
+  :too_long(week.seconds_needed(gap.voice, saying.text))
 }
 
 fn why_unfilled(week: Week, gap: Gap) -> Unfilled {
-  needs = week.true_sayings(gap).map(saying => week.room_needed(gap.voice, saying.text))
+  needs = week.true_sayings(gap).map(saying => week.seconds_needed(gap.voice, saying.text))
   :too_short(needs.min() else return :nothing_true)
 }
 
-// What a gap can say. The offers are in order of preference, and `fallback` is a line that they
-// make, which has a lead and fits.
-data Choices { offers: List<Saying>, fallback: Line }
-
-spec fn Choices.allow(self, line: Line, gap: Gap, week: Week) -> Bool {
-  line.suits(gap, @offers) and line.has_lead(@offers) and week.fits(gap, line.text())
+// Given the offers that `choices_at` finds, this is README.md's "suits": the line is made of true
+// phrases, by the rules of parts and priority, and it fits.
+spec fn suits(line: Line, gap: Gap, offers: [Saying], week: Week) -> Bool {
+  line.is_draft_for(gap, offers) and line.has_lead(offers) and week.fits(gap, line.text())
 }
 
+// What a gap can say. The offers are in order of preference, and `fallback` is a line that suits.
+data Choices { offers: List<Saying>, fallback: Line }
+
 spec fn Choices.are_usable(self, gap: Gap, week: Week) -> Bool {
-  @allow(@fallback, gap, week)
+  suits(@fallback, gap, @offers, week)
     and every offer in @offers { gap.has_room_for(Line.of(offer).text()) }
 }
 
@@ -54,7 +55,9 @@ spec fn Choices.are_usable(self, gap: Gap, week: Week) -> Bool {
 fn choices_at(week: Week, gap: Gap, history: History) -> Choices? {
   claim match result {
     some(choices) => choices.are_usable(gap, week) and every line: Line {
-      if choices.allow(line, gap, week) { Link { gap, outcome: :filled(line) }.is_right(week) }
+      if suits(line, gap, choices.offers, week) {
+        Link { gap, outcome: :filled(line) }.is_right(week)
+      }
     }
     none => every saying in week.true_sayings(gap) { not week.fits(gap, Line.of(saying).text()) }
   }
@@ -64,7 +67,7 @@ fn choices_at(week: Week, gap: Gap, history: History) -> Choices? {
   for first in 0..offers.size {
     invariant every offer in offers[..first] { not week.fits(gap, Line.of(offer).text()) }
 
-    fallback = fitting_line(gap, offers[first..], week) else continue
+    fallback = fallback_line(gap, offers[first..], week) else continue
     prove every other in week.true_sayings(gap) {
       if week.fits(gap, Line.of(other).text()) { offers[first..].has(other) }
     }
@@ -76,12 +79,12 @@ fn choices_at(week: Week, gap: Gap, history: History) -> Choices? {
   none
 }
 
-// Returns the first offer alone if that fits, or else any line with a lead that does.
-fn fitting_line(gap: Gap, offers: [Saying], week: Week) -> Line? {
+// Returns the first offer alone if that fits, or else any line that suits.
+fn fallback_line(gap: Gap, offers: [Saying], week: Week) -> Line? {
   proved require offers.size > 0
   proved require every offer in offers { gap.has_room_for(Line.of(offer).text()) }
   claim match result {
-    some(line) => line.suits(gap, offers) and line.has_lead(offers) and week.fits(gap, line.text())
+    some(line) => suits(line, gap, offers, week)
     none => not week.fits(gap, Line.of(offers[0]).text())
   }
 
@@ -96,9 +99,7 @@ const extras_rest = 30m
 // Returns a line that this feed hasn't just heard, and if it can, one without extras that it has.
 fn write_line(gap: Gap, offers: [Saying], week: Week, history: History, rest: Duration) -> Line? {
   proved require every offer in offers { gap.has_room_for(Line.of(offer).text()) }
-  claim if result is some(line) {
-    line.suits(gap, offers) and line.has_lead(offers) and week.fits(gap, line.text())
-  }
+  claim if result is some(line) { suits(line, gap, offers, week) }
 
   fresh = offers.filter(saying => {
     is_extra = saying.part != :main and saying.rank() != offers[0].rank()
@@ -116,7 +117,7 @@ fn is_playable(gap: Gap, line: Line, week: Week, history: History, rest: Duratio
 
 // Returns a made recording that has had its rest: one that fills half the gap, or else the longest.
 fn made_line(gap: Gap, choices: Choices, week: Week, history: History, rest: Duration) -> Line? {
-  claim if result is some(line) { choices.allow(line, gap, week) }
+  claim if result is some(line) { suits(line, gap, choices.offers, week) }
 
   lines
     .search(gap, choices.offers, start => week.library.has_start(gap.voice, start))
@@ -143,7 +144,7 @@ fn freshness(gap: Gap, line: Line, history: History) -> List<Duration> {
 // there's no new line to write, an early repeat is better than silence.
 fn choose(gap: Gap, choices: Choices, week: Week, history: History, rest: Duration) -> Line {
   proved require choices.are_usable(gap, week)
-  claim choices.allow(result, gap, week)
+  claim suits(result, gap, choices.offers, week)
 
   if made_line(gap, choices, week, history, rest) is some(line) { return line }
 

@@ -10,7 +10,7 @@ import ./week { Week }
 // A made recording's length is as it was measured. Any other's is its estimate, or what the earlier
 // list gives if that's longer.
 spec fn length_to_list(recording: Recording, voice: Voice, week: Week) -> Seconds {
-  estimate = voice.length(recording.text)
+  estimate = voice.estimate(recording.text)
   week.library.measured.get(recording)
     else max(estimate, week.earlier.lengths.get(recording) else estimate)
 }
@@ -77,6 +77,6 @@ fn outcome_cells(link: Link, week: Week) -> List<Text> {
   if link.outcome is :unfilled(why) { return ["UNFILLED", "", "", why.reason()] }
   recording = played_in(link) else panic("the gap is filled")
   length =
-    week.library.measured.get(recording) else week.room_needed(link.gap.voice, recording.text)
+    week.library.measured.get(recording) else week.seconds_needed(link.gap.voice, recording.text)
   [recording.name(), "{length}", recording.text, ""]
 }

@@ -59,7 +59,7 @@ fn script_entry(number: Int, each: Take) -> Text {
 
   words = each.recording.text
   name = "\n{number}. {each.recording.name()}\n"
-  length = "   About {each.first.voice.length(words)} s, and"
+  length = "   About {each.first.voice.estimate(words)} s, and"
   limit = " no more than {each.tightest.seconds} s."
   plays = " {each.plays.with_noun("play", "plays")}, from {each.first.when_and_where()}."
   name + length + limit + plays + "\n\n       {words}\n"

@@ -53,15 +53,16 @@ pub fn count_words(text: Str) -> Size {
 fn is_accent(char: Char) -> Bool { unicode.category(char).label.starts_with("M") }
 
 // Estimates how long this voice takes to say the text. It rounds up, so that no link runs over.
-pub fn Voice.length(self, text: Str) -> Seconds {
+pub fn Voice.estimate(self, text: Str) -> Seconds {
   claim (result.units - 1) * @pace < count_words(text) * 60 * 100 <= result.units * @pace
 
   Seconds.units((count_words(text) * 6000).ceil_div(@pace))
 }
 
+// This goes by the estimate alone. `Week.fits` also asks about the lengths that are known.
 pub fn Gap.has_room_for(self, text: Str) -> Bool {
   // The words, at so many a minute, take no longer than the gap's hundredths of a second.
   claim result == (count_words(text) * 60 * 100 <= @seconds.units * @voice.pace)
 
-  @voice.length(text) <= @seconds
+  @voice.estimate(text) <= @seconds
 }

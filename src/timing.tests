@@ -15,7 +15,7 @@ test "joining two phrases never hides a word" (first: Text, second: Text) {
 
 test "a line fits to the hundredth of a second, and no further" {
   voice = Voice { name: "Maya", pace: 140 }
-  expect voice.length("one two three") == 1.29
+  expect voice.estimate("one two three") == 1.29
   expect Gap { feed: :main, at: 0, seconds: 1.29, voice }.has_room_for("one two three")
   expect not Gap { feed: :main, at: 0, seconds: 1.28, voice }.has_room_for("one two three")
 }

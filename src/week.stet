@@ -52,8 +52,8 @@ pub fn Week.true_sayings(self, gap: Gap) -> List<Saying> {
 
 // Returns the shortest gap that these words could be played in. The earlier list's length is heeded
 // only for a recording that isn't made.
-pub fn Week.room_needed(self, voice: Voice, text: Str) -> Seconds {
-  estimate = voice.length(text)
+pub fn Week.seconds_needed(self, voice: Voice, text: Str) -> Seconds {
+  estimate = voice.estimate(text)
   recording = Recording { voice: voice.name, text }
   heeded =
     @library.measured.get(recording) else @earlier.lengths.get(recording) else return estimate
@@ -75,7 +75,7 @@ pub fn Week.fits(self, gap: Gap, text: Str) -> Bool {
 
   claim result == (gap.has_room_for(text) and measured_fits and earlier_fits)
 
-  @room_needed(gap.voice, text) <= gap.seconds
+  @seconds_needed(gap.voice, text) <= gap.seconds
 }
 
 pub spec fn Week.is_pin_for(self, gap: Gap, saying: Saying) -> Bool {
