@@ -93,75 +93,80 @@ fn fallback_line(gap: Gap, offers: [Saying], week: Week) -> Line? {
   lines.compose(gap, offers, line => week.fits(gap, line.text()))
 }
 
-// A new line leaves out a greeting or another extra that its feed hears within this time.
-const extras_rest = 30m
+// One gap's turn to be filled. `history` has the lines of the gaps that went before it.
+data Turn { week: read Week, gap: read Gap, history: read History, rest: Duration }
 
-// Returns a line that this feed hasn't just heard, and if it can, one without extras that it has.
-fn write_line(gap: Gap, offers: [Saying], week: Week, history: History, rest: Duration) -> Line? {
-  proved require every offer in offers { gap.has_room_for(Line.of(offer).text()) }
-  claim if result is some(line) { suits(line, gap, offers, week) }
+fn Turn.fill(self) -> Link {
+  claim result.gap == @gap and result.is_right(@week)
 
-  fresh = offers.filter(saying => {
-    is_extra = saying.part != :main and saying.rank() != offers[0].rank()
-    not is_extra or history.phrase_distance(gap, saying) >= extras_rest
-  })
-
-  lines.compose(gap, fresh, line => is_playable(gap, line, week, history, rest))
-    else lines.compose(gap, offers, line => is_playable(gap, line, week, history, rest))
-}
-
-// Returns whether the line has had its rest, and fits by every length that's heeded for it.
-fn is_playable(gap: Gap, line: Line, week: Week, history: History, rest: Duration) -> Bool {
-  history.line_distance(gap, line) >= rest and week.fits(gap, line.text())
-}
-
-// Returns a made recording that has had its rest: one that fills half the gap, or else the longest.
-fn made_line(gap: Gap, choices: Choices, week: Week, history: History, rest: Duration) -> Line? {
-  claim if result is some(line) { suits(line, gap, choices.offers, week) }
-
-  lines
-    .search(gap, choices.offers, start => week.library.has_start(gap.voice, start))
-    .filter(line => week.library.is_made(recording_of(gap, line)))
-    .filter(line => is_playable(gap, line, week, history, rest))
-    .max_by(line => {
-      length = week.library.measured.get(recording_of(gap, line)) else panic("it's made")
-
-      // All that fill half the gap are equally good.
-      (min(length.units, gap.seconds.units.ceil_div(2)), freshness(gap, line, history))
-    })
-}
-
-fn recording_of(gap: Gap, line: Line) -> Recording {
-  Recording { voice: gap.voice.name, text: line.text() }
-}
-
-// This is greater for a line whose phrases the feed has gone longer without.
-fn freshness(gap: Gap, line: Line, history: History) -> List<Duration> {
-  line.sayings.map(saying => history.phrase_distance(gap, saying)).sorted()
+  choices = choices_at(@week, @gap, @history)
+    else return Link { gap: @gap, outcome: :unfilled(why_unfilled(@week, @gap)) }
+  Link { gap: @gap, outcome: :filled(@choose(choices)) }
 }
 
 // Reuses a recording that has had its rest, a made one if it can, or else writes a new one. If
 // there's no new line to write, an early repeat is better than silence.
-fn choose(gap: Gap, choices: Choices, week: Week, history: History, rest: Duration) -> Line {
-  proved require choices.are_usable(gap, week)
-  claim suits(result, gap, choices.offers, week)
+fn Turn.choose(self, choices: Choices) -> Line {
+  proved require choices.are_usable(@gap, @week)
+  claim suits(result, @gap, choices.offers, @week)
 
-  if made_line(gap, choices, week, history, rest) is some(line) { return line }
+  if @made_line(choices.offers) is some(line) { return line }
 
-  reusable = history.reusable(gap, choices.offers).filter(line => week.fits(gap, line.text()))
-  rested = reusable.filter(line => history.line_distance(gap, line) >= rest)
-  rested.max_by(line => freshness(gap, line, history))
-    else write_line(gap, choices.offers, week, history, rest)
-    else reusable.max_by(line => history.line_distance(gap, line))
+  reusable = @history.reusable(@gap, choices.offers).filter(line => @fits(line))
+  rested = reusable.filter(line => @is_rested(line))
+  rested.max_by(line => @freshness(line))
+    else @write_line(choices.offers)
+    else reusable.max_by(line => @history.line_distance(@gap, line))
     else choices.fallback
 }
 
-fn fill(week: Week, gap: Gap, history: History, rest: Duration) -> Link {
-  claim result.gap == gap and result.is_right(week)
+// Returns a made recording that has had its rest: one that fills half the gap, or else the longest.
+fn Turn.made_line(self, offers: [Saying]) -> Line? {
+  claim if result is some(line) { suits(line, @gap, offers, @week) }
 
-  choices = choices_at(week, gap, history)
-    else return Link { gap, outcome: :unfilled(why_unfilled(week, gap)) }
-  Link { gap, outcome: :filled(choose(gap, choices, week, history, rest)) }
+  library = @week.library
+  lines
+    .search(@gap, offers, start => library.has_start(@gap.voice, start))
+    .filter(line => library.is_made(@recording_of(line)))
+    .filter(line => @is_playable(line))
+    .max_by(line => {
+      length = library.measured.get(@recording_of(line)) else panic("it's made")
+
+      // All that fill half the gap are equally good.
+      (min(length.units, @gap.seconds.units.ceil_div(2)), @freshness(line))
+    })
+}
+
+// A new line leaves out a greeting or another extra that its feed hears within this time.
+const extras_rest = 30m
+
+// Returns a line that this feed hasn't just heard, and if it can, one without extras that it has.
+fn Turn.write_line(self, offers: [Saying]) -> Line? {
+  proved require every offer in offers { @gap.has_room_for(Line.of(offer).text()) }
+  claim if result is some(line) { suits(line, @gap, offers, @week) }
+
+  fresh = offers.filter(saying => {
+    is_extra = saying.part != :main and saying.rank() != offers[0].rank()
+    not is_extra or @history.phrase_distance(@gap, saying) >= extras_rest
+  })
+
+  lines.compose(@gap, fresh, line => @is_playable(line))
+    else lines.compose(@gap, offers, line => @is_playable(line))
+}
+
+fn Turn.fits(self, line: Line) -> Bool { @week.fits(@gap, line.text()) }
+
+fn Turn.is_rested(self, line: Line) -> Bool { @history.line_distance(@gap, line) >= @rest }
+
+fn Turn.is_playable(self, line: Line) -> Bool { @is_rested(line) and @fits(line) }
+
+// This is greater for a line whose phrases the feed has gone longer without.
+fn Turn.freshness(self, line: Line) -> List<Duration> {
+  line.sayings.map(saying => @history.phrase_distance(@gap, saying)).sorted()
+}
+
+fn Turn.recording_of(self, line: Line) -> Recording {
+  Recording { voice: @gap.voice.name, text: line.text() }
 }
 
 // Returns the gap's earlier recording as a line of this week's phrases, if it still suits the gap.
@@ -175,6 +180,9 @@ fn kept_line(week: Week, gap: Gap) -> Line? {
 
   recording = try try week.earlier.played.get((gap.feed, gap.at))
   if recording.voice != gap.voice.name or not week.fits(gap, recording.text) { return none }
+
+  // A history only orders the offers of one rank, which can't change what suits. An empty one keeps
+  // this line from depending on the other gaps.
   choices = try choices_at(week, gap, History.new())
   lines
     .search(gap, choices.offers, start => recording.text.starts_with(start))
@@ -243,7 +251,7 @@ pub fn plan(week: Week, rest: Duration) -> List<Link> {
       continue
     }
 
-    link = fill(week, gap, history, rest)
+    link = Turn { week, gap, history, rest }.fill()
     if link.outcome is :filled(line) { history.add(gap, line) }
     links.push(link)
   }
