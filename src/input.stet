@@ -28,12 +28,11 @@ pub data Input {
 pub fn parse(files: Files) -> Input {
   shows = read_schedule(files.schedule)
   voices = read_voices(files.voices)
-  gap_columns: List<Str> = ["date", "time", "seconds", "voice", "feed"]
-  gap_rows = files.gaps.rows(gap_columns, optional: ["say"])
+  (gap_rows, ignored) =
+    files.gaps.rows_and_ignored(["date", "time", "seconds", "voice", "feed"], optional: ["say"])
   gaps = read_gaps(gap_rows, shows, voices)
   book = read_phrases(files.phrases)
   pins = read_pins(gap_rows, book)
-  ignored = files.gaps.other_cells(gap_columns + ["say"])
   library = read_library(files.recorded, voices)
   earlier = read_earlier(files.earlier, gaps, voices)
   named = library.measured.keys() + earlier.played.values().filter_map(recording => recording)

@@ -27,20 +27,60 @@ pub fn Row.expected(self, column: Str, what: Str) -> Mistake {
 // `columns` is required, even if its cells may be blank: a misspelled "when" would make every
 // phrase true. If one of `optional` is missing, its cells are blank.
 pub fn Sheet.rows(self, columns: [Str], optional: [Str] = []) -> List<Row> {
-  @parse(columns, optional) catch csv.ParseError(e) { fail @malformed(e) }
+  @read(columns, optional, on_ignored: (_, _, _) => {})
 }
 
 // `column` is a position, since several columns can have a blank heading.
 pub data Cell { file: Text, line: Size, column: Size, text: Text }
 
-// Returns the cells that aren't blank or in one of `columns`, row by row, with single spaces
-// between their words.
-pub fn Sheet.other_cells(self, columns: [Str]) -> List<Cell> {
-  @parse_others(columns) catch csv.ParseError(e) { fail @malformed(e) }
+// Returns the same as `rows`, and the cells of the other columns that aren't blank, row by row.
+pub fn Sheet.rows_and_ignored(self, columns: [Str], optional: [Str]) -> (List<Row>, List<Cell>) {
+  var ignored = List<Cell>()
+  rows = @read(columns, optional, on_ignored: (line, column, cell) => {
+    text = single_spaced(cell)
+    if not text.is_empty() { ignored.push(Cell { file: @name, line, column, text }) }
+  })
+
+  (rows, ignored)
 }
 
-fn Sheet.malformed(self, error: csv.ParseError) -> Mistake {
-  Mistake { file: @name, line: error.line, message: "{error.kind.message()}" }
+// `on_ignored` gets the line, column and text of each cell that wasn't asked for.
+fn Sheet.read(self, columns: [Str], optional: [Str], on_ignored: fn(Size, Size, Str)) -> List<Row> {
+  {
+    var reader = csv.named_reader(@text, @separator(columns)), rows = List<Row>()
+    reader.rename_columns(name => column_name(name))
+    if columns.first_where(column => not reader.names.has(column)) is some(missing) {
+      fail Mistake { file: @name, line: reader.line, message: "there's no column called {missing}" }
+    }
+
+    wanted = columns + optional
+    is_ignored = reader.names.map(name => not wanted.has(name))
+    while reader.next() {
+      row = @current_row(reader, wanted)
+      if row.cells.any((_, cell) => not cell.is_empty()) { rows.push(row) }
+      for column, cell in reader.row {
+        if is_ignored[column] { on_ignored(reader.line, column, cell) }
+      }
+    }
+
+    rows
+  } catch csv.ParseError(e) {
+    fail Mistake { file: @name, line: e.line, message: "{e.kind.message()}" }
+  }
+}
+
+fn Sheet.current_row(self, reader: csv.Reader, wanted: [Str]) -> Row {
+  var row = Row { file: @name, line: reader.line, cells: Map() }
+  for column in wanted {
+    cell = single_spaced(reader.get(column) else "")
+    if cell.char_list().any(char => char.is_unsafe_to_print()) {
+      fail row.mistake("{column} has a control character in it")
+    }
+
+    row.cells[column] = cell
+  }
+
+  row
 }
 
 fn single_spaced(cell: Str) -> Text { unicode.words(cell).join(" ") }
@@ -58,6 +98,9 @@ fn Sheet.separator(self, columns: [Str]) -> csv.Separator {
     // A header with a misplaced quote needs its separator too, to be reported like any other row.
     headings = header else first_row(@text.replace("\"", ""), separator) else []
     found = columns.count(column => headings.any(heading => column_name(heading) == column))
+
+    // Of those that find as many, one that can read the header wins. Otherwise the header
+    // "name";"speed" would be read by commas, and blamed for its quotes and not for what it lacks.
     (found, header is not none)
   }) else panic("there are separators")
 }
@@ -67,49 +110,4 @@ fn first_row(text: Str, separator: csv.Separator) -> List<Text>? {
   var reader = csv.reader(text, separator)
   _ = reader.next() catch _ { return none }
   reader.row
-}
-
-fn Sheet.reader(self, columns: [Str]) -> csv.Reader {
-  var reader = csv.named_reader(@text, @separator(columns))
-  reader.rename_columns(name => column_name(name))
-  reader
-}
-
-fn Sheet.parse(self, columns: [Str], optional: [Str]) -> List<Row> {
-  var reader = @reader(columns), rows = List<Row>()
-  if columns.first_where(column => not reader.names.has(column)) is some(missing) {
-    fail Mistake { file: @name, line: reader.line, message: "there's no column called {missing}" }
-  }
-
-  wanted = columns + optional
-  while reader.next() {
-    var row = Row { file: @name, line: reader.line, cells: Map() }
-    for column in wanted {
-      cell = single_spaced(reader.get(column) else "")
-      if cell.char_list().any(char => char.is_unsafe_to_print()) {
-        fail row.mistake("{column} has a control character in it")
-      }
-
-      row.cells[column] = cell
-    }
-
-    if row.cells.any((_, cell) => not cell.is_empty()) { rows.push(row) }
-  }
-
-  rows
-}
-
-fn Sheet.parse_others(self, columns: [Str]) -> List<Cell> {
-  var reader = @reader(columns), cells = List<Cell>()
-  while reader.next() {
-    for column, name in reader.names {
-      if columns.has(name) { continue }
-      text = single_spaced(reader.row[column])
-      if not text.is_empty() {
-        cells.push(Cell { file: @name, line: reader.line, column, text })
-      }
-    }
-  }
-
-  cells
 }

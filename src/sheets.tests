@@ -24,6 +24,7 @@ test "an optional column is read like the others, and is blank if it's missing" 
 test "a mistake gives its file and line" {
   expect mistake_in("") == "a.csv, line 1: there's no column called voice"
   expect mistake_in("voice,speed\n") == "a.csv, line 1: there's no column called pace"
+  expect mistake_in(`"name";"speed"`) == "a.csv, line 1: there's no column called voice"
   expect mistake_in("voice,pace\nA,1\nB\u{1b},2\n")
     == "a.csv, line 3: voice has a control character in it"
   expect mistake_in("voice,pace\nSmith, Jo,2\n").starts_with("a.csv, line 2: ")
