@@ -1,4 +1,4 @@
-// between-shows WEEK [OUT] [--keep FILE]
+// between-shows WEEK [OUT] [--rest HOURS] [--keep FILE]
 //
 // Plans the links for the week in one folder, and writes the scripts and playout list to another.
 import cli

@@ -1,5 +1,5 @@
-// Looks for input that may not do what the producer meant. It can only guess, so it warns and
-// doesn't refuse.
+// Looks for input that may not do what the producer meant. It warns and doesn't refuse, since the
+// week can still be planned, and the producer may have meant it.
 import unicode
 import ./clock
 import ./facts { Fact, Situation }
@@ -63,9 +63,9 @@ fn mentions(title: Str, plain: [Text]) -> List<Span> {
   found
 }
 
-// The program knows what a phrase claims only from its blanks and conditions. This looks for plain
-// words that seem to claim more.
-fn warnings_about(phrase: Phrase, titles: Set<Text>) -> List<Text> {
+// The program knows what a phrase claims only from its blanks and conditions. This guesses at plain
+// words that claim more, and also finds a condition on a title that the schedule lacks.
+fn wording_problems(phrase: Phrase, titles: Set<Text>) -> List<Text> {
   var found = List<Text>(), plain = List<Text>(), checked = List<Span>()
   for piece in phrase.pieces {
     // A blank leaves an empty word, so that no title is found across it.
@@ -92,7 +92,7 @@ fn warnings_about(phrase: Phrase, titles: Set<Text>) -> List<Text> {
     }
   }
 
-  found.map(warning => "the phrase \"{phrase.pattern}\" {warning}")
+  found
 }
 
 fn stray_pin_warning(cell: Cell) -> Text {
@@ -126,15 +126,17 @@ fn never_true_phrases(week: Week) -> List<Phrase> {
   left
 }
 
-fn never_true_warning(phrase: Phrase) -> Text {
-  "the phrase \"{phrase.pattern}\" is true at no gap"
+const never_true_problem = "is true at no gap"
+
+fn phrase_warning(phrase: Phrase, problem: Str) -> Text {
+  "the phrase \"{phrase.pattern}\" {problem}"
 }
 
 pub fn find(week: Week, stray_pins: [Cell]) -> List<Text> {
   // The producer is told of every phrase that can't be said this week, whatever the cause.
   claim every phrase in week.phrases {
     if not week.gaps.any(gap => is_true_at(phrase, gap, week)) {
-      result.has(never_true_warning(phrase))
+      result.has(phrase_warning(phrase, never_true_problem))
     }
   }
 
@@ -142,8 +144,8 @@ pub fn find(week: Week, stray_pins: [Cell]) -> List<Text> {
   never_true = never_true_phrases(week)
   var found = stray_pins.map(cell => stray_pin_warning(cell))
   for phrase in week.phrases {
-    found.append(warnings_about(phrase, titles))
-    if never_true.has(phrase) { found.push(never_true_warning(phrase)) }
+    found.append(wording_problems(phrase, titles).map(problem => phrase_warning(phrase, problem)))
+    if never_true.has(phrase) { found.push(phrase_warning(phrase, never_true_problem)) }
   }
 
   found

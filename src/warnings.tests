@@ -1,8 +1,7 @@
 import ./samples { evenings, gap_at, phrase }
 
 fn warned_among(titles: [Str], words: Str, when: Str) -> List<Text> {
-  warnings_about(phrase(:main, words, when), Set.of(titles.map(title => copy title)))
-    .map(warning => warning.trim_prefix("the phrase \"{words}\" ") + "")
+  wording_problems(phrase(:main, words, when), Set.of(titles.map(title => copy title)))
 }
 
 fn warned(words: Str, when: Str = "") -> List<Text> {
