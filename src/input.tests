@@ -1,4 +1,4 @@
-import ./samples { on }
+import ./samples { name_of, on }
 
 // Each argument is rows to add to a file that's otherwise valid, starting at its line 3.
 fn files_with(shows: Str = "", gaps: Str = "", voices: Str = "", words: Str = "") -> Files {
@@ -134,8 +134,6 @@ test "each ignored column's first phrase is found, as a pin would be, even in a 
   ]
   expect given.week.pins.size == 2
 }
-
-fn name_of(voice: Str, text: Str) -> Text { Recording { voice, text }.name() }
 
 fn library_sheet(rows: [Text]) -> Sheet {
   Sheet { name: "r", text: "recording,voice,words,seconds\n{rows.join("\n")}" }

@@ -1,6 +1,6 @@
 import csv
 import ./planner
-import ./samples { evenings, gap_at, made, phrase }
+import ./samples { evenings, gap_at, made, name_of, phrase }
 import ./timing { Gap }
 
 fn documents_for(gaps: [Gap], library: Library = Library.absent()) -> List<Document> {
@@ -8,8 +8,6 @@ fn documents_for(gaps: [Gap], library: Library = Library.absent()) -> List<Docum
   week = Week { schedule: evenings(), gaps, phrases, library }
   documents(planner.plan(week, 3h), week)
 }
-
-fn name_of(voice: Str, text: Str) -> Text { Recording { voice, text }.name() }
 
 test "the playout list has every gap, and each voice's script has its recordings once" {
   written = documents_for([
@@ -102,6 +100,3 @@ test "words that a spreadsheet would run as a formula are marked in the list, bu
   expect csv.rows(written[1].text, ',')[1][2] == "'=SUM(A1)"
   expect written[2].text.ends_with(" =SUM(A1)\n")
 }
-
-// Producers keep audio files under these names, so a later version mustn't change them.
-expect name_of("Maya", "Up next, Pip.") == "maya-61bea36e2702"

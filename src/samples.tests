@@ -1,4 +1,4 @@
-// Helpers for writing schedules and phrases in tests.
+// Helpers for writing schedules, phrases and recordings in tests.
 import ./clock { Minute }
 import ./library { Library }
 import ./phrases { Part, Phrase }
@@ -55,3 +55,5 @@ pub fn evenings() -> Schedule {
 pub fn made(takes: [(Str, Seconds)], voice: Str = "Maya") -> Library {
   Library.of(Map.of(takes, ((text, seconds)) => (Recording { voice, text }, seconds)))
 }
+
+pub fn name_of(voice: Str, text: Str) -> Text { Recording { voice, text }.name() }
