@@ -11,8 +11,29 @@ fn words_of(link: Link) -> Text {
   }
 }
 
-fn said(gaps: [Gap], phrases: [Phrase], rest: Duration = 3h) -> List<Text> {
-  plan(Week { schedule: evenings(), gaps, phrases }, rest).map(link => words_of(link))
+// Each of `played` is a time on Monday's main feed, and what Maya said then in the earlier list.
+// Each of `pinned` is such a time, and the words of a phrase.
+fn week_of(
+  gaps: [Gap],
+  phrases: [Phrase],
+  library: Library = Library.absent(),
+  schedule: Schedule = evenings(),
+  played: [(Str, Str)] = [],
+  pinned: [(Str, Str)] = [],
+) -> Week {
+  var week = Week { schedule, gaps, phrases, library }
+  for (time, text) in played {
+    week.earlier.played[(:main, samples.on(0, time))] = Recording { voice: "Maya", text }
+  }
+
+  for (time, pattern) in pinned { week.pins[(:main, samples.on(0, time))] = pattern }
+
+  week
+}
+
+// Plans the week, and returns each link's words, or why it has none.
+fn Week.said(self, rest: Duration = 3h) -> List<Text> {
+  plan(self, rest).map(link => words_of(link))
 }
 
 test "a line has one phrase from each part, and keeps the main one as the gap shrinks" {
@@ -22,10 +43,11 @@ test "a line has one phrase from each part, and keeps the main one as the gap sh
     phrase(:main, `Now it's time for {next}.`),
     phrase(:recap, `That was {previous}.`),
   ]
-  expect said([gap_at(0, "17:30", 30)], phrases) == ["That was Pip. Up next, Moles. Enjoy it!"]
-  expect said([gap_at(0, "17:30", 7.99)], phrases) == ["Up next, Moles. Enjoy it!"]
-  expect said([gap_at(0, "17:30", 3)], phrases) == ["Up next, Moles."]
-  expect said([gap_at(0, "17:30", 2)], phrases) == ["Enjoy it!"]
+  expect week_of([gap_at(0, "17:30", 30)], phrases).said()
+    == ["That was Pip. Up next, Moles. Enjoy it!"]
+  expect week_of([gap_at(0, "17:30", 7.99)], phrases).said() == ["Up next, Moles. Enjoy it!"]
+  expect week_of([gap_at(0, "17:30", 3)], phrases).said() == ["Up next, Moles."]
+  expect week_of([gap_at(0, "17:30", 2)], phrases).said() == ["Enjoy it!"]
 }
 
 test "the true phrase with the highest priority is said, if it fits" {
@@ -34,15 +56,15 @@ test "the true phrase with the highest priority is said, if it fits" {
     phrase(:recap, `{previous} is back tomorrow.`, "previous back tomorrow", priority: 1),
     phrase(:main, "Last one before bed, everyone!", "last before 19:00", priority: 2),
   ]
-  expect said([gap_at(0, "18:30", 5)], phrases) == ["Last one before bed, everyone!"]
-  expect said([gap_at(0, "18:30", 4)], phrases) == ["Pip is back tomorrow."]
-  expect said([gap_at(0, "18:00", 5)], phrases) == ["Next, Pip."]
+  expect week_of([gap_at(0, "18:30", 5)], phrases).said() == ["Last one before bed, everyone!"]
+  expect week_of([gap_at(0, "18:30", 4)], phrases).said() == ["Pip is back tomorrow."]
+  expect week_of([gap_at(0, "18:00", 5)], phrases).said() == ["Next, Pip."]
 }
 
 test "an unfilled gap says why" {
   phrases = [phrase(:main, `Now it's time for {next}.`), phrase(:main, `Up next, {next}.`)]
   gaps = [gap_at(0, "19:00", 30), gap_at(0, "17:00", 2.99)]
-  expect said(gaps, phrases) == ["too_short(3.00)", "nothing_true"]
+  expect week_of(gaps, phrases).said() == ["too_short(3.00)", "nothing_true"]
 }
 
 fn with_a_recap() -> List<Phrase> {
@@ -52,24 +74,25 @@ fn with_a_recap() -> List<Phrase> {
 test "a recording is reused on the other feed, though a longer line could be written there" {
   phrases = [phrase(:main, `Up next, {next}.`), phrase(:hello, "Good evening!", "evening")]
   gaps = [gap_at(0, "17:30", 10), gap_at(0, "18:30", 10, :plus1)]
-  expect said(gaps, phrases) == ["Up next, Moles.", "Up next, Moles."]
+  expect week_of(gaps, phrases).said() == ["Up next, Moles.", "Up next, Moles."]
 }
 
 test "a recording isn't reused where a word of it would be untrue" {
   phrases = [phrase(:main, `Up next, {next}.`), phrase(:hello, `It's {time}.`)]
-  expect said([gap_at(0, "17:00", 10), gap_at(0, "18:00", 10, :plus1)], phrases)
+  expect week_of([gap_at(0, "17:00", 10), gap_at(0, "18:00", 10, :plus1)], phrases).said()
     == ["It's five o'clock. Up next, Pip.", "It's six o'clock. Up next, Pip."]
 }
 
 test "a recording isn't reused in a gap that's too short, or that another voice has" {
-  expect said([gap_at(0, "17:30", 6), gap_at(0, "18:30", 5, :plus1)], with_a_recap())
+  expect week_of([gap_at(0, "17:30", 6), gap_at(0, "18:30", 5, :plus1)], with_a_recap()).said()
     == ["That was Pip. Up next, Moles.", "Up next, Moles."]
-  expect said([gap_at(0, "17:00", 10), gap_at(0, "19:00", 10, :plus1, "Tom")], with_a_recap())
+  expect week_of([gap_at(0, "17:00", 10), gap_at(0, "19:00", 10, :plus1, "Tom")], with_a_recap())
+      .said()
     == ["Up next, Pip.", "That was Moles. Up next, Pip."]
 }
 
 test "a long gap isn't left with the words of a short one" {
-  expect said([gap_at(0, "17:30", 3), gap_at(0, "18:30", 10, :plus1)], with_a_recap())
+  expect week_of([gap_at(0, "17:30", 3), gap_at(0, "18:30", 10, :plus1)], with_a_recap()).said()
     == ["Up next, Moles.", "That was Pip. Up next, Moles."]
 }
 
@@ -78,7 +101,7 @@ test "reuse never costs a gap its bedtime phrase" {
     phrase(:main, `Up next, {next}.`),
     phrase(:goodbye, "Then bed!", "last before 19:00", 1),
   ]
-  expect said([gap_at(0, "17:30", 10), gap_at(0, "18:30", 10, :plus1)], phrases)
+  expect week_of([gap_at(0, "17:30", 10), gap_at(0, "18:30", 10, :plus1)], phrases).said()
     == ["Up next, Moles.", "Up next, Moles. Then bed!"]
 }
 
@@ -90,7 +113,7 @@ test "a recording isn't reused where its words would be parts in the wrong order
     phrase(:goodbye, "Hooray!", "afternoon"),
     phrase(:main, `Here is {next}.`),
   ]
-  expect plan(Week { schedule, gaps, phrases }, 3h).map(link => words_of(link))
+  expect week_of(gaps, phrases, schedule: schedule).said()
     == ["Hooray! Here is Pip.", "Here is Pip. Hooray!"]
 }
 
@@ -100,7 +123,7 @@ test "a recording isn't reused where its words would be two phrases of one part"
     phrase(:main, "Hooray!", "evening"),
     phrase(:main, `Here is {next}.`),
   ]
-  expect said([gap_at(0, "17:30", 9), gap_at(0, "18:30", 9, :plus1)], phrases)
+  expect week_of([gap_at(0, "17:30", 9), gap_at(0, "18:30", 9, :plus1)], phrases).said()
     == ["Hooray! Here is Moles.", "Hooray!"]
 }
 
@@ -111,10 +134,10 @@ test "words that two parts share are reused in the part that suits the recording
     phrase(:hello, "Hooray!"),
     phrase(:main, `Here is {next}.`),
   ]
-  expect said(gaps, phrases) == ["Hooray! Here is Moles.", "Hooray! Here is Moles."]
+  expect week_of(gaps, phrases).said() == ["Hooray! Here is Moles.", "Hooray! Here is Moles."]
 
   // Here the goodbye has to be said, and the hello can't stand in for it.
-  expect said(gaps, phrases + [phrase(:goodbye, "Hooray!", "evening", priority: 1)])
+  expect week_of(gaps, phrases + [phrase(:goodbye, "Hooray!", "evening", priority: 1)]).said()
     == ["Hooray! Here is Moles.", "Here is Moles. Hooray!"]
 }
 
@@ -123,24 +146,25 @@ fn two_ways() -> List<Phrase> {
 }
 
 test "new lines take turns with the phrases" {
-  expect said([gap_at(0, "17:00", 9), gap_at(0, "17:30", 9)], two_ways())
+  expect week_of([gap_at(0, "17:00", 9), gap_at(0, "17:30", 9)], two_ways()).said()
     == ["Up next, Pip.", "Here's Moles."]
 }
 
 test "a feed plays a recording again only after its rest" {
   gaps = [gap_at(0, "17:00", 9), gap_at(0, "18:00", 9)]
-  expect said(gaps, two_ways(), rest: 61m) == ["Up next, Pip.", "Here's Pip."]
-  expect said(gaps, two_ways(), rest: 60m) == ["Up next, Pip.", "Up next, Pip."]
+  expect week_of(gaps, two_ways()).said(rest: 61m) == ["Up next, Pip.", "Here's Pip."]
+  expect week_of(gaps, two_ways()).said(rest: 60m) == ["Up next, Pip.", "Up next, Pip."]
 }
 
 test "the rest counts a later gap that was planned first" {
-  expect said([gap_at(0, "17:00", 9), gap_at(0, "18:00", 10)], two_ways())
+  expect week_of([gap_at(0, "17:00", 9), gap_at(0, "18:00", 10)], two_ways()).said()
     == ["Here's Pip.", "Up next, Pip."]
 }
 
 test "when every line has just been heard, the one that's furthest away is repeated" {
   gaps = [gap_at(0, "17:00", 9), gap_at(0, "18:00", 9), gap_at(1, "17:00", 9)]
-  expect said(gaps, two_ways(), rest: 48h) == ["Up next, Pip.", "Here's Pip.", "Up next, Pip."]
+  expect week_of(gaps, two_ways()).said(rest: 48h)
+    == ["Up next, Pip.", "Here's Pip.", "Up next, Pip."]
 }
 
 test "an extra that was just heard is left out, unless the line would be a repeat without it" {
@@ -151,33 +175,33 @@ test "an extra that was just heard is left out, unless the line would be a repea
   ])
   gaps = [gap_at(0, "17:00", 9), gap_at(0, "17:10", 9), gap_at(0, "17:20", 9)]
   phrases = [phrase(:main, `Here's {next}.`), phrase(:goodbye, "Enjoy!")]
-  expect plan(Week { schedule, gaps, phrases }, 3h).map(link => words_of(link))
+  expect week_of(gaps, phrases, schedule: schedule).said()
     == ["Here's Pip. Enjoy!", "Here's Moles.", "Here's Moles. Enjoy!"]
 }
 
-// Returns the lines before Pip and then Moles, which starts this many minutes later.
-fn two_links(minutes: Int, phrases: [Phrase]) -> List<Text> {
+// Moles starts this many minutes after Pip, and there's a gap before each.
+fn pip_then_moles(minutes: Int, phrases: [Phrase]) -> Week {
   second = "17:{minutes.zero_pad(2)}"
   schedule = samples.on_both_feeds([(0, "17:00", minutes, "Pip"), (0, second, 10, "Moles")])
-  gaps = [gap_at(0, "17:00", 9), gap_at(0, second, 9)]
-  plan(Week { schedule, gaps, phrases }, 3h).map(link => words_of(link))
+  week_of([gap_at(0, "17:00", 9), gap_at(0, second, 9)], phrases, schedule: schedule)
 }
 
 test "an extra rests for half an hour" {
   phrases = [phrase(:main, `Here's {next}.`), phrase(:goodbye, "Enjoy!")]
-  expect two_links(29, phrases) == ["Here's Pip. Enjoy!", "Here's Moles."]
-  expect two_links(30, phrases) == ["Here's Pip. Enjoy!", "Here's Moles. Enjoy!"]
+  expect pip_then_moles(29, phrases).said() == ["Here's Pip. Enjoy!", "Here's Moles."]
+  expect pip_then_moles(30, phrases).said() == ["Here's Pip. Enjoy!", "Here's Moles. Enjoy!"]
 }
 
 test "a main phrase isn't an extra, even if another has priority" {
   phrases = [phrase(:main, `Here's {next}.`), phrase(:goodbye, `Enjoy {next}!`, priority: 1)]
-  expect two_links(10, phrases) == ["Here's Pip. Enjoy Pip!", "Here's Moles. Enjoy Moles!"]
+  expect pip_then_moles(10, phrases).said()
+    == ["Here's Pip. Enjoy Pip!", "Here's Moles. Enjoy Moles!"]
 }
 
 test "of two rested recordings, the one whose phrase has gone unheard for longer is played" {
   gaps = [gap_at(0, "17:00", 9), gap_at(0, "18:00", 9), gap_at(1, "17:00", 9)]
-  expect said(gaps, two_ways()) == ["Up next, Pip.", "Here's Pip.", "Up next, Pip."]
-  expect said(gaps + [gap_at(0, "18:30", 9)], two_ways())
+  expect week_of(gaps, two_ways()).said() == ["Up next, Pip.", "Here's Pip.", "Up next, Pip."]
+  expect week_of(gaps + [gap_at(0, "18:30", 9)], two_ways()).said()
     == ["Up next, Pip.", "Here's Pip.", "Up next, Moles.", "Here's Pip."]
 }
 
@@ -199,28 +223,21 @@ test "phrases that are listed many times are planned promptly, and as if they we
   expect plan(Week { ..padded, library }, 24h * 9) == plan(Week { ..week, library }, 24h * 9)
 }
 
-fn said_with(library: Library, gaps: [Gap], phrases: [Phrase], rest: Duration = 3h) -> List<Text> {
-  plan(Week { schedule: evenings(), gaps, phrases, library }, rest).map(link => words_of(link))
-}
-
 test "a made recording fits only if its estimate and its measured length both do" {
   phrases = [phrase(:main, `Here's {next}.`)]
   long = made([("Here's Pip.", 2.8)])
-  expect said_with(long, [gap_at(0, "17:00", 2.8)], phrases) == ["Here's Pip."]
-  expect said_with(long, [gap_at(0, "17:00", 2.79)], phrases) == ["too_short(2.80)"]
-  expect said_with(long, [gap_at(0, "17:00", 2, voice: "Tom")], phrases) == ["Here's Pip."]
-  expect said_with(made([("Here's Pip.", 1)]), [gap_at(0, "17:00", 1.99)], phrases)
+  expect week_of([gap_at(0, "17:00", 2.8)], phrases, long).said() == ["Here's Pip."]
+  expect week_of([gap_at(0, "17:00", 2.79)], phrases, long).said() == ["too_short(2.80)"]
+  expect week_of([gap_at(0, "17:00", 2, voice: "Tom")], phrases, long).said() == ["Here's Pip."]
+  expect week_of([gap_at(0, "17:00", 1.99)], phrases, made([("Here's Pip.", 1)])).said()
     == ["too_short(2.00)"]
 }
 
 test "a take that ran long isn't reused in a shorter gap, even as the last resort" {
   gaps = [gap_at(0, "17:00", 5), gap_at(0, "18:00", 4)]
-  expect said_with(
-    made([("Here's Pip.", 5)]),
-    gaps,
-    [phrase(:main, `Here's {next}.`)],
-    each(0h, 3h),
-  ) == ["Here's Pip.", "too_short(5.00)"]
+  expect week_of(gaps, [phrase(:main, `Here's {next}.`)], made([("Here's Pip.", 5)]))
+      .said(each(0h, 3h))
+    == ["Here's Pip.", "too_short(5.00)"]
 }
 
 test "where a take is too long, priority drops only if no other line with that phrase fits" {
@@ -232,16 +249,16 @@ test "where a take is too long, priority drops only if no other line with that p
   ]
   alone: (Str, Seconds) = ("Last one: Moles.", 4.01)
   greeted: (Str, Seconds) = ("Hello! Last one: Moles.", 4.01)
-  expect said_with(made([alone]), gaps, phrases) == ["Hello! Last one: Moles."]
-  expect said_with(made([greeted]), gaps, phrases) == ["Last one: Moles."]
-  expect said_with(made([alone, greeted]), gaps, phrases) == ["Hello! Here's Moles."]
+  expect week_of(gaps, phrases, made([alone])).said() == ["Hello! Last one: Moles."]
+  expect week_of(gaps, phrases, made([greeted])).said() == ["Last one: Moles."]
+  expect week_of(gaps, phrases, made([alone, greeted])).said() == ["Hello! Here's Moles."]
 }
 
 test "a gap is filled if each phrase ran long alone, but they fit together" {
   phrases = [phrase(:hello, "Hello!"), phrase(:main, `Here's {next}.`)]
   library = made([("Hello!", 3.5), ("Here's Pip.", 4)])
-  expect said_with(library, [gap_at(0, "17:00", 3)], phrases) == ["Hello! Here's Pip."]
-  expect said_with(library, [gap_at(0, "17:00", 2.99)], phrases) == ["too_short(3.50)"]
+  expect week_of([gap_at(0, "17:00", 3)], phrases, library).said() == ["Hello! Here's Pip."]
+  expect week_of([gap_at(0, "17:00", 2.99)], phrases, library).said() == ["too_short(3.50)"]
 }
 
 fn three_parts() -> List<Phrase> {
@@ -250,7 +267,7 @@ fn three_parts() -> List<Phrase> {
 
 test "a made recording is preferred, if its words make a line that's true in that voice" {
   gaps = [gap_at(0, "17:00", 9)]
-  expect said_with(made([("Here's Pip.", 1)]), gaps, three_parts()) == ["Here's Pip."]
+  expect week_of(gaps, three_parts(), made([("Here's Pip.", 1)])).said() == ["Here's Pip."]
 
   unsuitable = each(
     made([("Here's Pip.", 2)], voice: "Tom"),
@@ -259,7 +276,7 @@ test "a made recording is preferred, if its words make a line that's true in tha
     made([("Enjoy! Here's Pip.", 3)]),
     made([("Hello! Enjoy!", 3)]),
   )
-  expect said_with(unsuitable, gaps, three_parts()) == ["Hello! Here's Pip. Enjoy!"]
+  expect week_of(gaps, three_parts(), unsuitable).said() == ["Hello! Here's Pip. Enjoy!"]
 }
 
 test "a made recording suits a gap however its words divide into phrases" {
@@ -271,54 +288,38 @@ test "a made recording suits a gap however its words divide into phrases" {
     phrase(:goodbye, "Bye!"),
   ]
   words = each("Hello! Hello! Here's Pip.", "Hello! Hello! Here's Pip. Enjoy!")
-  expect said_with(made([(words, 5)]), [gap_at(0, "17:00", 9)], phrases) == [words]
+  expect week_of([gap_at(0, "17:00", 9)], phrases, made([(words, 5)])).said() == [words]
 }
 
 test "of made recordings, one that fills half the gap is played, or else the longest" {
   gaps = [gap_at(0, "17:00", 7.01), gap_at(0, "18:00", 7.01)]
   phrases = two_ways() + [phrase(:main, `Now it's {next}.`)]
   library = made([("Up next, Pip.", 3.4), ("Here's Pip.", 3.5), ("Now it's Pip.", 1)])
-  expect said_with(library, gaps, phrases, rest: 0h) == ["Here's Pip.", "Here's Pip."]
+  expect week_of(gaps, phrases, library).said(rest: 0h) == ["Here's Pip.", "Here's Pip."]
 
   // Those that fill half take turns, and the longer has no advantage.
   halves = made([("Up next, Pip.", 7), ("Here's Pip.", 3.51), ("Now it's Pip.", 3.5)])
-  expect said_with(halves, gaps, phrases, rest: 0h).sorted() == ["Here's Pip.", "Up next, Pip."]
+  expect week_of(gaps, phrases, halves).said(rest: 0h).sorted() == ["Here's Pip.", "Up next, Pip."]
 }
 
 test "a new line is written before a made recording is repeated early" {
   gaps = [gap_at(0, "17:00", 9), gap_at(0, "18:00", 9)]
   library = made([("Here's Pip.", 2)])
-  expect said_with(library, gaps, two_ways(), rest: 61m) == ["Here's Pip.", "Up next, Pip."]
-  expect said_with(library, gaps, two_ways(), rest: 60m) == ["Here's Pip.", "Here's Pip."]
-  expect said_with(library, gaps, two_ways()[1..]) == ["Here's Pip.", "Here's Pip."]
-}
-
-// Each of `played` is a time on Monday's main feed, and what Maya said then.
-fn said_again(
-  played: [(Str, Str)],
-  gaps: [Gap],
-  phrases: [Phrase],
-  library: Library = Library.absent(),
-  rest: Duration = 3h,
-) -> List<Text> {
-  var week = Week { schedule: evenings(), gaps, phrases, library }
-  for (time, text) in played {
-    week.earlier.played[(:main, samples.on(0, time))] = Recording { voice: "Maya", text }
-  }
-
-  plan(week, rest).map(link => words_of(link))
+  expect week_of(gaps, two_ways(), library).said(rest: 61m) == ["Here's Pip.", "Up next, Pip."]
+  expect week_of(gaps, two_ways(), library).said(rest: 60m) == ["Here's Pip.", "Here's Pip."]
+  expect week_of(gaps, two_ways()[1..], library).said() == ["Here's Pip.", "Here's Pip."]
 }
 
 test "a gap keeps its recording, though it hasn't had its rest and a made one would do" {
   gaps = [gap_at(0, "17:00", 9), gap_at(0, "18:00", 9)]
   played = [("17:00", "Here's Pip."), ("18:00", "Here's Pip.")]
-  expect said_again(played, gaps, two_ways(), made([("Up next, Pip.", 5)]))
+  expect week_of(gaps, two_ways(), made([("Up next, Pip.", 5)]), played: played).said()
     == ["Here's Pip.", "Here's Pip."]
 }
 
 test "a gap keeps its recording though the words now divide into other phrases" {
   phrases = [phrase(:hello, "Hello! Here's"), phrase(:main, `{next}.`), phrase(:goodbye, "Enjoy!")]
-  expect said_again([("17:00", "Hello! Here's Pip.")], [gap_at(0, "17:00", 9)], phrases)
+  expect week_of([gap_at(0, "17:00", 9)], phrases, played: [("17:00", "Hello! Here's Pip.")]).said()
     == ["Hello! Here's Pip."]
 }
 
@@ -326,59 +327,53 @@ test "a gap loses its recording if it's untrue, too long, in another voice or ou
   played = [("17:00", "Up next, Pip.")]
   phrases = two_ways().reversed()
   gap = gap_at(0, "17:00", 3)
-  expect said_again(played, [gap], phrases) == ["Up next, Pip."]
-  expect said_again([("17:00", "Up next, Moles.")], [gap], phrases) == ["Here's Pip."]
-  expect said_again(played, [gap_at(0, "17:00", 2.99)], phrases) == ["Here's Pip."]
-  expect said_again(played, [gap], phrases, made([("Up next, Pip.", 3.01)])) == ["Here's Pip."]
-  expect said_again(played, [gap_at(0, "17:00", 3, voice: "Tom")], phrases) == ["Here's Pip."]
+  expect week_of([gap], phrases, played: played).said() == ["Up next, Pip."]
+  expect week_of([gap], phrases, played: [("17:00", "Up next, Moles.")]).said() == ["Here's Pip."]
+  expect week_of([gap_at(0, "17:00", 2.99)], phrases, played: played).said() == ["Here's Pip."]
+  expect week_of([gap], phrases, made([("Up next, Pip.", 3.01)]), played: played).said()
+    == ["Here's Pip."]
+  expect week_of([gap_at(0, "17:00", 3, voice: "Tom")], phrases, played: played).said()
+    == ["Here's Pip."]
 
   // A phrase outranks it only if some line with that phrase fits.
   urgent = phrases + [phrase(:hello, "Welcome!", priority: 1)]
-  expect said_again(played, [gap], urgent) == ["Welcome! Here's Pip."]
-  expect said_again(played, [gap], urgent, made([("Welcome!", 4), ("Welcome! Here's Pip.", 4)]))
-    == ["Up next, Pip."]
+  expect week_of([gap], urgent, played: played).said() == ["Welcome! Here's Pip."]
+  expect week_of(
+    [gap],
+    urgent,
+    made([("Welcome!", 4), ("Welcome! Here's Pip.", 4)]),
+    played: played,
+  ).said() == ["Up next, Pip."]
 }
 
 test "a kept recording counts for rest and reuse, even at a longer and earlier gap" {
   gaps = [gap_at(0, "17:00", 9), gap_at(0, "18:00", 3)]
-  expect said_again([("18:00", "Up next, Pip.")], gaps, two_ways())
+  expect week_of(gaps, two_ways(), played: [("18:00", "Up next, Pip.")]).said()
     == ["Here's Pip.", "Up next, Pip."]
-  expect said_again([("18:00", "Here's Pip.")], gaps, two_ways(), rest: 1h)
+  expect week_of(gaps, two_ways(), played: [("18:00", "Here's Pip.")]).said(rest: 1h)
     == ["Here's Pip.", "Here's Pip."]
-}
-
-// Each of `pinned` is a time on Monday's main feed, and the words of a phrase.
-fn pinned_week(pinned: [(Str, Str)], gaps: [Gap], phrases: [Phrase]) -> Week {
-  var week = Week { schedule: evenings(), gaps, phrases }
-  for (time, pattern) in pinned { week.pins[(:main, samples.on(0, time))] = pattern }
-
-  week
-}
-
-fn said_in(week: Week, rest: Duration = 3h) -> List<Text> {
-  plan(week, rest).map(link => words_of(link))
 }
 
 test "a pinned gap says its phrase alone, whatever its part, priority or rest" {
   gaps = [gap_at(0, "17:00", 9), gap_at(0, "18:00", 9)]
   phrases = three_parts() + [phrase(:main, "Stay with us!", priority: 2)]
   (pattern, words) = each(("Hello!", "Hello!"), (`Here's {next}.`, "Here's Pip."))
-  week = pinned_week([("17:00", pattern), ("18:00", pattern)], gaps, phrases)
-  expect said_in(week) == [words, words]
-  expect said_in(Week { ..week, library: made([("Stay with us!", 5)]) }) == [words, words]
+  week = week_of(gaps, phrases, pinned: [("17:00", pattern), ("18:00", pattern)])
+  expect week.said() == [words, words]
+  expect Week { ..week, library: made([("Stay with us!", 5)]) }.said() == [words, words]
 }
 
 test "a pinned link counts for rest and reuse, even at a longer and earlier gap" {
   gaps = [gap_at(0, "17:00", 9), gap_at(0, "18:00", 3)]
-  expect said_in(pinned_week([("18:00", `Up next, {next}.`)], gaps, two_ways()))
+  expect week_of(gaps, two_ways(), pinned: [("18:00", `Up next, {next}.`)]).said()
     == ["Here's Pip.", "Up next, Pip."]
-  expect said_in(pinned_week([("18:00", `Here's {next}.`)], gaps, two_ways()), rest: 1h)
+  expect week_of(gaps, two_ways(), pinned: [("18:00", `Here's {next}.`)]).said(rest: 1h)
     == ["Here's Pip.", "Here's Pip."]
 }
 
 test "another gap doesn't reuse a pinned link that's outranked there" {
   gaps = [gap_at(0, "17:00", 9), gap_at(0, "18:00", 9, :plus1)]
-  expect said_in(pinned_week([("17:00", "Hello!")], gaps, three_parts()))
+  expect week_of(gaps, three_parts(), pinned: [("17:00", "Hello!")]).said()
     == ["Hello!", "Hello! Here's Pip. Enjoy!"]
 }
 
@@ -386,12 +381,12 @@ test "a pin holds only if its estimate and its measured length both fit" {
   (seconds, measured, needed): (Seconds, Seconds, Seconds?) =
     each((3, 3, none), (2.99, 1, 3), (3.5, 3.5, none), (3.49, 3.5, 3.5), (2, 3.5, 3.5))
   gap = gap_at(0, "17:00", seconds)
-  var week = pinned_week([("17:00", `Up next, {next}.`)], [gap], two_ways())
-  week.library = made([("Up next, Pip.", measured)])
+  library = made([("Up next, Pip.", measured)])
+  week = week_of([gap], two_ways(), library, pinned: [("17:00", `Up next, {next}.`)])
   if needed is some(length) {
-    expect pin_at(week, gap) == :too_long(length) and said_in(week) == ["Here's Pip."]
+    expect pin_at(week, gap) == :too_long(length) and week.said() == ["Here's Pip."]
   } else {
-    expect pin_at(week, gap) is :held(_) and said_in(week) == ["Up next, Pip."]
+    expect pin_at(week, gap) is :held(_) and week.said() == ["Up next, Pip."]
   }
 }
 
@@ -399,27 +394,28 @@ test "a pin isn't said where a condition doesn't hold or a blank can't be filled
   untrue =
     each(phrase(:main, "Last one before bed!", "last before 19:00"), phrase(:recap, `{previous}!`))
   gap = gap_at(0, "17:00", each(2, 9))
-  week = pinned_week([("17:00", untrue.pattern)], [gap], [untrue, phrase(:main, `Here's {next}.`)])
-  expect pin_at(week, gap) == :untrue and said_in(week) == ["Here's Pip."]
+  week =
+    week_of([gap], [untrue, phrase(:main, `Here's {next}.`)], pinned: [("17:00", untrue.pattern)])
+  expect pin_at(week, gap) == :untrue and week.said() == ["Here's Pip."]
 }
 
 test "if several phrases have the pinned words, it's enough that one is true" {
   phrases = two_ways() + [phrase(:hello, "Hi!", "morning"), phrase(:goodbye, "Hi!", "afternoon")]
-  expect said_in(pinned_week([("17:00", "Hi!")], [gap_at(0, "17:00", 9)], phrases)) == ["Hi!"]
+  expect week_of([gap_at(0, "17:00", 9)], phrases, pinned: [("17:00", "Hi!")]).said() == ["Hi!"]
 }
 
 test "a pin comes before an earlier recording, which is kept if the pin is dropped" {
   phrases = two_ways() + [phrase(:hello, "Hi!"), phrase(:hello, "Morning!", "morning")]
   (pattern, words) =
     each(("Hi!", "Hi!"), ("Morning!", "Here's Pip."), (`Up next, {next}.`, "Here's Pip."))
-  var week = pinned_week([("17:00", pattern)], [gap_at(0, "17:00", 9)], phrases)
-  week.library = made([("Up next, Pip.", 9.01)])
-  week.earlier.played[(:main, samples.on(0, "17:00"))] = Recording {
-    voice: "Maya",
-    text: "Here's Pip.",
-  }
-
-  expect said_in(week) == [words]
+  week = week_of(
+    [gap_at(0, "17:00", 9)],
+    phrases,
+    made([("Up next, Pip.", 9.01)]),
+    played: [("17:00", "Here's Pip.")],
+    pinned: [("17:00", pattern)],
+  )
+  expect week.said() == [words]
 }
 
 // Lists every line that could fill the gap, by trying each choice of phrases.
