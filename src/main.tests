@@ -4,43 +4,63 @@ import server/scenarios {
   CommandResult, check_all_or_nothing, check_concurrent, read_file, run_command, write_file,
 }
 
-const schedule_csv = """
-  date,time,minutes,programme,feed
-  2027-01-11,17:45,15,Pip,
-  2027-01-11,18:00,45,Moles,
-  2027-01-11,18:45,15,Stories,
-  """
+// The rows of a week's files, without their headers.
+data Given {
+  shows: List<Text> = ["2027-01-11,07:00,10,Pip,", "2027-01-11,07:10,10,Moon Bear,"],
+  gaps: List<Text>,
+  pin_heading: Text? = none,          // If there's one, each gap's row has a sixth cell.
+  voices: List<Text> = ["Maya,120"],  // That's two words a second.
+  phrases: List<Text>,
+  takes: List<Text>? = none,     // recorded.csv
+  old_list: List<Text>? = none,  // old.csv, which is beside the week's folder
+}
 
-const gaps_csv = """
-  date,time,seconds,voice,feed
-  2027-01-11,17:45,5,Maya,
-  2027-01-11,18:00,5,Maya,
-  2027-01-11,18:45,5,Tom,
-  """
+fn Given.files(self, folder: Str) -> List<(Text, Text)> {
+  sixth = @pin_heading.map(heading => ",{heading}") else ""
+  var files: List<(Text, Text)> = [
+    ("{folder}/schedule.csv", csv_text("date,time,minutes,programme,feed", @shows)),
+    ("{folder}/gaps.csv", csv_text("date,time,seconds,voice,feed{sixth}", @gaps)),
+    ("{folder}/voices.csv", csv_text("voice,pace", @voices)),
+    ("{folder}/phrases.csv", csv_text("part,words,when,priority", @phrases)),
+  ]
+  if @takes is some(rows) {
+    files.push(("{folder}/recorded.csv", csv_text(library_header, rows)))
+  }
 
-const phrases_csv = `
-  part,words,when,priority
-  main,Here's {next}!,,
-  main,Last one before bedtime: {next}.,last before 19:00,1
-  `
+  if @old_list is some(rows) { files.push(("old.csv", csv_text(playout_header, rows))) }
+  files
+}
 
-fn with_week(scene: fn()) {
-  scenarios.run(
-    main,
-    autostart: false,
-    files: [
-      ("week/schedule.csv", schedule_csv),
-      ("week/gaps.csv", gaps_csv),
-      ("week/voices.csv", "voice,pace\nMaya,150\nTom,120\n"),
-      ("week/phrases.csv", phrases_csv),
-    ],
-    scene,
-  )
+const library_header = "recording,voice,words,seconds"
+const playout_header = "feed,date,time,gap,voice,recording,length,words,problem"
+
+fn csv_text(header: Str, rows: [Text]) -> Text {
+  "{header}\n" + rows.map(row => "{row}\n").join("")
+}
+
+// Starts a machine that has these files, in the folder "week".
+fn with_week(given: Given, scene: fn()) {
+  files = given.files("week")
+  scenarios.run(main, autostart: false, files: files.map(file => (file.0[..], file.1.bytes)), scene)
+}
+
+const three_shows: List<Text> = [
+  "2027-01-11,07:00,10,Pip,",
+  "2027-01-11,07:10,10,Moon Bear,",
+  "2027-01-11,07:20,10,Pip,",
+]
+
+// Two voices, and a bedtime that falls before a different programme on each feed.
+const evening = Given {
+  shows: ["2027-01-11,17:45,15,Pip,", "2027-01-11,18:00,45,Moles,", "2027-01-11,18:45,15,Stories,"],
+  gaps: ["2027-01-11,17:45,5,Maya,", "2027-01-11,18:00,5,Maya,", "2027-01-11,18:45,5,Tom,"],
+  voices: ["Maya,150", "Tom,120"],
+  phrases: [`main,Here's {next}!,,`, `main,Last one before bedtime: {next}.,last before 19:00,1`],
 }
 
 test "a week becomes a playout list and scripts, with a different bedtime link on each feed"
     with scenarios {
-  with_week(() => {
+  with_week(evening, () => {
     expect run_command("week out")
       == CommandResult { stdout: "Filled 6 of 6 gaps with 5 recordings.\n" }
     playout = read_file("out/playout.csv") else panic("it was written")
@@ -58,8 +78,8 @@ test "a week becomes a playout list and scripts, with a different bedtime link o
 }
 
 test "an unfilled gap is reported, and the rest are still written" with scenarios {
-  with_week(() => {
-    write_file("week/gaps.csv", "{gaps_csv}\n2027-01-11,19:00,5,Tom,main")
+  given = Given { ..evening, gaps: evening.gaps + ["2027-01-11,19:00,5,Tom,main"] }
+  with_week(given, () => {
     stdout = """
       Filled 6 of 7 gaps with 5 recordings.
       Unfilled: Monday 2027-01-11 19:00 on main, 5.00 s: no phrase is true here
@@ -72,7 +92,7 @@ test "an unfilled gap is reported, and the rest are still written" with scenario
 }
 
 test "after a mistake in the input, nothing is written" with scenarios {
-  with_week(() => {
+  with_week(evening, () => {
     expect run_command("week out --rest -1").exit_code == 2
     expect run_command("nowhere out") == CommandResult {
       exit_code: 2,
@@ -90,8 +110,8 @@ test "after a mistake in the input, nothing is written" with scenarios {
 }
 
 test "a doubtful phrase gets a warning, and the week is still planned" with scenarios {
-  with_week(() => {
-    write_file("week/phrases.csv", "part,words,when,priority\nmain,Back tomorrow!,,")
+  given = Given { ..evening, phrases: ["main,Back tomorrow!,,"] }
+  with_week(given, () => {
     expect run_command("week") == CommandResult {
       stdout: "Filled 6 of 6 gaps with 2 recordings.\n",
       stderr: "between-shows: warning: the phrase \"Back tomorrow!\" says \"tomorrow\", "
@@ -108,18 +128,21 @@ test "a recording rests for three hours, or as many as are asked for" with scena
     ("11:00", "--rest 4", "1 recording"),
     ("07:01", "--rest 0", "1 recording"),
   )
-  with_week(() => {
-    write_file("week/phrases.csv", "part,words,when,priority\nmain,Hello!,,\nmain,Hooray!,,")
-    rows = "2027-01-11,07:00,1,Pip,main\n2027-01-11,{second},1,Pip,main"
-    write_file("week/schedule.csv", "date,time,minutes,programme,feed\n{rows}")
-    write_file("week/gaps.csv", "date,time,seconds,voice,feed\n{rows.replace("Pip", "Maya")}")
+  given = Given {
+    shows: ["2027-01-11,07:00,1,Pip,main", "2027-01-11,{second},1,Pip,main"],
+    gaps: ["2027-01-11,07:00,1,Maya,main", "2027-01-11,{second},1,Maya,main"],
+    voices: ["Maya,150"],
+    phrases: ["main,Hello!,,", "main,Hooray!,,"],
+  }
+
+  with_week(given, () => {
     expect run_command("week {options}".trim())
       == CommandResult { stdout: "Filled 2 of 2 gaps with {recordings}.\n" }
   })
 }
 
 test "earlier scripts are never overwritten" with scenarios {
-  with_week(() => {
+  with_week(evening, () => {
     write_file("out/script-tom.txt", "recorded on Friday")
     expect run_command("week out") == CommandResult {
       exit_code: 3,
@@ -132,15 +155,20 @@ test "earlier scripts are never overwritten" with scenarios {
 }
 
 test "whatever fails, all of the files are written or none" with scenarios {
-  with_week(() => check_all_or_nothing("week out"))
+  with_week(evening, () => check_all_or_nothing("week out"))
 }
 
 test "if two runs write to one folder at once, it gets the files of just one" with scenarios {
-  with_week(() => {
-    write_file("other/schedule.csv", schedule_csv)
-    write_file("other/gaps.csv", gaps_csv.replace("Tom", "Ade"))
-    write_file("other/voices.csv", "voice,pace\nMaya,150\nAde,120\n")
-    write_file("other/phrases.csv", "part,words,when,priority\nmain,Hello!,,")
+  other = Given {
+    ..evening,
+    gaps: evening.gaps.map(row => row.replace("Tom", "Ade")),
+    voices: ["Maya,150", "Ade,120"],
+    phrases: ["main,Hello!,,"],
+  }
+
+  with_week(evening, () => {
+    for (path, text) in other.files("other") { write_file(path, text) }
+
     check_concurrent("week out", "other out")
   })
 }
@@ -150,7 +178,7 @@ test "a library that can't be read is a mistake, and isn't taken for a missing o
     ("week/recorded.csv", "recorded.csv, line 1: there's no column called recording"),
     ("week/recorded.csv/notes.txt", "week/recorded.csv: it's a folder"),
   )
-  with_week(() => {
+  with_week(evening, () => {
     write_file(path, "")
     expect run_command("week out")
       == CommandResult { exit_code: 2, stderr: "between-shows: {problem}\n" }
@@ -158,41 +186,27 @@ test "a library that can't be read is a mistake, and isn't taken for a missing o
 }
 
 test "even an empty library is counted in the summary" with scenarios {
-  with_week(() => {
-    write_file("week/recorded.csv", "recording,voice,words,seconds\n")
+  given = Given { ..evening, takes: [] }
+  with_week(given, () => {
     expect run_command("week") == CommandResult {
       stdout: "Filled 6 of 6 gaps with 5 recordings.\nAlready made: 0. To record: 5.\n",
     }
   })
 }
 
-// Each argument is a file's rows, without its header. Maya says two words a second.
-fn write_week(shows: [Str], gaps: [Str], phrases: [Str], takes: [Str] = []) {
-  write_file("week/schedule.csv", "date,time,minutes,programme,feed\n{shows.join("\n")}\n")
-  write_file("week/gaps.csv", "date,time,seconds,voice,feed\n{gaps.join("\n")}\n")
-  write_file("week/voices.csv", "voice,pace\nMaya,120\n")
-  write_file("week/phrases.csv", "part,words,when,priority\n{phrases.join("\n")}\n")
-  if not takes.is_empty() {
-    write_file("week/recorded.csv", "recording,voice,words,seconds\n{takes.join("\n")}\n")
-  }
-}
-
-const two_shows: [Str; 2] = ["2027-01-11,07:00,10,Pip,", "2027-01-11,07:10,10,Moon Bear,"]
-const three_shows: [Str; 3] = [two_shows[0], two_shows[1], "2027-01-11,07:20,10,Pip,"]
-
 test "a made recording is played on the feed where it's true, and the other is scripted"
     with scenarios {
-  with_week(() => {
-    write_week(
-      two_shows,
-      gaps: ["2027-01-11,07:10,6,Maya,"],
-      phrases: [`hello,It's {time}.,,`, `main,Here's {next}!,,`],
-      takes: [
-        "maya-4e1766e96819,Maya,It's ten past seven. Here's Moon Bear!,3.6",
-        "tom-d7e735b04b93,Tom,Here's Moon Bear!,1.7",
-        "maya-30b66ac3cde5,Maya,Here's Moon Bear!,",
-      ],
-    )
+  given = Given {
+    gaps: ["2027-01-11,07:10,6,Maya,"],
+    phrases: [`hello,It's {time}.,,`, `main,Here's {next}!,,`],
+    takes: [
+      "maya-4e1766e96819,Maya,It's ten past seven. Here's Moon Bear!,3.6",
+      "tom-d7e735b04b93,Tom,Here's Moon Bear!,1.7",
+      "maya-30b66ac3cde5,Maya,Here's Moon Bear!,",
+    ],
+  }
+
+  with_week(given, () => {
     expect run_command("week out") == CommandResult {
       stdout: "Filled 2 of 2 gaps with 2 recordings.\nAlready made: 1. To record: 1.\n",
     }
@@ -200,20 +214,19 @@ test "a made recording is played on the feed where it's true, and the other is s
 }
 
 test "an unfilled gap needs the longer of the estimate and the measured length" with scenarios {
-  with_week(() => {
-    write_week(
-      two_shows,
-      gaps: [
-        "2027-01-11,07:00,0.9,Maya,main",
-        "2027-01-11,07:10,2.8,Maya,main",
-        "2027-01-11,08:10,2.79,Maya,plus1",
-      ],
-      phrases: [`main,Here's {next}!,,`],
-      takes: [
-        "maya-e8bc9187edfe,Maya,Here's Pip!,0.8",
-        "maya-30b66ac3cde5,Maya,Here's Moon Bear!,2.8",
-      ],
-    )
+  given = Given {
+    gaps: [
+      "2027-01-11,07:00,0.9,Maya,main", "2027-01-11,07:10,2.8,Maya,main",
+      "2027-01-11,08:10,2.79,Maya,plus1",
+    ],
+    phrases: [`main,Here's {next}!,,`],
+    takes: [
+      "maya-e8bc9187edfe,Maya,Here's Pip!,0.8",
+      "maya-30b66ac3cde5,Maya,Here's Moon Bear!,2.8",
+    ],
+  }
+
+  with_week(given, () => {
     stdout = """
       Filled 1 of 3 gaps with 1 recording.
       Already made: 1. To record: 0.
@@ -226,13 +239,14 @@ test "an unfilled gap needs the longer of the estimate and the measured length" 
 }
 
 test "a made recording still has its rest" with scenarios {
-  with_week(() => {
-    write_week(
-      three_shows,
-      gaps: ["2027-01-11,07:00,3,Maya,main", "2027-01-11,07:20,3,Maya,main"],
-      phrases: [`main,Here's {next}!,,`, "main,Now it's Pip!,next is Pip,"],
-      takes: ["maya-e8bc9187edfe,Maya,Here's Pip!,1.6"],
-    )
+  given = Given {
+    shows: three_shows,
+    gaps: ["2027-01-11,07:00,3,Maya,main", "2027-01-11,07:20,3,Maya,main"],
+    phrases: [`main,Here's {next}!,,`, "main,Now it's Pip!,next is Pip,"],
+    takes: ["maya-e8bc9187edfe,Maya,Here's Pip!,1.6"],
+  }
+
+  with_week(given, () => {
     expect run_command("week") == CommandResult {
       stdout: "Filled 2 of 2 gaps with 2 recordings.\nAlready made: 1. To record: 1.\n",
     }
@@ -240,13 +254,13 @@ test "a made recording still has its rest" with scenarios {
 }
 
 test "a made recording with the name of other words is a mistake" with scenarios {
-  with_week(() => {
-    write_week(
-      two_shows,
-      gaps: ["2027-01-11,07:10,6,Maya,"],
-      phrases: [`main,Here's {next}!,,`],
-      takes: ["maya-e8bc9187edfe,Maya,Here's Moon Bear!,1.2"],
-    )
+  given = Given {
+    gaps: ["2027-01-11,07:10,6,Maya,"],
+    phrases: [`main,Here's {next}!,,`],
+    takes: ["maya-e8bc9187edfe,Maya,Here's Moon Bear!,1.2"],
+  }
+
+  with_week(given, () => {
     expect run_command("week") == CommandResult {
       exit_code: 2,
       stderr: "between-shows: recorded.csv, line 2: recording should be the name for that voice "
@@ -258,8 +272,8 @@ test "a made recording with the name of other words is a mistake" with scenarios
 test "the library that's written can be filled in and used, and then nothing is left to record"
     with scenarios {
   words = each(`Here's {next}!`, "=Hi; -Hi", "'=Hi", "'Tis Zoë!", `"""Ready"", @home"`)
-  with_week(() => {
-    write_week(two_shows, gaps: ["2027-01-11,07:00,3,Maya,"], phrases: ["main,{words},,"])
+  given = Given { gaps: ["2027-01-11,07:00,3,Maya,"], phrases: ["main,{words},,"] }
+  with_week(given, () => {
     totals = "Filled 2 of 2 gaps with 1 recording.\n"
     expect run_command("week out") == CommandResult { stdout: totals }
 
@@ -274,26 +288,21 @@ test "the library that's written can be filled in and used, and then nothing is 
   })
 }
 
-fn write_old_list(rows: [Str]) {
-  header = "feed,date,time,gap,voice,recording,length,words,problem"
-  write_file("old.csv", "{header}\n{rows.join("\n")}\n")
-}
-
 test "a gap that was unfilled takes the longest made recording that suits it" with scenarios {
-  with_week(() => {
-    write_week(
-      two_shows,
-      gaps: ["2027-01-11,07:10,7,Maya,main"],
-      phrases: ["hello,Hello!,,", `main,Here's {next}!,,`, "goodbye,Enjoy!,,"],
-      takes: [
-        "maya-30b66ac3cde5,Maya,Here's Moon Bear!,1.5",
-        "maya-7f2c6d46888e,Maya,Enjoy! Here's Moon Bear!,4",
-        "maya-2f40ea45fc43,Maya,Hello! Here's Moon Bear! Enjoy!,2.6",
-        "maya-51edd480e351,Maya,Hello! Enjoy!,3.5",
-        "maya-22c07350403d,Maya,Hello! Here's Moon Bear!,2.1",
-      ],
-    )
-    write_old_list(["main,2027-01-11,07:10,7.00,Maya,UNFILLED,,,no phrase is true here"])
+  given = Given {
+    gaps: ["2027-01-11,07:10,7,Maya,main"],
+    phrases: ["hello,Hello!,,", `main,Here's {next}!,,`, "goodbye,Enjoy!,,"],
+    takes: [
+      "maya-30b66ac3cde5,Maya,Here's Moon Bear!,1.5",
+      "maya-7f2c6d46888e,Maya,Enjoy! Here's Moon Bear!,4",
+      "maya-2f40ea45fc43,Maya,Hello! Here's Moon Bear! Enjoy!,2.6",
+      "maya-51edd480e351,Maya,Hello! Enjoy!,3.5",
+      "maya-22c07350403d,Maya,Hello! Here's Moon Bear!,2.1",
+    ],
+    old_list: ["main,2027-01-11,07:10,7.00,Maya,UNFILLED,,,no phrase is true here"],
+  }
+
+  with_week(given, () => {
     stdout = """
       Filled 1 of 1 gap with 1 recording.
       Already made: 1. To record: 0.
@@ -306,19 +315,17 @@ test "a gap that was unfilled takes the longest made recording that suits it" wi
 
 test "a take that ran long isn't kept, though its gap then loses the bedtime phrase"
     with scenarios {
-  with_week(() => {
-    write_week(
-      ["2027-01-11,18:30,15,Pip,", "2027-01-11,18:45,15,Moon Bear,"],
-      gaps: ["2027-01-11,18:45,4,Maya,main"],
-      phrases: [
-        `main,Last one before bedtime: {next}.,last before 19:00,2`,
-        `main,Here's {next}!,,`,
-      ],
-      takes: ["maya-4805624d0c5a,Maya,Last one before bedtime: Moon Bear.,4.2"],
-    )
-    write_old_list([
+  given = Given {
+    shows: ["2027-01-11,18:30,15,Pip,", "2027-01-11,18:45,15,Moon Bear,"],
+    gaps: ["2027-01-11,18:45,4,Maya,main"],
+    phrases: [`main,Last one before bedtime: {next}.,last before 19:00,2`, `main,Here's {next}!,,`],
+    takes: ["maya-4805624d0c5a,Maya,Last one before bedtime: Moon Bear.,4.2"],
+    old_list: [
       "main,2027-01-11,18:45,4.00,Maya,maya-4805624d0c5a,3.00,Last one before bedtime: Moon Bear.,",
-    ])
+    ],
+  }
+
+  with_week(given, () => {
     stdout = """
       Filled 1 of 1 gap with 1 recording.
       Already made: 0. To record: 1.
@@ -330,22 +337,22 @@ test "a take that ran long isn't kept, though its gap then loses the bedtime phr
 }
 
 test "only the untrue link changes, and planning once more changes nothing" with scenarios {
-  with_week(() => {
-    write_week(
-      three_shows,
-      gaps: [
-        "2027-01-11,07:00,3,Maya,main",
-        "2027-01-11,07:10,3,Maya,main",
-        "2027-01-11,07:20,3,Maya,main",
-      ],
-      phrases: [`main,Here's {next}!,,`, "main,Now it's Pip!,next is Pip,"],
-    )
-    write_old_list([
+  given = Given {
+    shows: three_shows,
+    gaps: [
+      "2027-01-11,07:00,3,Maya,main", "2027-01-11,07:10,3,Maya,main",
+      "2027-01-11,07:20,3,Maya,main",
+    ],
+    phrases: [`main,Here's {next}!,,`, "main,Now it's Pip!,next is Pip,"],
+    old_list: [
       "main,2027-01-11,07:00,3.00,Maya,maya-a44681d29cc3,1.50,Now it's Pip!,",
       "main,2027-01-11,07:10,3.00,Maya,maya-ae6cbacf260e,1.50,Here's Tiny Diggers!,",
       "main,2027-01-11,07:20,3.00,Maya,maya-a44681d29cc3,1.50,Now it's Pip!,",
       "main,2027-01-11,07:30,3.00,Maya,maya-1075b82dc132,1.50,Here's Captain Sock!,",
-    ])
+    ],
+  }
+
+  with_week(given, () => {
     totals = "Filled 3 of 3 gaps with 2 recordings.\n"
     change = "Changed: Monday 2027-01-11 07:10 on main, from maya-ae6cbacf260e to maya-30b66ac3cde5"
     expect run_command("week out --keep old.csv") == CommandResult { stdout: "{totals}{change}\n" }
@@ -355,16 +362,16 @@ test "only the untrue link changes, and planning once more changes nothing" with
 
 test "changes come before unfilled gaps, and a new gap or one that's still unfilled has none"
     with scenarios {
-  with_week(() => {
-    write_week(
-      two_shows,
-      gaps: ["2027-01-11,07:00,3,Maya,main", "2027-01-11,07:10,1,Maya,"],
-      phrases: [`main,Here's {next}!,,`],
-    )
-    write_old_list([
+  given = Given {
+    gaps: ["2027-01-11,07:00,3,Maya,main", "2027-01-11,07:10,1,Maya,"],
+    phrases: [`main,Here's {next}!,,`],
+    old_list: [
       "plus1,2027-01-11,08:10,3.00,Maya,maya-30b66ac3cde5,1.50,Here's Moon Bear!,",
       "main,2027-01-11,07:10,1.00,Maya,UNFILLED,,,the shortest true phrase needs 1.50 s",
-    ])
+    ],
+  }
+
+  with_week(given, () => {
     stdout = """
       Filled 1 of 3 gaps with 1 recording.
       Changed: Monday 2027-01-11 08:10 on plus1, from maya-30b66ac3cde5 to UNFILLED
@@ -381,7 +388,7 @@ test "an earlier list that can't be read is a mistake, and nothing is written" w
     ("old.csv", "old.csv: no such file or folder"),
     ("week/gaps.csv", "week/gaps.csv, line 1: there's no column called recording"),
   )
-  with_week(() => {
+  with_week(evening, () => {
     expect run_command("week out --keep {file}")
       == CommandResult { exit_code: 2, stderr: "between-shows: {problem}\n" }
     expect read_file("out/playout.csv") is none
@@ -389,39 +396,32 @@ test "an earlier list that can't be read is a mistake, and nothing is written" w
 }
 
 test "the sign-off in README.md says good night just after midnight" with scenarios {
-  with_week(() => {
-    write_week(
-      ["2027-01-11,23:00,30,Pip,", "2027-01-12,07:00,10,Pip,"],
-      gaps: ["2027-01-12,00:30,9,Maya,plus1"],
-      phrases: [
-        "main,That's all for now.,back later,",
-        "goodbye,Have a lovely day!,back later; morning,",
-        `goodbye,"Night night, sleep tight.",back later; before 04:00,1`,
-      ],
-    )
+  given = Given {
+    shows: ["2027-01-11,23:00,30,Pip,", "2027-01-12,07:00,10,Pip,"],
+    gaps: ["2027-01-12,00:30,9,Maya,plus1"],
+    phrases: [
+      "main,That's all for now.,back later,",
+      "goodbye,Have a lovely day!,back later; morning,",
+      `goodbye,"Night night, sleep tight.",back later; before 04:00,1`,
+    ],
+  }
+
+  with_week(given, () => {
     expect run_command("week out").exit_code == 0
     expect read_file("out/playout.csv") is some(playout)
       and csv.rows(playout, ',')[1][7] == "That's all for now. Night night, sleep tight."
   })
 }
 
-// Each of these rows has a `say` cell.
-fn write_pinned_week(gaps: [Str], phrases: [Str], takes: [Str] = []) {
-  write_week(two_shows, [], phrases, takes)
-  write_file("week/gaps.csv", "date,time,seconds,voice,feed,say\n{gaps.join("\n")}\n")
-}
-
 test "a pinned link is taken from the library, though another phrase has priority" with scenarios {
-  with_week(() => {
-    write_pinned_week(
-      gaps: [`2027-01-11,07:10,9,Maya,,Here's {next}!`],
-      phrases: [
-        "hello,Hello there!,,",
-        `main,Here's {next}!,,`,
-        `main,Now it's time for {next}.,,2`,
-      ],
-      takes: ["maya-30b66ac3cde5,Maya,Here's Moon Bear!,1.6"],
-    )
+  given = Given {
+    gaps: [`2027-01-11,07:10,9,Maya,,Here's {next}!`],
+    pin_heading: "say",
+    phrases: ["hello,Hello there!,,", `main,Here's {next}!,,`, `main,Now it's time for {next}.,,2`],
+    takes: ["maya-30b66ac3cde5,Maya,Here's Moon Bear!,1.6"],
+  }
+
+  with_week(given, () => {
     expect run_command("week out") == CommandResult {
       stdout: "Filled 2 of 2 gaps with 1 recording.\nAlready made: 1. To record: 0.\n",
     }
@@ -432,18 +432,20 @@ test "a pinned link is taken from the library, though another phrase has priorit
   })
 }
 
-const old_moon_bear: [Str; 2] = [
+const old_moon_bear: List<Text> = [
   "main,2027-01-11,07:10,6.00,Maya,maya-30b66ac3cde5,1.50,Here's Moon Bear!,",
   "plus1,2027-01-11,08:10,6.00,Maya,maya-30b66ac3cde5,1.50,Here's Moon Bear!,",
 ]
 
 test "a pin for both feeds is filled in for each, and replaces their old recording" with scenarios {
-  with_week(() => {
-    write_pinned_week(gaps: [`2027-01-11,07:10,6,Maya,,It's {time}.`], phrases: [
-      `hello,It's {time}.,,`,
-      `main,Here's {next}!,,`,
-    ])
-    write_old_list(old_moon_bear)
+  given = Given {
+    gaps: [`2027-01-11,07:10,6,Maya,,It's {time}.`],
+    pin_heading: "say",
+    phrases: [`hello,It's {time}.,,`, `main,Here's {next}!,,`],
+    old_list: old_moon_bear,
+  }
+
+  with_week(given, () => {
     stdout = """
       Filled 2 of 2 gaps with 2 recordings.
       Changed: Monday 2027-01-11 07:10 on main, from maya-30b66ac3cde5 to maya-470be86091fa
@@ -455,28 +457,32 @@ test "a pin for both feeds is filled in for each, and replaces their old recordi
 }
 
 test "a pin needs no rest, and isn't a change if the gap had those words" with scenarios {
-  with_week(() => {
-    write_pinned_week(
-      gaps: ["2027-01-11,07:00,6,Maya,main,Enjoy!", "2027-01-11,07:10,6,Maya,main,Enjoy!"],
-      phrases: [`main,Here's {next}!,,`, "goodbye,Enjoy!,next,"],
-    )
-    write_old_list(["main,2027-01-11,07:00,6.00,Maya,maya-67922f978a07,0.50,Enjoy!,"])
+  given = Given {
+    gaps: ["2027-01-11,07:00,6,Maya,main,Enjoy!", "2027-01-11,07:10,6,Maya,main,Enjoy!"],
+    pin_heading: "say",
+    phrases: [`main,Here's {next}!,,`, "goodbye,Enjoy!,next,"],
+    old_list: ["main,2027-01-11,07:00,6.00,Maya,maya-67922f978a07,0.50,Enjoy!,"],
+  }
+
+  with_week(given, () => {
     expect run_command("week --keep old.csv")
       == CommandResult { stdout: "Filled 2 of 2 gaps with 1 recording.\n" }
   })
 }
 
 test "a longer gap lets a pinned recording rest, though it's made" with scenarios {
-  with_week(() => {
-    write_pinned_week(
-      gaps: ["2027-01-11,07:00,6,Maya,main,", "2027-01-11,07:10,2,Maya,main,Stay with us!"],
-      phrases: ["main,Stay with us!,,", "main,Here we go!,,"],
-      takes: ["maya-b6f2f12e6976,Maya,Stay with us!,1.5"],
-    )
-    write_old_list([
+  given = Given {
+    gaps: ["2027-01-11,07:00,6,Maya,main,", "2027-01-11,07:10,2,Maya,main,Stay with us!"],
+    pin_heading: "say",
+    phrases: ["main,Stay with us!,,", "main,Here we go!,,"],
+    takes: ["maya-b6f2f12e6976,Maya,Stay with us!,1.5"],
+    old_list: [
       "main,2027-01-11,07:00,0.10,Maya,UNFILLED,,,no phrase is true here",
       "main,2027-01-11,07:10,0.10,Maya,UNFILLED,,,no phrase is true here",
-    ])
+    ],
+  }
+
+  with_week(given, () => {
     stdout = """
       Filled 2 of 2 gaps with 2 recordings.
       Already made: 1. To record: 1.
@@ -490,15 +496,17 @@ test "a longer gap lets a pinned recording rest, though it's made" with scenario
 
 test "a pin that's too long is reported after the changes, and its gap keeps its recording"
     with scenarios {
-  with_week(() => {
-    write_pinned_week(
-      gaps: [
-        `2027-01-11,07:10,2.99,Maya,main,Now it's time for {next}.`,
-        `2027-01-11,08:10,3,Maya,plus1,Now it's time for {next}.`,
-      ],
-      phrases: [`main,Here's {next}!,,`, `main,Now it's time for {next}.,,`],
-    )
-    write_old_list(old_moon_bear)
+  given = Given {
+    gaps: [
+      `2027-01-11,07:10,2.99,Maya,main,Now it's time for {next}.`,
+      `2027-01-11,08:10,3,Maya,plus1,Now it's time for {next}.`,
+    ],
+    pin_heading: "say",
+    phrases: [`main,Here's {next}!,,`, `main,Now it's time for {next}.,,`],
+    old_list: old_moon_bear,
+  }
+
+  with_week(given, () => {
     stdout = """
       Filled 2 of 2 gaps with 2 recordings.
       Changed: Monday 2027-01-11 08:10 on plus1, from maya-30b66ac3cde5 to maya-5d839a20300b
@@ -510,15 +518,17 @@ test "a pin that's too long is reported after the changes, and its gap keeps its
 }
 
 test "dropped pins come before unfilled gaps, each with the longer of its lengths" with scenarios {
-  with_week(() => {
-    write_pinned_week(
-      gaps: [
-        `2027-01-11,07:00,0.5,Maya,main,Now it's time for {next}.`,
-        `2027-01-11,07:10,3.2,Maya,,Now it's time for {next}.`,
-      ],
-      phrases: [`main,Here's {next}!,,`, `main,Now it's time for {next}.,,`],
-      takes: ["maya-5d839a20300b,Maya,Now it's time for Moon Bear.,3.5"],
-    )
+  given = Given {
+    gaps: [
+      `2027-01-11,07:00,0.5,Maya,main,Now it's time for {next}.`,
+      `2027-01-11,07:10,3.2,Maya,,Now it's time for {next}.`,
+    ],
+    pin_heading: "say",
+    phrases: [`main,Here's {next}!,,`, `main,Now it's time for {next}.,,`],
+    takes: ["maya-5d839a20300b,Maya,Now it's time for Moon Bear.,3.5"],
+  }
+
+  with_week(given, () => {
     stdout = """
       Filled 2 of 3 gaps with 1 recording.
       Already made: 0. To record: 1.
@@ -533,11 +543,13 @@ test "dropped pins come before unfilled gaps, each with the longer of its length
 }
 
 test "a pin with its blanks filled in is a mistake" with scenarios {
-  with_week(() => {
-    write_pinned_week(
-      gaps: ["2027-01-11,07:00,6,Maya,,", "2027-01-11,07:10,6,Maya,,Here's Moon Bear!"],
-      phrases: [`main,Here's {next}!,,`],
-    )
+  given = Given {
+    gaps: ["2027-01-11,07:00,6,Maya,,", "2027-01-11,07:10,6,Maya,,Here's Moon Bear!"],
+    pin_heading: "say",
+    phrases: [`main,Here's {next}!,,`],
+  }
+
+  with_week(given, () => {
     expect run_command("week") == CommandResult {
       exit_code: 2,
       stderr: "between-shows: gaps.csv, line 3: say should be the words of one of the phrases, "
@@ -547,11 +559,13 @@ test "a pin with its blanks filled in is a mistake" with scenarios {
 }
 
 test "a pin is scripted for the feed where it's true, and reported on the other" with scenarios {
-  with_week(() => {
-    write_pinned_week(gaps: ["2027-01-11,07:10,6,Maya,,Time for breakfast!"], phrases: [
-      `main,Here's {next}!,,`,
-      "hello,Time for breakfast!,before 08:00,",
-    ])
+  given = Given {
+    gaps: ["2027-01-11,07:10,6,Maya,,Time for breakfast!"],
+    pin_heading: "say",
+    phrases: [`main,Here's {next}!,,`, "hello,Time for breakfast!,before 08:00,"],
+  }
+
+  with_week(given, () => {
     stdout = """
       Filled 2 of 2 gaps with 2 recordings.
       Not pinned: Monday 2027-01-11 08:10 on plus1: it isn't true there
@@ -569,12 +583,13 @@ const long_moon_bear = "main,2027-01-11,07:10,6.00,Maya,maya-30b66ac3cde5,5.00,H
 
 test "a take that's too long by the earlier list isn't kept, unless the library says that it fits"
     with scenarios {
-  with_week(() => {
-    write_week(two_shows, gaps: ["2027-01-11,07:10,3,Maya,main"], phrases: [
-      `main,Here's {next}!,,`,
-      `main,Now it's time for {next}.,,`,
-    ])
-    write_old_list([long_moon_bear])
+  given = Given {
+    gaps: ["2027-01-11,07:10,3,Maya,main"],
+    phrases: [`main,Here's {next}!,,`, `main,Now it's time for {next}.,,`],
+    old_list: [long_moon_bear],
+  }
+
+  with_week(given, () => {
     totals = "Filled 1 of 1 gap with 1 recording.\n"
     change = "Changed: Monday 2027-01-11 07:10 on main, from maya-30b66ac3cde5 to maya-5d839a20300b"
     expect run_command("week --keep old.csv") == CommandResult { stdout: "{totals}{change}\n" }
@@ -590,12 +605,14 @@ test "a take that's too long by the earlier list isn't kept, unless the library 
 
 test "an earlier length holds in every gap and in the new list, and its recording is still scripted"
     with scenarios {
-  with_week(() => {
-    write_pinned_week(
-      gaps: ["2027-01-11,07:10,5,Maya,main,", `2027-01-11,08:10,4.99,Maya,plus1,Here's {next}!`],
-      phrases: [`main,Here's {next}!,,`],
-    )
-    write_old_list([long_moon_bear])
+  given = Given {
+    gaps: ["2027-01-11,07:10,5,Maya,main,", `2027-01-11,08:10,4.99,Maya,plus1,Here's {next}!`],
+    pin_heading: "say",
+    phrases: [`main,Here's {next}!,,`],
+    old_list: [long_moon_bear],
+  }
+
+  with_week(given, () => {
     stdout = """
       Filled 1 of 2 gaps with 1 recording.
       Not pinned: Monday 2027-01-11 08:10 on plus1: it needs 5.00 s
@@ -614,12 +631,13 @@ const just_starting = "main,We're just starting for today!,opening,1"
 
 test "a channel that's on round the clock isn't said to be starting on its first day"
     with scenarios {
-  with_week(() => {
-    write_week(
-      ["2027-01-11,00:00,1440,Pip,", "2027-01-12,00:00,1440,Pip,"],
-      gaps: ["2027-01-11,00:00,6,Maya,", "2027-01-12,00:00,6,Maya,"],
-      phrases: [just_starting, `main,Here's {next}!,,`],
-    )
+  given = Given {
+    shows: ["2027-01-11,00:00,1440,Pip,", "2027-01-12,00:00,1440,Pip,"],
+    gaps: ["2027-01-11,00:00,6,Maya,", "2027-01-12,00:00,6,Maya,"],
+    phrases: [just_starting, `main,Here's {next}!,,`],
+  }
+
+  with_week(given, () => {
     expect run_command("week out").exit_code == 0
     expect read_file("out/playout.csv") is some(playout)
       and csv.rows(playout, ',')[1..].map(row => row[7]) == List.filled(4, "Here's Pip!")
@@ -627,12 +645,13 @@ test "a channel that's on round the clock isn't said to be starting on its first
 }
 
 test "a feed opens from 04:00 on the first date, and at any time on a later one" with scenarios {
-  with_week(() => {
-    write_week(
-      ["2027-01-11,03:00,10,Pip,", "2027-01-12,00:00,10,Pip,"],
-      gaps: ["2027-01-11,03:00,6,Maya,", "2027-01-12,00:00,6,Maya,"],
-      phrases: [just_starting],
-    )
+  given = Given {
+    shows: ["2027-01-11,03:00,10,Pip,", "2027-01-12,00:00,10,Pip,"],
+    gaps: ["2027-01-11,03:00,6,Maya,", "2027-01-12,00:00,6,Maya,"],
+    phrases: [just_starting],
+  }
+
+  with_week(given, () => {
     stdout = """
       Filled 3 of 4 gaps with 1 recording.
       Unfilled: Monday 2027-01-11 03:00 on main, 6.00 s: no phrase is true here
@@ -644,10 +663,13 @@ test "a feed opens from 04:00 on the first date, and at any time on a later one"
 
 test "pins under another heading, or none, get a warning and change nothing" with scenarios {
   heading = each("says", "")
-  with_week(() => {
-    write_week(two_shows, gaps: [], phrases: [`main,Here's {next}!,,`])
-    row = `2027-01-11,07:10,6,Maya,,Here's {next}!`
-    write_file("week/gaps.csv", "date,time,seconds,voice,feed,{heading}\n{row}\n")
+  given = Given {
+    gaps: [`2027-01-11,07:10,6,Maya,,Here's {next}!`],
+    pin_heading: heading,
+    phrases: [`main,Here's {next}!,,`],
+  }
+
+  with_week(given, () => {
     expect run_command("week") == CommandResult {
       stdout: "Filled 2 of 2 gaps with 1 recording.\n",
       stderr: `between-shows: warning: gaps.csv, line 2: "Here's {next}!" is a phrase, `
@@ -658,11 +680,12 @@ test "pins under another heading, or none, get a warning and change nothing" wit
 
 test "a phrase that's true at no gap gets a warning, and changes nothing" with scenarios {
   when = each("saturday; sunday", "from 22:00; before 02:00", "last before 7:00")
-  with_week(() => {
-    write_week(two_shows, gaps: ["2027-01-11,07:10,6,Maya,"], phrases: [
-      `main,Here's {next}!,,`,
-      "hello,Hooray!,{when},",
-    ])
+  given = Given {
+    gaps: ["2027-01-11,07:10,6,Maya,"],
+    phrases: [`main,Here's {next}!,,`, "hello,Hooray!,{when},"],
+  }
+
+  with_week(given, () => {
     expect run_command("week") == CommandResult {
       stdout: "Filled 2 of 2 gaps with 1 recording.\n",
       stderr: "between-shows: warning: the phrase \"Hooray!\" is true at no gap\n",
@@ -680,9 +703,9 @@ test "a misplaced quote near the top is reported as it is lower down, and not bl
     (morning.replace(`,"`, `, "`), 0, "an unquoted cell contains a quote"),
     (morning.replace(`",`, ","), 1, "there's text after a cell's closing quote"),
   )
-  (rows, line): (List<Str>, Int) = each(([slipped, wakey], 2), ([wakey, slipped, wakey], 3))
-  with_week(() => {
-    write_week(two_shows, gaps: ["2027-01-11,07:10,6,Maya,"], phrases: rows + [wakey, wakey])
+  (rows, line): (List<Text>, Int) = each(([slipped, wakey], 2), ([wakey, slipped, wakey], 3))
+  given = Given { gaps: ["2027-01-11,07:10,6,Maya,"], phrases: rows + [wakey, wakey] }
+  with_week(given, () => {
     expect run_command("week") == CommandResult {
       exit_code: 2,
       stderr: "between-shows: phrases.csv, line {line + further}: {problem}\n",
