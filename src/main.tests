@@ -3,6 +3,7 @@ import csv
 import server/scenarios {
   CommandResult, check_all_or_nothing, check_concurrent, read_file, run_command, write_file,
 }
+import ./samples { name_of }
 
 // The rows of a week's files, without their headers.
 data Given {
@@ -42,6 +43,25 @@ fn csv_text(header: Str, rows: [Text]) -> Text {
 fn with_week(given: Given, scene: fn()) {
   files = given.files("week")
   scenarios.run(main, autostart: false, files: files.map(file => (file.0[..], file.1.bytes)), scene)
+}
+
+fn maya(words: Str) -> Text { name_of("Maya", words) }
+
+// Returns a row of recorded.csv.
+fn made(words: Str, seconds: Str, voice: Str = "Maya") -> Text {
+  "{name_of(voice, words)},{voice},{words},{seconds}"
+}
+
+// Returns a row of a playout list, in Maya's voice. `gap` has its feed, date, time and seconds.
+fn played(gap: Str, words: Str, length: Str) -> Text {
+  "{gap},Maya,{maya(words)},{length},{words},"
+}
+
+// Returns the summary's line for a gap on Monday. Maya's words are none where it's unfilled.
+fn changed(place: Str, before: Str?, now: Str?) -> Text {
+  old_name = before.map(words => maya(words)) else "UNFILLED"
+  new_name = now.map(words => maya(words)) else "UNFILLED"
+  "Changed: Monday 2027-01-11 {place}, from {old_name} to {new_name}"
 }
 
 const three_shows: List<Text> = [
@@ -200,9 +220,9 @@ test "a made recording is played on the feed where it's true, and the other is s
     gaps: ["2027-01-11,07:10,6,Maya,"],
     phrases: [`hello,It's {time}.,,`, `main,Here's {next}!,,`],
     takes: [
-      "maya-4e1766e96819,Maya,It's ten past seven. Here's Moon Bear!,3.6",
-      "tom-d7e735b04b93,Tom,Here's Moon Bear!,1.7",
-      "maya-30b66ac3cde5,Maya,Here's Moon Bear!,",
+      made("It's ten past seven. Here's Moon Bear!", "3.6"),
+      made("Here's Moon Bear!", "1.7", voice: "Tom"),
+      made("Here's Moon Bear!", ""),
     ],
   }
 
@@ -216,14 +236,12 @@ test "a made recording is played on the feed where it's true, and the other is s
 test "an unfilled gap needs the longer of the estimate and the measured length" with scenarios {
   given = Given {
     gaps: [
-      "2027-01-11,07:00,0.9,Maya,main", "2027-01-11,07:10,2.8,Maya,main",
+      "2027-01-11,07:00,0.9,Maya,main",
+      "2027-01-11,07:10,2.8,Maya,main",
       "2027-01-11,08:10,2.79,Maya,plus1",
     ],
     phrases: [`main,Here's {next}!,,`],
-    takes: [
-      "maya-e8bc9187edfe,Maya,Here's Pip!,0.8",
-      "maya-30b66ac3cde5,Maya,Here's Moon Bear!,2.8",
-    ],
+    takes: [made("Here's Pip!", "0.8"), made("Here's Moon Bear!", "2.8")],
   }
 
   with_week(given, () => {
@@ -243,7 +261,7 @@ test "a made recording still has its rest" with scenarios {
     shows: three_shows,
     gaps: ["2027-01-11,07:00,3,Maya,main", "2027-01-11,07:20,3,Maya,main"],
     phrases: [`main,Here's {next}!,,`, "main,Now it's Pip!,next is Pip,"],
-    takes: ["maya-e8bc9187edfe,Maya,Here's Pip!,1.6"],
+    takes: [made("Here's Pip!", "1.6")],
   }
 
   with_week(given, () => {
@@ -254,17 +272,18 @@ test "a made recording still has its rest" with scenarios {
 }
 
 test "a made recording with the name of other words is a mistake" with scenarios {
+  wrong_name = maya("Here's Pip!")
   given = Given {
     gaps: ["2027-01-11,07:10,6,Maya,"],
     phrases: [`main,Here's {next}!,,`],
-    takes: ["maya-e8bc9187edfe,Maya,Here's Moon Bear!,1.2"],
+    takes: ["{wrong_name},Maya,Here's Moon Bear!,1.2"],
   }
 
   with_week(given, () => {
     expect run_command("week") == CommandResult {
       exit_code: 2,
       stderr: "between-shows: recorded.csv, line 2: recording should be the name for that voice "
-        + "and words, not \"maya-e8bc9187edfe\"\n",
+        + "and words, not \"{wrong_name}\"\n",
     }
   })
 }
@@ -293,11 +312,11 @@ test "a gap that was unfilled takes the longest made recording that suits it" wi
     gaps: ["2027-01-11,07:10,7,Maya,main"],
     phrases: ["hello,Hello!,,", `main,Here's {next}!,,`, "goodbye,Enjoy!,,"],
     takes: [
-      "maya-30b66ac3cde5,Maya,Here's Moon Bear!,1.5",
-      "maya-7f2c6d46888e,Maya,Enjoy! Here's Moon Bear!,4",
-      "maya-2f40ea45fc43,Maya,Hello! Here's Moon Bear! Enjoy!,2.6",
-      "maya-51edd480e351,Maya,Hello! Enjoy!,3.5",
-      "maya-22c07350403d,Maya,Hello! Here's Moon Bear!,2.1",
+      made("Here's Moon Bear!", "1.5"),
+      made("Enjoy! Here's Moon Bear!", "4"),
+      made("Hello! Here's Moon Bear! Enjoy!", "2.6"),
+      made("Hello! Enjoy!", "3.5"),
+      made("Hello! Here's Moon Bear!", "2.1"),
     ],
     old_list: ["main,2027-01-11,07:10,7.00,Maya,UNFILLED,,,no phrase is true here"],
   }
@@ -306,7 +325,7 @@ test "a gap that was unfilled takes the longest made recording that suits it" wi
     stdout = """
       Filled 1 of 1 gap with 1 recording.
       Already made: 1. To record: 0.
-      Changed: Monday 2027-01-11 07:10 on main, from UNFILLED to maya-2f40ea45fc43
+      {changed("07:10 on main", none, "Hello! Here's Moon Bear! Enjoy!")}
 
       """
     expect run_command("week --keep old.csv") == CommandResult { stdout }
@@ -319,17 +338,15 @@ test "a take that ran long isn't kept, though its gap then loses the bedtime phr
     shows: ["2027-01-11,18:30,15,Pip,", "2027-01-11,18:45,15,Moon Bear,"],
     gaps: ["2027-01-11,18:45,4,Maya,main"],
     phrases: [`main,Last one before bedtime: {next}.,last before 19:00,2`, `main,Here's {next}!,,`],
-    takes: ["maya-4805624d0c5a,Maya,Last one before bedtime: Moon Bear.,4.2"],
-    old_list: [
-      "main,2027-01-11,18:45,4.00,Maya,maya-4805624d0c5a,3.00,Last one before bedtime: Moon Bear.,",
-    ],
+    takes: [made("Last one before bedtime: Moon Bear.", "4.2")],
+    old_list: [played("main,2027-01-11,18:45,4.00", "Last one before bedtime: Moon Bear.", "3.00")],
   }
 
   with_week(given, () => {
     stdout = """
       Filled 1 of 1 gap with 1 recording.
       Already made: 0. To record: 1.
-      Changed: Monday 2027-01-11 18:45 on main, from maya-4805624d0c5a to maya-30b66ac3cde5
+      {changed("18:45 on main", "Last one before bedtime: Moon Bear.", "Here's Moon Bear!")}
 
       """
     expect run_command("week --keep old.csv") == CommandResult { stdout }
@@ -340,21 +357,22 @@ test "only the untrue link changes, and planning once more changes nothing" with
   given = Given {
     shows: three_shows,
     gaps: [
-      "2027-01-11,07:00,3,Maya,main", "2027-01-11,07:10,3,Maya,main",
+      "2027-01-11,07:00,3,Maya,main",
+      "2027-01-11,07:10,3,Maya,main",
       "2027-01-11,07:20,3,Maya,main",
     ],
     phrases: [`main,Here's {next}!,,`, "main,Now it's Pip!,next is Pip,"],
     old_list: [
-      "main,2027-01-11,07:00,3.00,Maya,maya-a44681d29cc3,1.50,Now it's Pip!,",
-      "main,2027-01-11,07:10,3.00,Maya,maya-ae6cbacf260e,1.50,Here's Tiny Diggers!,",
-      "main,2027-01-11,07:20,3.00,Maya,maya-a44681d29cc3,1.50,Now it's Pip!,",
-      "main,2027-01-11,07:30,3.00,Maya,maya-1075b82dc132,1.50,Here's Captain Sock!,",
+      played("main,2027-01-11,07:00,3.00", "Now it's Pip!", "1.50"),
+      played("main,2027-01-11,07:10,3.00", "Here's Tiny Diggers!", "1.50"),
+      played("main,2027-01-11,07:20,3.00", "Now it's Pip!", "1.50"),
+      played("main,2027-01-11,07:30,3.00", "Here's Captain Sock!", "1.50"),
     ],
   }
 
   with_week(given, () => {
     totals = "Filled 3 of 3 gaps with 2 recordings.\n"
-    change = "Changed: Monday 2027-01-11 07:10 on main, from maya-ae6cbacf260e to maya-30b66ac3cde5"
+    change = changed("07:10 on main", "Here's Tiny Diggers!", "Here's Moon Bear!")
     expect run_command("week out --keep old.csv") == CommandResult { stdout: "{totals}{change}\n" }
     expect run_command("week --keep out/playout.csv") == CommandResult { stdout: totals }
   })
@@ -366,7 +384,7 @@ test "changes come before unfilled gaps, and a new gap or one that's still unfil
     gaps: ["2027-01-11,07:00,3,Maya,main", "2027-01-11,07:10,1,Maya,"],
     phrases: [`main,Here's {next}!,,`],
     old_list: [
-      "plus1,2027-01-11,08:10,3.00,Maya,maya-30b66ac3cde5,1.50,Here's Moon Bear!,",
+      played("plus1,2027-01-11,08:10,3.00", "Here's Moon Bear!", "1.50"),
       "main,2027-01-11,07:10,1.00,Maya,UNFILLED,,,the shortest true phrase needs 1.50 s",
     ],
   }
@@ -374,7 +392,7 @@ test "changes come before unfilled gaps, and a new gap or one that's still unfil
   with_week(given, () => {
     stdout = """
       Filled 1 of 3 gaps with 1 recording.
-      Changed: Monday 2027-01-11 08:10 on plus1, from maya-30b66ac3cde5 to UNFILLED
+      {changed("08:10 on plus1", "Here's Moon Bear!", none)}
       Unfilled: Monday 2027-01-11 07:10 on main, 1.00 s: the shortest true phrase needs 1.50 s
       Unfilled: Monday 2027-01-11 08:10 on plus1, 1.00 s: the shortest true phrase needs 1.50 s
 
@@ -418,7 +436,7 @@ test "a pinned link is taken from the library, though another phrase has priorit
     gaps: [`2027-01-11,07:10,9,Maya,,Here's {next}!`],
     pin_heading: "say",
     phrases: ["hello,Hello there!,,", `main,Here's {next}!,,`, `main,Now it's time for {next}.,,2`],
-    takes: ["maya-30b66ac3cde5,Maya,Here's Moon Bear!,1.6"],
+    takes: [made("Here's Moon Bear!", "1.6")],
   }
 
   with_week(given, () => {
@@ -428,28 +446,30 @@ test "a pinned link is taken from the library, though another phrase has priorit
 
     expect read_file("out/script-maya.txt") is none
     expect read_file("out/playout.csv") is some(playout)
-      and playout.count(",maya-30b66ac3cde5,1.60,Here's Moon Bear!,") == 2
+      and playout.count(",{maya("Here's Moon Bear!")},1.60,Here's Moon Bear!,") == 2
   })
 }
 
-const old_moon_bear: List<Text> = [
-  "main,2027-01-11,07:10,6.00,Maya,maya-30b66ac3cde5,1.50,Here's Moon Bear!,",
-  "plus1,2027-01-11,08:10,6.00,Maya,maya-30b66ac3cde5,1.50,Here's Moon Bear!,",
-]
+fn old_moon_bear() -> List<Text> {
+  [
+    played("main,2027-01-11,07:10,6.00", "Here's Moon Bear!", "1.50"),
+    played("plus1,2027-01-11,08:10,6.00", "Here's Moon Bear!", "1.50"),
+  ]
+}
 
 test "a pin for both feeds is filled in for each, and replaces their old recording" with scenarios {
   given = Given {
     gaps: [`2027-01-11,07:10,6,Maya,,It's {time}.`],
     pin_heading: "say",
     phrases: [`hello,It's {time}.,,`, `main,Here's {next}!,,`],
-    old_list: old_moon_bear,
+    old_list: old_moon_bear(),
   }
 
   with_week(given, () => {
     stdout = """
       Filled 2 of 2 gaps with 2 recordings.
-      Changed: Monday 2027-01-11 07:10 on main, from maya-30b66ac3cde5 to maya-470be86091fa
-      Changed: Monday 2027-01-11 08:10 on plus1, from maya-30b66ac3cde5 to maya-e2076aeec664
+      {changed("07:10 on main", "Here's Moon Bear!", "It's ten past seven.")}
+      {changed("08:10 on plus1", "Here's Moon Bear!", "It's ten past eight.")}
 
       """
     expect run_command("week --keep old.csv") == CommandResult { stdout }
@@ -461,7 +481,7 @@ test "a pin needs no rest, and isn't a change if the gap had those words" with s
     gaps: ["2027-01-11,07:00,6,Maya,main,Enjoy!", "2027-01-11,07:10,6,Maya,main,Enjoy!"],
     pin_heading: "say",
     phrases: [`main,Here's {next}!,,`, "goodbye,Enjoy!,next,"],
-    old_list: ["main,2027-01-11,07:00,6.00,Maya,maya-67922f978a07,0.50,Enjoy!,"],
+    old_list: [played("main,2027-01-11,07:00,6.00", "Enjoy!", "0.50")],
   }
 
   with_week(given, () => {
@@ -475,7 +495,7 @@ test "a longer gap lets a pinned recording rest, though it's made" with scenario
     gaps: ["2027-01-11,07:00,6,Maya,main,", "2027-01-11,07:10,2,Maya,main,Stay with us!"],
     pin_heading: "say",
     phrases: ["main,Stay with us!,,", "main,Here we go!,,"],
-    takes: ["maya-b6f2f12e6976,Maya,Stay with us!,1.5"],
+    takes: [made("Stay with us!", "1.5")],
     old_list: [
       "main,2027-01-11,07:00,0.10,Maya,UNFILLED,,,no phrase is true here",
       "main,2027-01-11,07:10,0.10,Maya,UNFILLED,,,no phrase is true here",
@@ -486,8 +506,8 @@ test "a longer gap lets a pinned recording rest, though it's made" with scenario
     stdout = """
       Filled 2 of 2 gaps with 2 recordings.
       Already made: 1. To record: 1.
-      Changed: Monday 2027-01-11 07:00 on main, from UNFILLED to maya-6b8d673f0f6e
-      Changed: Monday 2027-01-11 07:10 on main, from UNFILLED to maya-b6f2f12e6976
+      {changed("07:00 on main", none, "Here we go!")}
+      {changed("07:10 on main", none, "Stay with us!")}
 
       """
     expect run_command("week --keep old.csv") == CommandResult { stdout }
@@ -503,13 +523,13 @@ test "a pin that's too long is reported after the changes, and its gap keeps its
     ],
     pin_heading: "say",
     phrases: [`main,Here's {next}!,,`, `main,Now it's time for {next}.,,`],
-    old_list: old_moon_bear,
+    old_list: old_moon_bear(),
   }
 
   with_week(given, () => {
     stdout = """
       Filled 2 of 2 gaps with 2 recordings.
-      Changed: Monday 2027-01-11 08:10 on plus1, from maya-30b66ac3cde5 to maya-5d839a20300b
+      {changed("08:10 on plus1", "Here's Moon Bear!", "Now it's time for Moon Bear.")}
       Not pinned: Monday 2027-01-11 07:10 on main: it needs 3.00 s
 
       """
@@ -525,7 +545,7 @@ test "dropped pins come before unfilled gaps, each with the longer of its length
     ],
     pin_heading: "say",
     phrases: [`main,Here's {next}!,,`, `main,Now it's time for {next}.,,`],
-    takes: ["maya-5d839a20300b,Maya,Now it's time for Moon Bear.,3.5"],
+    takes: [made("Now it's time for Moon Bear.", "3.5")],
   }
 
   with_week(given, () => {
@@ -579,25 +599,20 @@ test "a pin is scripted for the feed where it's true, and reported on the other"
   })
 }
 
-const long_moon_bear = "main,2027-01-11,07:10,6.00,Maya,maya-30b66ac3cde5,5.00,Here's Moon Bear!,"
-
 test "a take that's too long by the earlier list isn't kept, unless the library says that it fits"
     with scenarios {
   given = Given {
     gaps: ["2027-01-11,07:10,3,Maya,main"],
     phrases: [`main,Here's {next}!,,`, `main,Now it's time for {next}.,,`],
-    old_list: [long_moon_bear],
+    old_list: [played("main,2027-01-11,07:10,6.00", "Here's Moon Bear!", "5.00")],
   }
 
   with_week(given, () => {
     totals = "Filled 1 of 1 gap with 1 recording.\n"
-    change = "Changed: Monday 2027-01-11 07:10 on main, from maya-30b66ac3cde5 to maya-5d839a20300b"
+    change = changed("07:10 on main", "Here's Moon Bear!", "Now it's time for Moon Bear.")
     expect run_command("week --keep old.csv") == CommandResult { stdout: "{totals}{change}\n" }
 
-    write_file(
-      "week/recorded.csv",
-      "recording,voice,words,seconds\nmaya-30b66ac3cde5,Maya,Here's Moon Bear!,2.4\n",
-    )
+    write_file("week/recorded.csv", csv_text(library_header, [made("Here's Moon Bear!", "2.4")]))
     expect run_command("week --keep old.csv")
       == CommandResult { stdout: "{totals}Already made: 1. To record: 0.\n" }
   })
@@ -609,7 +624,7 @@ test "an earlier length holds in every gap and in the new list, and its recordin
     gaps: ["2027-01-11,07:10,5,Maya,main,", `2027-01-11,08:10,4.99,Maya,plus1,Here's {next}!`],
     pin_heading: "say",
     phrases: [`main,Here's {next}!,,`],
-    old_list: [long_moon_bear],
+    old_list: [played("main,2027-01-11,07:10,6.00", "Here's Moon Bear!", "5.00")],
   }
 
   with_week(given, () => {
@@ -623,7 +638,8 @@ test "an earlier length holds in every gap and in the new list, and its recordin
     expect run_command("week --keep out/playout.csv") == CommandResult { exit_code: 1, stdout }
     expect read_file("out/script-maya.txt") is some(script) and script.contains("Here's Moon Bear!")
     expect read_file("out/recorded.csv") is some(library)
-      and csv.rows(library, ',')[1..] == [["maya-30b66ac3cde5", "Maya", "Here's Moon Bear!", ""]]
+      and csv.rows(library, ',')[1..]
+        == [[maya("Here's Moon Bear!"), "Maya", "Here's Moon Bear!", ""]]
   })
 }
 
