@@ -78,6 +78,8 @@ const evening = Given {
   phrases: [`main,Here's {next}!,,`, `main,Last one before bedtime: {next}.,last before 19:00,1`],
 }
 
+// --- Planning a week ---
+
 test "a week becomes a playout list and scripts, with a different bedtime link on each feed"
     with scenarios {
   with_week(evening, () => {
@@ -111,35 +113,6 @@ test "an unfilled gap is reported, and the rest are still written" with scenario
   })
 }
 
-test "after a mistake in the input, nothing is written" with scenarios {
-  with_week(evening, () => {
-    expect run_command("week out --rest -1").exit_code == 2
-    expect run_command("nowhere out") == CommandResult {
-      exit_code: 2,
-      stderr: "between-shows: nowhere/schedule.csv: no such file or folder\n",
-    }
-
-    write_file("week/voices.csv", "voice,pace\nMaya,150\n")
-    expect run_command("week out") == CommandResult {
-      exit_code: 2,
-      stderr: "between-shows: gaps.csv, line 4: voice should be one of the listed voices, not \"Tom\"\n",
-    }
-
-    expect read_file("out/playout.csv") is none
-  })
-}
-
-test "a doubtful phrase gets a warning, and the week is still planned" with scenarios {
-  given = Given { ..evening, phrases: ["main,Back tomorrow!,,"] }
-  with_week(given, () => {
-    expect run_command("week") == CommandResult {
-      stdout: "Filled 6 of 6 gaps with 2 recordings.\n",
-      stderr: "between-shows: warning: the phrase \"Back tomorrow!\" says \"tomorrow\", "
-        + "but no condition checks that\n",
-    }
-  })
-}
-
 test "a recording rests for three hours, or as many as are asked for" with scenarios {
   (second, options, recordings) = each(
     ("09:59", "", "2 recordings"),
@@ -160,6 +133,204 @@ test "a recording rests for three hours, or as many as are asked for" with scena
       == CommandResult { stdout: "Filled 2 of 2 gaps with {recordings}.\n" }
   })
 }
+
+// --- What's true at the start and end of a day ---
+
+const just_starting = "main,We're just starting for today!,opening,1"
+
+test "a channel that's on round the clock isn't said to be starting on its first day"
+    with scenarios {
+  given = Given {
+    shows: ["2027-01-11,00:00,1440,Pip,", "2027-01-12,00:00,1440,Pip,"],
+    gaps: ["2027-01-11,00:00,6,Maya,", "2027-01-12,00:00,6,Maya,"],
+    phrases: [just_starting, `main,Here's {next}!,,`],
+  }
+
+  with_week(given, () => {
+    expect run_command("week out").exit_code == 0
+    expect read_file("out/playout.csv") is some(playout)
+      and csv.rows(playout, ',')[1..].map(row => row[7]) == List.filled(4, "Here's Pip!")
+  })
+}
+
+test "a feed opens from 04:00 on the first date, and at any time on a later one" with scenarios {
+  given = Given {
+    shows: ["2027-01-11,03:00,10,Pip,", "2027-01-12,00:00,10,Pip,"],
+    gaps: ["2027-01-11,03:00,6,Maya,", "2027-01-12,00:00,6,Maya,"],
+    phrases: [just_starting],
+  }
+
+  with_week(given, () => {
+    stdout = """
+      Filled 3 of 4 gaps with 1 recording.
+      Unfilled: Monday 2027-01-11 03:00 on main, 6.00 s: no phrase is true here
+
+      """
+    expect run_command("week") == CommandResult { exit_code: 1, stdout }
+  })
+}
+
+test "the sign-off in README.md says good night just after midnight" with scenarios {
+  given = Given {
+    shows: ["2027-01-11,23:00,30,Pip,", "2027-01-12,07:00,10,Pip,"],
+    gaps: ["2027-01-12,00:30,9,Maya,plus1"],
+    phrases: [
+      "main,That's all for now.,back later,",
+      "goodbye,Have a lovely day!,back later; morning,",
+      `goodbye,"Night night, sleep tight.",back later; before 04:00,1`,
+    ],
+  }
+
+  with_week(given, () => {
+    expect run_command("week out").exit_code == 0
+    expect read_file("out/playout.csv") is some(playout)
+      and csv.rows(playout, ',')[1][7] == "That's all for now. Night night, sleep tight."
+  })
+}
+
+// --- Reading the files, and mistakes in them ---
+
+test "after a mistake in the input, nothing is written" with scenarios {
+  with_week(evening, () => {
+    expect run_command("week out --rest -1").exit_code == 2
+    expect run_command("nowhere out") == CommandResult {
+      exit_code: 2,
+      stderr: "between-shows: nowhere/schedule.csv: no such file or folder\n",
+    }
+
+    write_file("week/voices.csv", "voice,pace\nMaya,150\n")
+    expect run_command("week out") == CommandResult {
+      exit_code: 2,
+      stderr: "between-shows: gaps.csv, line 4: voice should be one of the listed voices, not \"Tom\"\n",
+    }
+
+    expect read_file("out/playout.csv") is none
+  })
+}
+
+test "a misplaced quote near the top is reported as it is lower down, and not blamed on the header"
+    with scenarios {
+  morning = `hello,"Good morning, everyone! Happy {day}!",opening; morning,1`
+  wakey = `hello,"Wakey wakey, sleepyheads! It's {time}.",opening; morning,1`
+
+  // A cell with no closing quote runs on to the next quote, which is a line further down.
+  (slipped, further, problem) = each(
+    (morning.replace(`,"`, `, "`), 0, "an unquoted cell contains a quote"),
+    (morning.replace(`",`, ","), 1, "there's text after a cell's closing quote"),
+  )
+  (rows, line): (List<Text>, Int) = each(([slipped, wakey], 2), ([wakey, slipped, wakey], 3))
+  given = Given { gaps: ["2027-01-11,07:10,6,Maya,"], phrases: rows + [wakey, wakey] }
+  with_week(given, () => {
+    expect run_command("week") == CommandResult {
+      exit_code: 2,
+      stderr: "between-shows: phrases.csv, line {line + further}: {problem}\n",
+    }
+  })
+}
+
+test "a library that can't be read is a mistake, and isn't taken for a missing one" with scenarios {
+  (path, problem) = each(
+    ("week/recorded.csv", "recorded.csv, line 1: there's no column called recording"),
+    ("week/recorded.csv/notes.txt", "week/recorded.csv: it's a folder"),
+  )
+  with_week(evening, () => {
+    write_file(path, "")
+    expect run_command("week out")
+      == CommandResult { exit_code: 2, stderr: "between-shows: {problem}\n" }
+  })
+}
+
+test "a made recording with the name of other words is a mistake" with scenarios {
+  wrong_name = maya("Here's Pip!")
+  given = Given {
+    gaps: ["2027-01-11,07:10,6,Maya,"],
+    phrases: [`main,Here's {next}!,,`],
+    takes: ["{wrong_name},Maya,Here's Moon Bear!,1.2"],
+  }
+
+  with_week(given, () => {
+    expect run_command("week") == CommandResult {
+      exit_code: 2,
+      stderr: "between-shows: recorded.csv, line 2: recording should be the name for that voice "
+        + "and words, not \"{wrong_name}\"\n",
+    }
+  })
+}
+
+test "an earlier list that can't be read is a mistake, and nothing is written" with scenarios {
+  (file, problem) = each(
+    ("old.csv", "old.csv: no such file or folder"),
+    ("week/gaps.csv", "week/gaps.csv, line 1: there's no column called recording"),
+  )
+  with_week(evening, () => {
+    expect run_command("week out --keep {file}")
+      == CommandResult { exit_code: 2, stderr: "between-shows: {problem}\n" }
+    expect read_file("out/playout.csv") is none
+  })
+}
+
+test "a pin with its blanks filled in is a mistake" with scenarios {
+  given = Given {
+    gaps: ["2027-01-11,07:00,6,Maya,,", "2027-01-11,07:10,6,Maya,,Here's Moon Bear!"],
+    pin_heading: "say",
+    phrases: [`main,Here's {next}!,,`],
+  }
+
+  with_week(given, () => {
+    expect run_command("week") == CommandResult {
+      exit_code: 2,
+      stderr: "between-shows: gaps.csv, line 3: say should be the words of one of the phrases, "
+        + "or blank, not \"Here's Moon Bear!\"\n",
+    }
+  })
+}
+
+// --- Warnings ---
+
+test "a doubtful phrase gets a warning, and the week is still planned" with scenarios {
+  given = Given { ..evening, phrases: ["main,Back tomorrow!,,"] }
+  with_week(given, () => {
+    expect run_command("week") == CommandResult {
+      stdout: "Filled 6 of 6 gaps with 2 recordings.\n",
+      stderr: "between-shows: warning: the phrase \"Back tomorrow!\" says \"tomorrow\", "
+        + "but no condition checks that\n",
+    }
+  })
+}
+
+test "a phrase that's true at no gap gets a warning, and changes nothing" with scenarios {
+  when = each("saturday; sunday", "from 22:00; before 02:00", "last before 7:00")
+  given = Given {
+    gaps: ["2027-01-11,07:10,6,Maya,"],
+    phrases: [`main,Here's {next}!,,`, "hello,Hooray!,{when},"],
+  }
+
+  with_week(given, () => {
+    expect run_command("week") == CommandResult {
+      stdout: "Filled 2 of 2 gaps with 1 recording.\n",
+      stderr: "between-shows: warning: the phrase \"Hooray!\" is true at no gap\n",
+    }
+  })
+}
+
+test "pins under another heading, or none, get a warning and change nothing" with scenarios {
+  heading = each("says", "")
+  given = Given {
+    gaps: [`2027-01-11,07:10,6,Maya,,Here's {next}!`],
+    pin_heading: heading,
+    phrases: [`main,Here's {next}!,,`],
+  }
+
+  with_week(given, () => {
+    expect run_command("week") == CommandResult {
+      stdout: "Filled 2 of 2 gaps with 1 recording.\n",
+      stderr: `between-shows: warning: gaps.csv, line 2: "Here's {next}!" is a phrase, `
+        + "but its column isn't called say\n",
+    }
+  })
+}
+
+// --- Saving the folder ---
 
 test "earlier scripts are never overwritten" with scenarios {
   with_week(evening, () => {
@@ -193,17 +364,7 @@ test "if two runs write to one folder at once, it gets the files of just one" wi
   })
 }
 
-test "a library that can't be read is a mistake, and isn't taken for a missing one" with scenarios {
-  (path, problem) = each(
-    ("week/recorded.csv", "recorded.csv, line 1: there's no column called recording"),
-    ("week/recorded.csv/notes.txt", "week/recorded.csv: it's a folder"),
-  )
-  with_week(evening, () => {
-    write_file(path, "")
-    expect run_command("week out")
-      == CommandResult { exit_code: 2, stderr: "between-shows: {problem}\n" }
-  })
-}
+// --- The library ---
 
 test "even an empty library is counted in the summary" with scenarios {
   given = Given { ..evening, takes: [] }
@@ -271,23 +432,6 @@ test "a made recording still has its rest" with scenarios {
   })
 }
 
-test "a made recording with the name of other words is a mistake" with scenarios {
-  wrong_name = maya("Here's Pip!")
-  given = Given {
-    gaps: ["2027-01-11,07:10,6,Maya,"],
-    phrases: [`main,Here's {next}!,,`],
-    takes: ["{wrong_name},Maya,Here's Moon Bear!,1.2"],
-  }
-
-  with_week(given, () => {
-    expect run_command("week") == CommandResult {
-      exit_code: 2,
-      stderr: "between-shows: recorded.csv, line 2: recording should be the name for that voice "
-        + "and words, not \"{wrong_name}\"\n",
-    }
-  })
-}
-
 test "the library that's written can be filled in and used, and then nothing is left to record"
     with scenarios {
   words = each(`Here's {next}!`, "=Hi; -Hi", "'=Hi", "'Tis Zoë!", `"""Ready"", @home"`)
@@ -307,51 +451,7 @@ test "the library that's written can be filled in and used, and then nothing is 
   })
 }
 
-test "a gap that was unfilled takes the longest made recording that suits it" with scenarios {
-  given = Given {
-    gaps: ["2027-01-11,07:10,7,Maya,main"],
-    phrases: ["hello,Hello!,,", `main,Here's {next}!,,`, "goodbye,Enjoy!,,"],
-    takes: [
-      made("Here's Moon Bear!", "1.5"),
-      made("Enjoy! Here's Moon Bear!", "4"),
-      made("Hello! Here's Moon Bear! Enjoy!", "2.6"),
-      made("Hello! Enjoy!", "3.5"),
-      made("Hello! Here's Moon Bear!", "2.1"),
-    ],
-    old_list: ["main,2027-01-11,07:10,7.00,Maya,UNFILLED,,,no phrase is true here"],
-  }
-
-  with_week(given, () => {
-    stdout = """
-      Filled 1 of 1 gap with 1 recording.
-      Already made: 1. To record: 0.
-      {changed("07:10 on main", none, "Hello! Here's Moon Bear! Enjoy!")}
-
-      """
-    expect run_command("week --keep old.csv") == CommandResult { stdout }
-  })
-}
-
-test "a take that ran long isn't kept, though its gap then loses the bedtime phrase"
-    with scenarios {
-  given = Given {
-    shows: ["2027-01-11,18:30,15,Pip,", "2027-01-11,18:45,15,Moon Bear,"],
-    gaps: ["2027-01-11,18:45,4,Maya,main"],
-    phrases: [`main,Last one before bedtime: {next}.,last before 19:00,2`, `main,Here's {next}!,,`],
-    takes: [made("Last one before bedtime: Moon Bear.", "4.2")],
-    old_list: [played("main,2027-01-11,18:45,4.00", "Last one before bedtime: Moon Bear.", "3.00")],
-  }
-
-  with_week(given, () => {
-    stdout = """
-      Filled 1 of 1 gap with 1 recording.
-      Already made: 0. To record: 1.
-      {changed("18:45 on main", "Last one before bedtime: Moon Bear.", "Here's Moon Bear!")}
-
-      """
-    expect run_command("week --keep old.csv") == CommandResult { stdout }
-  })
-}
+// --- Planning again with --keep ---
 
 test "only the untrue link changes, and planning once more changes nothing" with scenarios {
   given = Given {
@@ -401,33 +501,116 @@ test "changes come before unfilled gaps, and a new gap or one that's still unfil
   })
 }
 
-test "an earlier list that can't be read is a mistake, and nothing is written" with scenarios {
-  (file, problem) = each(
-    ("old.csv", "old.csv: no such file or folder"),
-    ("week/gaps.csv", "week/gaps.csv, line 1: there's no column called recording"),
-  )
-  with_week(evening, () => {
-    expect run_command("week out --keep {file}")
-      == CommandResult { exit_code: 2, stderr: "between-shows: {problem}\n" }
-    expect read_file("out/playout.csv") is none
-  })
-}
-
-test "the sign-off in README.md says good night just after midnight" with scenarios {
+test "a gap that was unfilled takes the longest made recording that suits it" with scenarios {
   given = Given {
-    shows: ["2027-01-11,23:00,30,Pip,", "2027-01-12,07:00,10,Pip,"],
-    gaps: ["2027-01-12,00:30,9,Maya,plus1"],
-    phrases: [
-      "main,That's all for now.,back later,",
-      "goodbye,Have a lovely day!,back later; morning,",
-      `goodbye,"Night night, sleep tight.",back later; before 04:00,1`,
+    gaps: ["2027-01-11,07:10,7,Maya,main"],
+    phrases: ["hello,Hello!,,", `main,Here's {next}!,,`, "goodbye,Enjoy!,,"],
+    takes: [
+      made("Here's Moon Bear!", "1.5"),
+      made("Enjoy! Here's Moon Bear!", "4"),
+      made("Hello! Here's Moon Bear! Enjoy!", "2.6"),
+      made("Hello! Enjoy!", "3.5"),
+      made("Hello! Here's Moon Bear!", "2.1"),
     ],
+    old_list: ["main,2027-01-11,07:10,7.00,Maya,UNFILLED,,,no phrase is true here"],
   }
 
   with_week(given, () => {
-    expect run_command("week out").exit_code == 0
+    stdout = """
+      Filled 1 of 1 gap with 1 recording.
+      Already made: 1. To record: 0.
+      {changed("07:10 on main", none, "Hello! Here's Moon Bear! Enjoy!")}
+
+      """
+    expect run_command("week --keep old.csv") == CommandResult { stdout }
+  })
+}
+
+test "a take that ran long isn't kept, though its gap then loses the bedtime phrase"
+    with scenarios {
+  given = Given {
+    shows: ["2027-01-11,18:30,15,Pip,", "2027-01-11,18:45,15,Moon Bear,"],
+    gaps: ["2027-01-11,18:45,4,Maya,main"],
+    phrases: [`main,Last one before bedtime: {next}.,last before 19:00,2`, `main,Here's {next}!,,`],
+    takes: [made("Last one before bedtime: Moon Bear.", "4.2")],
+    old_list: [played("main,2027-01-11,18:45,4.00", "Last one before bedtime: Moon Bear.", "3.00")],
+  }
+
+  with_week(given, () => {
+    stdout = """
+      Filled 1 of 1 gap with 1 recording.
+      Already made: 0. To record: 1.
+      {changed("18:45 on main", "Last one before bedtime: Moon Bear.", "Here's Moon Bear!")}
+
+      """
+    expect run_command("week --keep old.csv") == CommandResult { stdout }
+  })
+}
+
+test "a take that's too long by the earlier list isn't kept, unless the library says that it fits"
+    with scenarios {
+  given = Given {
+    gaps: ["2027-01-11,07:10,3,Maya,main"],
+    phrases: [`main,Here's {next}!,,`, `main,Now it's time for {next}.,,`],
+    old_list: [played("main,2027-01-11,07:10,6.00", "Here's Moon Bear!", "5.00")],
+  }
+
+  with_week(given, () => {
+    totals = "Filled 1 of 1 gap with 1 recording.\n"
+    change = changed("07:10 on main", "Here's Moon Bear!", "Now it's time for Moon Bear.")
+    expect run_command("week --keep old.csv") == CommandResult { stdout: "{totals}{change}\n" }
+
+    write_file("week/recorded.csv", csv_text(library_header, [made("Here's Moon Bear!", "2.4")]))
+    expect run_command("week --keep old.csv")
+      == CommandResult { stdout: "{totals}Already made: 1. To record: 0.\n" }
+  })
+}
+
+test "an earlier length holds in every gap and in the new list, and its recording is still scripted"
+    with scenarios {
+  given = Given {
+    gaps: ["2027-01-11,07:10,5,Maya,main,", `2027-01-11,08:10,4.99,Maya,plus1,Here's {next}!`],
+    pin_heading: "say",
+    phrases: [`main,Here's {next}!,,`],
+    old_list: [played("main,2027-01-11,07:10,6.00", "Here's Moon Bear!", "5.00")],
+  }
+
+  with_week(given, () => {
+    stdout = """
+      Filled 1 of 2 gaps with 1 recording.
+      Not pinned: Monday 2027-01-11 08:10 on plus1: it needs 5.00 s
+      Unfilled: Monday 2027-01-11 08:10 on plus1, 4.99 s: the shortest true phrase needs 5.00 s
+
+      """
+    expect run_command("week out --keep old.csv") == CommandResult { exit_code: 1, stdout }
+    expect run_command("week --keep out/playout.csv") == CommandResult { exit_code: 1, stdout }
+    expect read_file("out/script-maya.txt") is some(script) and script.contains("Here's Moon Bear!")
+    expect read_file("out/recorded.csv") is some(library)
+      and csv.rows(library, ',')[1..]
+        == [[maya("Here's Moon Bear!"), "Maya", "Here's Moon Bear!", ""]]
+  })
+}
+
+// --- Pins ---
+
+test "a pin is scripted for the feed where it's true, and reported on the other" with scenarios {
+  given = Given {
+    gaps: ["2027-01-11,07:10,6,Maya,,Time for breakfast!"],
+    pin_heading: "say",
+    phrases: [`main,Here's {next}!,,`, "hello,Time for breakfast!,before 08:00,"],
+  }
+
+  with_week(given, () => {
+    stdout = """
+      Filled 2 of 2 gaps with 2 recordings.
+      Not pinned: Monday 2027-01-11 08:10 on plus1: it isn't true there
+
+      """
+    expect run_command("week out") == CommandResult { stdout }
     expect read_file("out/playout.csv") is some(playout)
-      and csv.rows(playout, ',')[1][7] == "That's all for now. Night night, sleep tight."
+      and csv.rows(playout, ',')[1..].map(row => row[7])
+        == ["Time for breakfast!", "Here's Moon Bear!"]
+    expect read_file("out/script-maya.txt") is some(script) and script.count("breakfast") == 1
   })
 }
 
@@ -559,172 +742,5 @@ test "dropped pins come before unfilled gaps, each with the longer of its length
 
       """
     expect run_command("week") == CommandResult { exit_code: 1, stdout }
-  })
-}
-
-test "a pin with its blanks filled in is a mistake" with scenarios {
-  given = Given {
-    gaps: ["2027-01-11,07:00,6,Maya,,", "2027-01-11,07:10,6,Maya,,Here's Moon Bear!"],
-    pin_heading: "say",
-    phrases: [`main,Here's {next}!,,`],
-  }
-
-  with_week(given, () => {
-    expect run_command("week") == CommandResult {
-      exit_code: 2,
-      stderr: "between-shows: gaps.csv, line 3: say should be the words of one of the phrases, "
-        + "or blank, not \"Here's Moon Bear!\"\n",
-    }
-  })
-}
-
-test "a pin is scripted for the feed where it's true, and reported on the other" with scenarios {
-  given = Given {
-    gaps: ["2027-01-11,07:10,6,Maya,,Time for breakfast!"],
-    pin_heading: "say",
-    phrases: [`main,Here's {next}!,,`, "hello,Time for breakfast!,before 08:00,"],
-  }
-
-  with_week(given, () => {
-    stdout = """
-      Filled 2 of 2 gaps with 2 recordings.
-      Not pinned: Monday 2027-01-11 08:10 on plus1: it isn't true there
-
-      """
-    expect run_command("week out") == CommandResult { stdout }
-    expect read_file("out/playout.csv") is some(playout)
-      and csv.rows(playout, ',')[1..].map(row => row[7])
-        == ["Time for breakfast!", "Here's Moon Bear!"]
-    expect read_file("out/script-maya.txt") is some(script) and script.count("breakfast") == 1
-  })
-}
-
-test "a take that's too long by the earlier list isn't kept, unless the library says that it fits"
-    with scenarios {
-  given = Given {
-    gaps: ["2027-01-11,07:10,3,Maya,main"],
-    phrases: [`main,Here's {next}!,,`, `main,Now it's time for {next}.,,`],
-    old_list: [played("main,2027-01-11,07:10,6.00", "Here's Moon Bear!", "5.00")],
-  }
-
-  with_week(given, () => {
-    totals = "Filled 1 of 1 gap with 1 recording.\n"
-    change = changed("07:10 on main", "Here's Moon Bear!", "Now it's time for Moon Bear.")
-    expect run_command("week --keep old.csv") == CommandResult { stdout: "{totals}{change}\n" }
-
-    write_file("week/recorded.csv", csv_text(library_header, [made("Here's Moon Bear!", "2.4")]))
-    expect run_command("week --keep old.csv")
-      == CommandResult { stdout: "{totals}Already made: 1. To record: 0.\n" }
-  })
-}
-
-test "an earlier length holds in every gap and in the new list, and its recording is still scripted"
-    with scenarios {
-  given = Given {
-    gaps: ["2027-01-11,07:10,5,Maya,main,", `2027-01-11,08:10,4.99,Maya,plus1,Here's {next}!`],
-    pin_heading: "say",
-    phrases: [`main,Here's {next}!,,`],
-    old_list: [played("main,2027-01-11,07:10,6.00", "Here's Moon Bear!", "5.00")],
-  }
-
-  with_week(given, () => {
-    stdout = """
-      Filled 1 of 2 gaps with 1 recording.
-      Not pinned: Monday 2027-01-11 08:10 on plus1: it needs 5.00 s
-      Unfilled: Monday 2027-01-11 08:10 on plus1, 4.99 s: the shortest true phrase needs 5.00 s
-
-      """
-    expect run_command("week out --keep old.csv") == CommandResult { exit_code: 1, stdout }
-    expect run_command("week --keep out/playout.csv") == CommandResult { exit_code: 1, stdout }
-    expect read_file("out/script-maya.txt") is some(script) and script.contains("Here's Moon Bear!")
-    expect read_file("out/recorded.csv") is some(library)
-      and csv.rows(library, ',')[1..]
-        == [[maya("Here's Moon Bear!"), "Maya", "Here's Moon Bear!", ""]]
-  })
-}
-
-const just_starting = "main,We're just starting for today!,opening,1"
-
-test "a channel that's on round the clock isn't said to be starting on its first day"
-    with scenarios {
-  given = Given {
-    shows: ["2027-01-11,00:00,1440,Pip,", "2027-01-12,00:00,1440,Pip,"],
-    gaps: ["2027-01-11,00:00,6,Maya,", "2027-01-12,00:00,6,Maya,"],
-    phrases: [just_starting, `main,Here's {next}!,,`],
-  }
-
-  with_week(given, () => {
-    expect run_command("week out").exit_code == 0
-    expect read_file("out/playout.csv") is some(playout)
-      and csv.rows(playout, ',')[1..].map(row => row[7]) == List.filled(4, "Here's Pip!")
-  })
-}
-
-test "a feed opens from 04:00 on the first date, and at any time on a later one" with scenarios {
-  given = Given {
-    shows: ["2027-01-11,03:00,10,Pip,", "2027-01-12,00:00,10,Pip,"],
-    gaps: ["2027-01-11,03:00,6,Maya,", "2027-01-12,00:00,6,Maya,"],
-    phrases: [just_starting],
-  }
-
-  with_week(given, () => {
-    stdout = """
-      Filled 3 of 4 gaps with 1 recording.
-      Unfilled: Monday 2027-01-11 03:00 on main, 6.00 s: no phrase is true here
-
-      """
-    expect run_command("week") == CommandResult { exit_code: 1, stdout }
-  })
-}
-
-test "pins under another heading, or none, get a warning and change nothing" with scenarios {
-  heading = each("says", "")
-  given = Given {
-    gaps: [`2027-01-11,07:10,6,Maya,,Here's {next}!`],
-    pin_heading: heading,
-    phrases: [`main,Here's {next}!,,`],
-  }
-
-  with_week(given, () => {
-    expect run_command("week") == CommandResult {
-      stdout: "Filled 2 of 2 gaps with 1 recording.\n",
-      stderr: `between-shows: warning: gaps.csv, line 2: "Here's {next}!" is a phrase, `
-        + "but its column isn't called say\n",
-    }
-  })
-}
-
-test "a phrase that's true at no gap gets a warning, and changes nothing" with scenarios {
-  when = each("saturday; sunday", "from 22:00; before 02:00", "last before 7:00")
-  given = Given {
-    gaps: ["2027-01-11,07:10,6,Maya,"],
-    phrases: [`main,Here's {next}!,,`, "hello,Hooray!,{when},"],
-  }
-
-  with_week(given, () => {
-    expect run_command("week") == CommandResult {
-      stdout: "Filled 2 of 2 gaps with 1 recording.\n",
-      stderr: "between-shows: warning: the phrase \"Hooray!\" is true at no gap\n",
-    }
-  })
-}
-
-test "a misplaced quote near the top is reported as it is lower down, and not blamed on the header"
-    with scenarios {
-  morning = `hello,"Good morning, everyone! Happy {day}!",opening; morning,1`
-  wakey = `hello,"Wakey wakey, sleepyheads! It's {time}.",opening; morning,1`
-
-  // A cell with no closing quote runs on to the next quote, which is a line further down.
-  (slipped, further, problem) = each(
-    (morning.replace(`,"`, `, "`), 0, "an unquoted cell contains a quote"),
-    (morning.replace(`",`, ","), 1, "there's text after a cell's closing quote"),
-  )
-  (rows, line): (List<Text>, Int) = each(([slipped, wakey], 2), ([wakey, slipped, wakey], 3))
-  given = Given { gaps: ["2027-01-11,07:10,6,Maya,"], phrases: rows + [wakey, wakey] }
-  with_week(given, () => {
-    expect run_command("week") == CommandResult {
-      exit_code: 2,
-      stderr: "between-shows: phrases.csv, line {line + further}: {problem}\n",
-    }
   })
 }
