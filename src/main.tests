@@ -134,6 +134,34 @@ test "a recording rests for three hours, or as many as are asked for" with scena
   })
 }
 
+test "--rest 4 gives a programme another line when it's back after three hours" with scenarios {
+  given = Given {
+    shows: ["2027-01-11,07:00,10,Pip,", "2027-01-11,10:00,10,Pip,"],
+    gaps: ["2027-01-11,07:00,6,Maya,main", "2027-01-11,10:00,6,Maya,main"],
+    phrases: [`main,Here's {next}!,,`, `main,Now it's time for {next}.,,`],
+  }
+
+  with_week(given, () => {
+    expect run_command("week --rest 4")
+      == CommandResult { stdout: "Filled 2 of 2 gaps with 2 recordings.\n" }
+  })
+}
+
+test "a straight and a curly apostrophe make two programmes" with scenarios {
+  given = Given {
+    shows: ["2027-01-11,07:00,10,Owl's Song,", "2027-01-12,07:00,10,Owl’s Song,"],
+    gaps: ["2027-01-11,07:00,6,Maya,", "2027-01-12,07:00,6,Maya,"],
+    phrases: [`main,Here's {next}!,,`, "goodbye,It's back tomorrow.,next back tomorrow,"],
+  }
+
+  with_week(given, () => {
+    expect run_command("week") == CommandResult {
+      stdout: "Filled 4 of 4 gaps with 2 recordings.\n",
+      stderr: "between-shows: warning: the phrase \"It's back tomorrow.\" is true at no gap\n",
+    }
+  })
+}
+
 // --- What's true at the start and end of a day ---
 
 const just_starting = "main,We're just starting for today!,opening,1"
@@ -188,7 +216,67 @@ test "the sign-off in README.md says good night just after midnight" with scenar
   })
 }
 
+test "a bedtime phrase is true at just one gap on each feed" with scenarios {
+  given = Given {
+    shows: evening.shows.map(row => row.replace("Moles", "Moon Bear")),
+    gaps: ["2027-01-11,17:45,6,Maya,", "2027-01-11,18:45,6,Maya,"],
+    phrases: [`main,Last one before bedtime: {next}.,last before 19:00,`],
+  }
+
+  with_week(given, () => {
+    stdout = """
+      Filled 2 of 4 gaps with 2 recordings.
+      Unfilled: Monday 2027-01-11 17:45 on main, 6.00 s: no phrase is true here
+      Unfilled: Monday 2027-01-11 19:45 on plus1, 6.00 s: no phrase is true here
+
+      """
+    expect run_command("week") == CommandResult { exit_code: 1, stdout }
+  })
+}
+
+test "a feed that goes off air after midnight isn't closing" with scenarios {
+  given = Given {
+    shows: ["2027-01-11,23:00,30,Pip,", "2027-01-12,07:00,10,Pip,"],
+    gaps: ["2027-01-11,23:30,6,Maya,"],
+    phrases: ["main,That's all for today.,closing,"],
+  }
+
+  with_week(given, () => {
+    stdout = """
+      Filled 1 of 2 gaps with 1 recording.
+      Unfilled: Tuesday 2027-01-12 00:30 on plus1, 6.00 s: no phrase is true here
+
+      """
+    expect run_command("week") == CommandResult { exit_code: 1, stdout }
+  })
+}
+
 // --- Reading the files, and mistakes in them ---
+
+test "gaps are read as a spreadsheet saves them, and CBBC 777 is four words" with scenarios {
+  given = Given {
+    shows: ["2027-01-11,07:00,10,CBBC 777,"],
+    gaps: [],
+    phrases: [`main,Here's {next}!,,`],
+  }
+
+  with_week(given, () => {
+    saved = """
+      \u{feff}Voice;Seconds;Notes;Feed;Date;Time
+      MAYA;2.5;;main;2027-01-11;7:00
+      ;;;;;
+      maya;2.49;tight, sorry;+1;2027-01-11;08:00:00
+
+      """
+    write_file("week/gaps.csv", saved.replace("\n", "\r\n"))
+    stdout = """
+      Filled 1 of 2 gaps with 1 recording.
+      Unfilled: Monday 2027-01-11 08:00 on plus1, 2.49 s: the shortest true phrase needs 2.50 s
+
+      """
+    expect run_command("week") == CommandResult { exit_code: 1, stdout }
+  })
+}
 
 test "after a mistake in the input, nothing is written" with scenarios {
   with_week(evening, () => {
@@ -205,6 +293,25 @@ test "after a mistake in the input, nothing is written" with scenarios {
     }
 
     expect read_file("out/playout.csv") is none
+  })
+}
+
+test "a programme that overlaps another on just the later feed is a mistake" with scenarios {
+  given = Given {
+    shows: [
+      "2027-01-11,07:00,10,Pip,",
+      "2027-01-11,07:10,10,Moon Bear,",
+      "2027-01-11,08:19,5,Stories,plus1",
+    ],
+    gaps: ["2027-01-11,07:10,6,Maya,"],
+    phrases: [`main,Here's {next}!,,`],
+  }
+
+  with_week(given, () => {
+    expect run_command("week") == CommandResult {
+      exit_code: 2,
+      stderr: "between-shows: schedule.csv, line 4: Stories overlaps Moon Bear at 08:10 on plus1\n",
+    }
   })
 }
 
@@ -333,15 +440,19 @@ test "pins under another heading, or none, get a warning and change nothing" wit
 // --- Saving the folder ---
 
 test "earlier scripts are never overwritten" with scenarios {
-  with_week(evening, () => {
-    write_file("out/script-tom.txt", "recorded on Friday")
+  morning = Given { gaps: ["2027-01-11,07:10,6,Maya,"], phrases: [`main,Here's {next}!,,`] }
+  (given, script) = each((evening, "script-tom.txt"), (morning, "script-maya.txt"))
+  with_week(given, () => {
+    write_file("out/{script}", "recorded on Friday\n")
     expect run_command("week out") == CommandResult {
       exit_code: 3,
       stderr: "between-shows: can't create the folder out: it already exists\n",
     }
 
-    expect read_file("out/script-tom.txt") == "recorded on Friday"
-    expect read_file("out/playout.csv") is none
+    expect read_file("out/{script}") == "recorded on Friday\n"
+    for name in ["playout.csv", "recorded.csv", "script-maya.txt", "script-tom.txt"] {
+      expect name == script or read_file("out/{name}") is none
+    }
   })
 }
 
@@ -588,6 +699,28 @@ test "an earlier length holds in every gap and in the new list, and its recordin
     expect read_file("out/recorded.csv") is some(library)
       and csv.rows(library, ',')[1..]
         == [[maya("Here's Moon Bear!"), "Maya", "Here's Moon Bear!", ""]]
+  })
+}
+
+test "the longest of a recording's earlier lengths is heeded, and a total isn't" with scenarios {
+  given = Given {
+    gaps: ["2027-01-11,07:10,3,Maya,main", "2027-01-11,08:10,4,Maya,plus1"],
+    phrases: [`main,Here's {next}!,,`],
+    old_list: [
+      played("main,2027-01-11,07:10,6.00", "Here's Moon Bear!", "1.50"),
+      played("plus1,2027-01-11,08:10,6.00", "Here's Moon Bear!", "4.00"),
+      ",,,,,,5.50,,",
+    ],
+  }
+
+  with_week(given, () => {
+    stdout = """
+      Filled 1 of 2 gaps with 1 recording.
+      {changed("07:10 on main", "Here's Moon Bear!", none)}
+      Unfilled: Monday 2027-01-11 07:10 on main, 3.00 s: the shortest true phrase needs 4.00 s
+
+      """
+    expect run_command("week --keep old.csv") == CommandResult { exit_code: 1, stdout }
   })
 }
 
