@@ -49,7 +49,7 @@ These are the ones that neither SPEC.md nor README.md gives.
   2. a rested line that another gap already has, even if a longer one could be written;
   3. a new line, which leaves out an optional phrase that's heard within half an hour, unless the
      line would then be an early repeat;
-  4. a recording whose rest isn't over.
+  4. a recording whose rest isn't over, and the one that's heard furthest away.
 
   Of equals, it takes the one whose phrases its feed has gone longest without.
 - A made recording, or a gap's own in the earlier list, suits however its words divide into phrases.
@@ -63,8 +63,7 @@ These are the ones that neither SPEC.md nor README.md gives.
 - Warnings about gaps.csv's columns come before those about phrases, by line and then from left to
   right. A phrase's words get one even in a row that has no gap.
 
-### Names
-- Titles match exactly, capitals included.
+### Voices
 - Voices' names match whatever their case, or the marks between their words: "Mary-Jo" is "mary jo",
   but not "MaryJo". If voices.csv respells a voice that has recordings, their spelling is kept, and
   nothing is recorded again. If they have several, the earlier list's wins, or else the library's
@@ -76,12 +75,12 @@ These are the ones that neither SPEC.md nor README.md gives.
 - Every gap that's listed is planned, even if they span more than seven days.
 - A file's separator is a comma, a semicolon, a tab or a bar: whichever finds the most of its
   columns in the header. Even an empty library needs its header.
-- A quoted cell can have line breaks. So if its closing quote is missing, that's reported at the
-  next quote in the file, which may be lines later, or at its own line if there's none.
+- A missing closing quote with no other quote after it is reported at its own line.
 - Seconds have at most two decimals, in every file.
 - A library row with blank seconds isn't checked, and nor is an earlier row for a gap that has gone,
   beyond its feed, date and time. An earlier row with nothing but a length, such as a total, is
-  skipped. In any other, a `length` has to be seconds or blank even if it isn't heeded, and can be 0.
+  skipped. In a row for one of this week's gaps, a `length` has to be seconds or blank even if it
+  isn't heeded, and can be 0.
 - An input file can't be a link to a file outside the week's folder. A recorded.csv that links to
   a missing file counts as no library.
 

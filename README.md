@@ -1,8 +1,22 @@
 # Between the Shows Scripts
 
-Writes the short announcements between a week of children's programmes, for a main feed and one
-that runs an hour later. It works out which of your phrases are true at each gap, puts together
-varied lines that fit, and reuses a recording wherever its words are still true.
+This command writes a week of *links* for a children's channel. A link is the short announcement in
+a gap between programmes, such as "Up next, it's Puddle Farm!" The channel has a main feed and one
+that runs an hour later, and its announcers record their links days ahead.
+
+You supply the schedule, the gaps, the voices and some phrases. The program works out which phrases
+are true at each gap, and puts them together into varied lines that fit. It reuses a recording
+wherever its words are still true. You get a script for each announcer, and a playout list.
+
+## Planning a week
+1. Put [four CSV files](#what-you-supply) in a folder. The week in [example/](example) is a good one
+   to copy.
+2. Run the program on that folder, and name a new folder for what it writes. If you leave that out,
+   it tries the week without writing anything.
+3. Read the summary, and mend any gap that's unfilled. Then give each announcer their script.
+
+The commands on this page run from the top of this project, once each and in order. These build the
+program and plan the example, which has one impossible gap:
 
 ```
 $ stet build
@@ -11,26 +25,26 @@ Filled 225 of 226 gaps with 63 recordings.
 Unfilled: Wednesday 2027-01-13 08:35 on plus1, 0.30 s: the shortest true phrase needs 0.37 s
 ```
 
-That reads the week in [example/](example), which has one impossible gap, and creates a folder with:
-- `playout.csv`: a row for every gap, with its recording, or `UNFILLED` and the reason.
-- `script-maya.txt` and so on: what each voice has to record, in the order that it's needed.
-  A voice with nothing to record has no script.
-- `recorded.csv`: the library of what's made, and then each scripted recording with blank seconds.
-
-The folder has to be new or empty. Leave it out to try a week without writing anything. An empty
-folder is replaced, so it can't be `.` or a link, and it loses any group that it was shared with.
-
-Unless a gap is pinned or kept, a feed doesn't play a recording again within 3 hours if the gap
-could take another line of the same priority, and `--rest 48` makes that 48. The exit code is 0 if
-every gap is filled, 1 if some aren't, 2 for a mistake in the input, and 3 if the folder can't be
-written.
+The folder tmp/links now has these files:
+- `playout.csv` has a row for every gap, with its recording, or else `UNFILLED` and the reason.
+- `script-maya.txt` and `script-tom.txt` give what each voice has to record, in the order that it's
+  needed. A voice with nothing to record has no script.
+- `recorded.csv` is the [library](#carrying-on-from-whats-recorded) for next time. It lists the
+  recordings that are already made, and then each scripted one with blank seconds.
 
 A recording's name, such as `tom-2bb1b6694a91`, comes from its voice and words. So a name that
 you've already recorded is still good in any later plan.
 
+The folder has to be new or empty. An empty one is replaced, so it can't be `.` or a symbolic link,
+and it loses any group that it was shared with.
+
+The whole command is `tmp/main WEEK [OUT] [--rest HOURS] [--keep FILE]`. Its exit code is 0 if every
+gap is filled, 1 if some aren't, 2 for a mistake in the input, and 3 if the folder can't be written.
+
 ## What you supply
-Four CSV files in one folder, in UTF-8. They need all of these columns, and gaps.csv may also have
-[`say`](#pinning-a-phrase-to-a-gap). Others are ignored, but no two may have the same name.
+The week's folder holds four CSV files, in UTF-8. They need all of these columns, and gaps.csv may
+also have [`say`](#pinning-a-phrase-to-a-gap). Other columns are ignored, but no two may have the
+same name.
 
 | File | Columns | A row |
 |-|-|-|
@@ -45,12 +59,11 @@ Four CSV files in one folder, in UTF-8. They need all of these columns, and gaps
   programme starts or ends. Between programmes that don't touch, the feed is off air.
 - Give whole days, from midnight to midnight on the main feed. Add the day after the week, so that
   its last day can talk about tomorrow. If either feed is on air at midnight as the week starts, add
-  the day before too ([why](#three-limits)).
+  the day before too ([why](#limits)).
 
 ### Phrases
-A line has at most one phrase of each `part`, in the order `hello`, `recap`, `main`, `goodbye`. Of
-the phrases that are true and fit, it includes one with the highest `priority` (blank is 0), and a
-`main` one if there's a tie. A phrase is true if its blanks can be filled and its conditions hold.
+A phrase's `words` can have blanks, and its `when` can have conditions. The phrase is *true* at a
+gap if its blanks can be filled and its conditions hold.
 
 | Blank | Is filled with |
 |-|-|
@@ -74,52 +87,141 @@ Put conditions in `when`, with `;` between them.
 | `from 17:00`, `before 17:00` | it's that time or later, or it's earlier |
 | `monday` to `sunday`, `weekday`, `weekend` | it's such a day |
 
+### How a line is chosen
+A *line* is what's said in one gap. It has at most one phrase of each `part`, in the order `hello`,
+`recap`, `main`, `goodbye`. Of the phrases that are true and fit, it includes one with the highest
+`priority` (blank is 0), and a `main` one if there's a tie.
+
+A line's *estimate* is the time that its words take at its voice's pace. The line *fits* a gap if
+the gap is long enough for its estimate, and for any length that the
+[library](#carrying-on-from-whats-recorded) or an [earlier playout list](#planning-again) gives it.
+
+A recording *suits* a gap if it's in the gap's voice, it fits, and its words make a line of this
+week's phrases that are true there, by those rules of parts and priority.
+
+A recording *rests* between plays. Unless a gap is pinned or kept, a feed doesn't play a recording
+again within 3 hours if the gap could take another line of the same priority. `--rest 48` makes that
+48 hours.
+
+### Warnings
 **The program knows what a phrase claims only from its blanks and conditions.** It warns if plain
-words such as "tomorrow", "bedtime" or a title have no condition, but it can't understand English.
-So it doesn't notice the wrong condition of the right kind, as in "Good morning!" with `evening`.
+words such as "tomorrow", "bedtime" or a title have no condition. It also warns about each row of
+phrases.csv that's true at none of the gaps, on either feed, whatever its length and priority.
+Warnings go to standard error, and change no file, summary or exit code.
 
-It also warns about each row that's true at none of the gaps, on either feed, as one with
-`saturday; sunday` is. Length and priority play no part in that.
+No day is both a Saturday and a Sunday, so this phrase gets one:
 
 ```
+$ cp -R example tmp/odd
+$ echo 'hello,Hooray!,saturday; sunday,' >> tmp/odd/phrases.csv
+$ tmp/main tmp/odd
 between-shows: warning: the phrase "Hooray!" is true at no gap
+Filled 225 of 226 gaps with 63 recordings.
+Unfilled: Wednesday 2027-01-13 08:35 on plus1, 0.30 s: the shortest true phrase needs 0.37 s
 ```
 
-### Pinning a phrase to a gap
+## Carrying on from what's recorded
+Once a recording is *made*, measure its take, and fill in the seconds in the `recorded.csv` that was
+written. Put that library in the next week's folder. It's read like the other files, and it starts
+with a byte-order mark for your spreadsheet. Columns that you add aren't carried over.
+
+| File | Columns | A row |
+|-|-|-|
+| recorded.csv | recording, voice, words, seconds | `maya-e8bc9187edfe,Maya,Here's Pip!,1.6` |
+
+A row with blank seconds isn't made yet, and is ignored. Seconds that aren't above 0, a recording
+that's listed twice, and a name that isn't the one for its voice and words are mistakes. A voice
+that's away this week is fine.
+
+A gap prefers a made recording that suits it and has had its rest. It takes one that fills at least
+half the gap, or else the longest. A made recording fits only if both its estimate and its measured
+length do. Where it's too long, the gap takes another line, of lower priority only if it must.
+
+Made recordings aren't scripted, the playout list gives their measured lengths, and the summary
+counts them. Here the example's first three takes are measured at 4.5 seconds each:
+
+```
+$ cp -R example tmp/measured
+$ sed '2,4s/$/4.5/' tmp/links/recorded.csv > tmp/measured/recorded.csv
+$ tmp/main tmp/measured
+Filled 225 of 226 gaps with 63 recordings.
+Already made: 3. To record: 60.
+Unfilled: Wednesday 2027-01-13 08:35 on plus1, 0.30 s: the shortest true phrase needs 0.37 s
+```
+
+## Planning again
+If the week changes after you've planned it, give the earlier playout list to `--keep`, with or
+without a library. A gap with the same feed, date and time keeps its recording if that still suits
+it, whether or not it's made or has had its rest. The other gaps are planned around those.
+
+Here Monday's programme at 17:10 becomes Moon Bear, and four links change:
+
+```
+$ cp -R example tmp/changed
+$ sed '/^2027-01-11,17:10/s/Professor Newt/Moon Bear/' example/schedule.csv > tmp/changed/schedule.csv
+$ tmp/main tmp/changed tmp/again --keep tmp/links/playout.csv
+Filled 225 of 226 gaps with 66 recordings.
+Changed: Monday 2027-01-11 17:10 on main, from tom-2bb1b6694a91 to tom-0785d4e074dc
+Changed: Monday 2027-01-11 17:30 on main, from tom-b0406f818b33 to tom-d5c57b239ea1
+Changed: Monday 2027-01-11 18:10 on plus1, from tom-38c3271a9afb to tom-0236d36350e4
+Changed: Monday 2027-01-11 18:30 on plus1, from tom-105ce3d736ef to tom-d5c57b239ea1
+Unfilled: Wednesday 2027-01-13 08:35 on plus1, 0.30 s: the shortest true phrase needs 0.37 s
+```
+
+Either name in a `Changed:` line can be `UNFILLED`. A new gap gets no such line, and rows for gaps
+that have gone are ignored. A list that can't be read, two rows for one gap, a wrong name and a
+`length` that isn't seconds are mistakes.
+
+Unless the library has a recording as made, its `length` in the earlier list is heeded, or the
+longest if its rows differ. It then fits any gap only if both that length and its estimate do, and
+the new list, `Not pinned:` and `Unfilled:` give the longer of the two. It's still unmade, so it's
+scripted if it's played. A blank cell or a missing column gives no length.
+
+## Pinning a phrase to a gap
 To choose what a link says, add a `say` column to gaps.csv. A cell has the words of one of your
 phrases, just as in phrases.csv, blanks and all. A blank cell pins nothing, and words that no phrase
 has are a mistake.
 
-```
-date,time,seconds,voice,feed,say
-2027-01-11,17:10,12,Tom,,"First it's {next}, and then {then}!"
-2027-01-11,17:30,8,Tom,,
-```
-
 That gap's link is the phrase alone, with its blanks filled in, whatever its part or priority and
 however recently it was heard. A row for both feeds pins both. The link is named, and scripted or
 taken from the library, like any other. Pinned gaps are settled first, and the others count them for
-reuse and rest.
+reuse and rest. A pin comes before `--keep`, so where it holds, an old recording of other words no
+longer suits.
+
+**A pinned phrase still has to be true, and to fit.** Otherwise the gap is planned as if it had no
+pin. The summary then says "it isn't true there" or gives the seconds that it needs, after any
+`Changed:` lines and before any `Unfilled:` lines. The exit code isn't affected.
+
+Here the column is added, and Monday's gap at 18:45 is pinned. The pin holds on the main feed, but
+on the later one that gap is after bedtime:
+
+```
+$ cp -R example tmp/pinned
+$ sed -e 's/$/,/' -e '1s/$/say/' example/gaps.csv > tmp/unpinned.csv
+$ sed '/^2027-01-11,18:45/s/$/Last one before bedtime: {next}./' tmp/unpinned.csv > tmp/pinned/gaps.csv
+$ grep -e say -e bedtime tmp/pinned/gaps.csv
+date,time,seconds,voice,feed,say
+2027-01-11,18:45,10,Tom,,Last one before bedtime: {next}.
+$ tmp/main tmp/pinned
+Filled 225 of 226 gaps with 62 recordings.
+Not pinned: Monday 2027-01-11 19:45 on plus1: it isn't true there
+Unfilled: Wednesday 2027-01-13 08:35 on plus1, 0.30 s: the shortest true phrase needs 0.37 s
+```
 
 In case the heading is wrong, each ignored column of gaps.csv that has a phrase's words gets a
-warning, at its first such row. Warnings go to standard error, and change no file, summary or exit
-code.
+warning, at its first such row:
 
 ```
-between-shows: warning: gaps.csv, line 2: "Here's {next}!" is a phrase, but its column isn't called say
+$ cp -R example tmp/misspelled
+$ sed '1s/say/says/' tmp/pinned/gaps.csv > tmp/misspelled/gaps.csv
+$ tmp/main tmp/misspelled
+between-shows: warning: gaps.csv, line 17: "Last one before bedtime: {next}." is a phrase, but its column isn't called say
+Filled 225 of 226 gaps with 63 recordings.
+Unfilled: Wednesday 2027-01-13 08:35 on plus1, 0.30 s: the shortest true phrase needs 0.37 s
 ```
 
-**A pinned phrase still has to be true, and to fit.** If it's too long, by its estimate or any
-length that's heeded for it, or it isn't true on that feed, the gap is planned as if it had no pin.
-The summary says so, after any `Changed:` lines and before any `Unfilled:` lines. The exit code
-isn't affected.
-
-```
-Not pinned: Monday 2027-01-11 17:10 on main: it needs 3.50 s
-Not pinned: Monday 2027-01-11 19:45 on plus1: it isn't true there
-```
-
-### Three limits
+## Limits
+### The schedule
 - **The schedule can't show what was on before it.** So on the first date on which any programme
   starts, `opening` doesn't hold before 04:00 on either feed, even if the feed does open then. From
   04:00 it's still said at a feed's first listed programme, though that feed may have been on since
@@ -134,56 +236,38 @@ Not pinned: Monday 2027-01-11 19:45 on plus1: it isn't true there
 - **A clock change while a feed is on air isn't allowed for.** Times are taken as they're written.
   An hour's programme from 00:30 that spring night seems to end at 01:30, with an hour off air
   before the next at 02:30, so `back later` would be said.
+- **Titles match exactly,** capitals included. So a straight and a curly apostrophe, as in
+  "Owl's Song" and "Owl’s Song", make two programmes.
 
-## Carrying on from what's recorded
-Fill in each take's measured seconds in the `recorded.csv` that was written, and put it in the next
-week's folder. It's read like the other files, and it starts with a byte-order mark for your
-spreadsheet. Columns that you add aren't carried over.
+### Phrases and their lengths
+- **The program can't understand English.** It doesn't notice the wrong condition of the right kind,
+  as in "Good morning!" with `evening`, and its warnings know only a few words.
+- **A phrase can't be kept for pins alone.** It may be said at any gap where it's true.
+- **Initials such as "CBBC" count as one word,** so their estimate is too short. Only a measured
+  length shows that such a link overruns.
 
-| File | Columns | A row |
-|-|-|-|
-| recorded.csv | recording, voice, words, seconds | `maya-e8bc9187edfe,Maya,Here's Pip!,1.6` |
+### Reuse and rest
+- **The plan may not have the fewest recordings possible,** since it settles one gap at a time.
+- **A longer gap doesn't give up a line so that a shorter one can rest it.** If the shorter gap has
+  nothing else to say, it repeats that line early.
+- **Rest starts afresh with each plan,** so Monday can repeat what last week's plan had on Sunday.
+- **Planning again without `--keep` can ask for more recordings,** even if the week is unchanged and
+  every take is made.
 
-A row with blank seconds isn't made yet, and is ignored. Seconds that aren't above 0, a recording
-that's listed twice, and a name that isn't the one for its voice and words are mistakes. A voice
-that's away this week is fine.
+### The library and the earlier list
+- **The library has to be called exactly `recorded.csv`.** Under any other name, it's missed without
+  a warning. The summary's `Already made:` line shows that it was read.
+- **A library slows the plan if there are very many phrases.** With 200 phrases that are always
+  true, a week of 2,900 gaps takes about 6 seconds with one, and under a second without.
+- **The earlier list can't tell a measurement from an estimate at an older pace,** so both count. If
+  you raise a voice's pace, its listed lines need as long as before, unless you blank their lengths.
+- **The earlier list forgets a take that it no longer plays.** If you plan again from the new list,
+  that take is judged by its estimate alone, and may be put where it overruns. Only recorded.csv
+  keeps a length for good.
 
-A recording *suits* a gap if it's in the gap's voice, it fits, and its words make a line of this
-week's phrases that are true there, by the rules of parts and priority. A made one fits only if both
-its estimate and its measured length do. Where it's too long, the gap takes another line, of lower
-priority only if it must.
-
-A gap prefers a made recording that suits it and has had its rest: one that fills at least half the
-gap, or else the longest. Only the others are scripted, the playout list has measured lengths where
-they're known, and the summary gets a second line, such as `Already made: 60. To record: 3.`
-
-### Planning again
-`--keep` reads an earlier playout list, with or without a library. A gap with the same feed, date
-and time keeps its recording if that still suits it, made or not, and rested or not. The other gaps
-are planned around those. With the example's Monday 17:10 changed to Moon Bear, four links change:
-
-```
-$ tmp/main changed tmp/again --keep tmp/links/playout.csv
-...
-Changed: Monday 2027-01-11 17:10 on main, from tom-2bb1b6694a91 to tom-0785d4e074dc
-...
-```
-
-Either name can be `UNFILLED`. A new gap gets no such line, and rows for gaps that have gone are
-ignored. A list that can't be read, two rows for one gap, a wrong name and a `length` that isn't
-seconds are mistakes.
-
-A pin comes before `--keep`: where it holds, an old recording of other words no longer suits.
-
-Unless the library has a recording as made, its `length` in the earlier list is heeded, or the
-longest if its rows differ. It then fits a gap, any gap, only if both that and its estimate do, and
-the new list, `Not pinned:` and `Unfilled:` give the longer of the two. It's still unmade, so it's
-scripted if it's played. A blank cell or a missing column gives no length. This has two limits:
-- **The list can't tell a measurement from an estimate at an older pace,** so both count. If you
-  raise a voice's pace, its listed lines need as long as before, unless you blank their lengths.
-- **The list forgets a take that it no longer plays.** If you plan again from the new list, that
-  take is judged by its estimate alone, and may be put where it overruns. Only recorded.csv keeps a
-  length for good.
+### Reading the files
+- **A missing closing quote is reported at the next quote,** which may be lines later, since a
+  quoted cell can have line breaks.
 
 ## What's proved, and what's tested
 The proofs start once your files have been read, and stop at the text that's ready to be saved or

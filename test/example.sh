@@ -7,7 +7,7 @@ project=$(dirname "$0")/..
 code=0
 "$PROGRAM" "$project/example" links > printed 2>&1 || code=$?
 test "$code" = 1
-grep -E '^(Filled|Unfilled)' "$project/README.md" | diff - printed
+grep -E '^(Filled|Unfilled)' "$project/README.md" | head -n 2 | diff - printed
 test "$(ls links | tr '\n' ' ')" = 'playout.csv recorded.csv script-maya.txt script-tom.txt '
 
 # Announcers can read what the producer wrote.
