@@ -270,71 +270,103 @@ Unfilled: Wednesday 2027-01-13 08:35 on plus1, 0.30 s: the shortest true phrase 
   quoted cell can have line breaks.
 
 ## What's proved, and what's tested
+A rule that's *proved* has been shown by the compiler to hold for every possible week. One that's
+*only tested* has held for all the weeks that were tried.
+
 The proofs start once your files have been read, and stop at the text that's ready to be saved or
 printed. They don't say that a run can't crash. "True" means that a phrase's blanks and conditions
-agree with the schedule that you list. Its plain words aren't checked by any proof.
+agree with the schedule that you list. No proof checks its plain words.
 
-Proved of the plan:
+### Are my files read correctly?
+This is only tested. That covers the later feed's hour, which blank or condition each name stands
+for, the pins, the library and the earlier list. It also covers the mistakes, such as two gaps at
+one time or two voices with one name, and that a column is called missing only if the header lacks
+it.
+
+### Is every link true?
+It's proved that:
 - Every line is your phrases word for word, with a space between them. Their conditions are true on
-  that feed and date, and each blank has the title, time or day that the schedule gives it. Putting
-  a time or a day into English is only tested, for all 720 times and all seven days.
-- A pinned phrase that's true and fits is said alone. Every other pin gets a `Not pinned:` line in
-  the summary. The day, time, feed and reason in that line are only tested.
-- Every phrase that's true at no gap gets a warning. That no other phrase gets one is only tested.
+  that feed and date, and each blank has the title, time or day that the schedule gives it.
+- `last before` a given time holds at no more than one gap a day on a feed.
+- After `closing`, nothing is on that feed for the rest of the day.
+- `opening` holds just where a feed comes on air with nothing listed for it since midnight, except
+  before 04:00 on the first date. `{opening time}` and `{first tomorrow}` give that time and
+  programme tomorrow, if there's one.
+- Where `opening` holds, the feed really is coming on air, as long as whatever you left out was over
+  before 04:00 on the first date. It may still have been on earlier that night.
+- What's said stays true whatever the channel shows after the last day that you list, as long as
+  you list whole days.
+
+Putting a time or a day into English is only tested, for all 720 times and all seven days.
+
+### Does every gap get a link that fits?
+It's proved that:
+- Each gap is in the plan exactly once, and is unfilled only if no true phrase would fit alone.
+- A line's words, at its voice's pace, take no longer than its gap.
+- A made recording's measured length is no longer than its gap. For any other recording, nor is its
+  length from the earlier list.
+
+Counting the words, and finding the longest length in the earlier list, are only tested.
+
+### Is the right line chosen?
+It's proved that:
 - A line has at most one phrase of each part, in order, whether it's new, reused, made or kept.
 - Unless it's pinned, a line includes a phrase whose priority is as high as any that's true and
   would fit alone, and a `main` one if there's a tie.
-- A line's words, at its voice's pace, take no longer than its gap, and nor does its measured length
-  if it's made, or else its length from the earlier list. Counting the words, and finding the
-  longest length in that list, are only tested.
-- Each gap appears exactly once, and is unfilled only if no true phrase would fit alone.
-- With `--keep`, once a gap's earlier recording is found to suit it, only that gap's own pin can
-  replace it. That the program finds every recording that suits is only tested.
-- `last before` a given time holds at no more than one gap a day on a feed, and nothing is on for
-  the rest of the day after `closing`.
-- `opening` holds just where a feed comes on air, with nothing listed for it since midnight, except
-  before 04:00 on the first date. `{opening time}` and `{first tomorrow}` give that time and
-  programme tomorrow, if there's one.
-- What's said stays true whatever the channel shows after the last day that you list, as long as
-  you list whole days.
-- Where `opening` holds, the feed really is coming on air, as long as whatever you left out was over
-  before 04:00 on the first date. It may still have been on earlier that night.
 
-Proved of the files' text:
+Reuse, rest and the choice of a made recording are only tested, against models that try every line.
+The other rules for variety are tested by examples. It's also only tested that a phrase whose take
+ran long is still said as part of another line, if one fits.
+
+### Are my pins and kept links respected?
+It's proved that:
+- A pinned phrase that's true and fits is said alone.
+- Every other pin gets a `Not pinned:` line in the summary.
+- With `--keep`, once a gap's earlier recording is found to suit it, only that gap's own pin can
+  replace it.
+
+It's only tested that the program finds every earlier recording that suits, that the other gaps
+count a pinned one for reuse and rest, and that a gap whose pin is dropped gets the line that it
+would have without one. So are the day, time, feed and reason in a `Not pinned:` line.
+
+### Do the files match the plan?
+It's proved that:
 - The playout list has one row for each gap, with its feed, date, time, seconds and voice, and
   either its recording's name, length and words or `UNFILLED`. The length is the measured one if
-  it's made, or else the longer of its estimate and any earlier length. Writing a time as 07:05 and
-  making a name are only tested.
+  it's made, or else the longer of its estimate and any earlier length.
 - A voice's script has one entry for each recording that's played in that voice and isn't made, and
-  none for any other. Just the voices with such a recording have a script. An entry has the
-  recording's name, its words, and the seconds of the shortest gap that it's played in.
+  none for any other. Just the voices with such a recording have a script.
+- An entry has the recording's name, its words, and the seconds of the shortest gap that it's in.
 - The library that's written has every made recording that was read, in order and with its seconds.
   Its other rows have blank seconds, and are for all the scripted recordings and no others.
-- Those files, for the whole week that was read, are what's passed to the step that saves them. No
-  other step changes the disk, and that one never asks to replace a folder that has files in it.
 
-Only tested:
-- Reading the files. That includes the later feed's hour, which blank or condition each name stands
-  for, and refusing two gaps at one time or two voices with one name. It also includes the pins,
-  the library and the earlier list, with their mistakes, and that a column is called missing only if
-  the header lacks it.
-- Reuse, rest and the choice of a made recording, against brute-force models, and the other rules
-  for variety, by examples. The plan is greedy, so it may not have the fewest recordings possible.
-- That the other gaps count a pinned one for reuse and rest, and that a gap whose pin is dropped
-  gets the line that it would have without one.
-- That a phrase whose take ran long is still said as part of another line, if one fits.
-- The rest of the files: their headers, the order of the playout list and scripts, a script's other
-  wording, the reason that a gap is unfilled, and that the library lists a scripted recording once.
-- The other warnings, their order, the rest of the summary, printing them, and the exit code.
-- That the folder is written whole or not at all, and never over earlier scripts, even if the power
-  fails or two runs race for it.
-- The whole program. test/weeks.py checks the files, summary and warnings of 300 made-up weeks
-  against the rules on this page, and fails unless it hears every kind of blank and condition. It
-  then edits each week and plans it again, with a library, `--keep` or both, and once more with
-  pins. The earlier list's lengths are edited too.
-  test/audit.py listens to every sentence in a week of 2,900 gaps, and plans it again with 50,000
-  made recordings, and then with a pin in every gap. Each plan takes about a second or less.
+The rest of the files is only tested. That's their headers, the order of the playout list and the
+scripts, a script's other wording, the reason that a gap is unfilled, writing a time as 07:05,
+making a name, and that the library lists a scripted recording just once.
 
-Checked at run time: before it writes, each run checks that no two recordings, made or scripted,
-have the same name. It can't check recordings that aren't in the library or this week's scripts,
-but a name has a 48-bit hash, so a clash is very unlikely.
+Before it writes, each run checks that no two recordings, made or scripted, have the same name. It
+can't check recordings that aren't in the library or this week's scripts, but a name has a 48-bit
+hash, so a clash is very unlikely.
+
+### Are my earlier files safe?
+It's proved that:
+- What's passed to the step that saves is those files, for the whole week that was read.
+- No other step changes the disk, and that one never asks to replace a folder that has files in it.
+
+It's only tested that the folder is written whole or not at all, and never over earlier scripts,
+even if the power fails or two runs race for it.
+
+### Will I be warned?
+It's proved that every phrase that's true at no gap gets a warning. It's only tested that no other
+phrase gets that warning. So are the other warnings, their order, the rest of the summary, printing
+all of those, and the exit code.
+
+### Has the whole program been tried?
+These scripts test the built program:
+- test/weeks.py checks the files, summary and warnings of 300 made-up weeks against the rules on
+  this page, and fails unless it hears every kind of blank and condition. It then edits each week,
+  and the earlier list's lengths, and plans it again with a library, `--keep` or both, and once more
+  with pins.
+- test/audit.py listens to every sentence in a week of 2,900 gaps. It plans that week again with
+  50,000 made recordings, and then with a pin in every gap. Each plan takes about a second or less.
+- test/readme.py runs the examples on this page, and test/example.sh looks at the example's files.
