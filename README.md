@@ -303,8 +303,8 @@ Putting a time or a day into English is only tested, for all 720 times and all s
 It's proved that:
 - Each gap is in the plan exactly once, and is unfilled only if no true phrase would fit alone.
 - A line's words, at its voice's pace, take no longer than its gap.
-- A made recording's measured length is no longer than its gap. For any other recording, nor is its
-  length from the earlier list.
+- A made recording is never put in a gap that's shorter than its measured length.
+- Any other recording is never put in a gap that's shorter than its length from the earlier list.
 
 Counting the words, and finding the longest length in the earlier list, are only tested.
 
